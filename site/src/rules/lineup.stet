@@ -1,0 +1,54 @@
+// All that the player decides: who sits where, who watches whom, and how the boat is rigged.
+import ./boat { Rig, Seat, can_see, seat_count, stroke_seat }
+
+// A rower's position in the list of their crew.
+pub type RowerId = Int where 0 <= it < seat_count
+
+// Both lists go by seat, so a line of sight stays with its seat when rowers change places.
+pub type Lineup {
+  pub readonly rowers: List<RowerId>,
+  pub readonly watched: List<Seat?>,
+  pub readonly rig: Rig,
+}
+  // Each seat holds one rower, and each rower has exactly one seat.
+  claim @rowers.size == seat_count
+  claim every rower in 0..seat_count { @rowers.count(seated => seated == rower) == 1 }
+  // Stroke has no oar to look at. Everyone else watches one crewmate, who is in front of them.
+  claim @watched.size == seat_count and @watched[stroke_seat] is none
+  claim every seat in 1..seat_count { @watched[seat] is some(target) and target < seat }
+
+// The crew sits in the order that it's listed, and each rower watches the back in front.
+pub fn Lineup.new() -> Lineup {
+  Lineup { rowers: [0, 1, 2, 3, 4, 5, 6, 7], watched: [none, 0, 1, 2, 3, 4, 5, 6], rig: :standard }
+}
+
+// Returns false if the watcher can't see the target.
+pub fn Lineup.watch(edit self, watcher: Seat, target: Seat) -> Bool {
+  claim result == (target < watcher)
+  claim if result { @watched[watcher] == target } else { identical(self, old self) }
+  claim every seat in 0..seat_count { seat == watcher or @watched[seat] == old @watched[seat] }
+  claim @rowers == old @rowers and @rig == old @rig
+
+  if not can_see(watcher, target) { return false }
+  @watched[watcher] = target
+  true
+}
+
+pub fn Lineup.swap(edit self, first: Seat, second: Seat) {
+  claim @rowers[first] == old @rowers[second] and @rowers[second] == old @rowers[first]
+  claim every seat in 0..seat_count {
+    seat == first or seat == second or @rowers[seat] == old @rowers[seat]
+  }
+
+  claim @watched == old @watched and @rig == old @rig
+
+  @rowers.swap(first, second)
+}
+
+// Moves one rower, and those in between shuffle along by a seat.
+pub fn Lineup.move(edit self, from: Seat, to: Seat) {
+  for seat in from..to { @swap(seat, seat + 1) }
+  for seat in reverse to..from { @swap(seat, seat + 1) }
+}
+
+pub fn Lineup.set_rig(edit self, rig: Rig) { @rig = rig }
