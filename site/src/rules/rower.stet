@@ -1,0 +1,79 @@
+// A rower, and what they can make out from their seat. All times are in milliseconds.
+import ./boat { Rig, Seat, Side, seat_count, seats }
+import ./lineup { Lineup }
+
+pub type Pace = Int where 30 <= it <= 40
+pub type Strength = Int where 1 <= it <= 10
+pub type Delay = Int where 0 <= it <= 200
+pub type Grip = Int where 0 <= it <= 200
+
+pub data Rower {
+  name: Text,
+  // This is in strokes a minute.
+  pace: Pace,
+  strength: Strength,
+  reaction: Delay,
+  // The strokes on which their mind wanders, counted from 0.
+  daydreams: List<Int> = [],
+}
+
+pub type Crew = List<Rower> where it.size == seat_count
+
+// How long a stroke would take them if they rowed alone.
+pub fn Rower.period(self) -> Int { 60_000 / @pace }
+
+// A line of sight. `grip` is the percentage of a gap that the watcher makes up in one stroke, and
+// `delay` is how much longer than their own reaction it takes to read the oar.
+pub data Sight { target: Seat, grip: Grip, delay: Delay }
+
+// An oar that's right under a rower's nose makes them overreact, so an error grows as it passes
+// down a close chain. A distant oar has little hold on them, and they drift toward their own pace.
+table grip_at(distance: Int) -> Int {
+  1    => 125
+  2    => 100
+  3    => 75
+  4    => 55
+  5    => 42
+  6    => 33
+  else => 27
+}
+
+const delay_per_back_in_the_way = 14
+const delay_across_the_boat = 15
+const grip_lost_across_the_boat = 15
+
+pub fn sight(rig: Rig, watcher: Seat, target: Seat) -> Sight {
+  distance = watcher - target
+  var seen = Sight {
+    target,
+    grip: grip_at(distance),
+    delay: (distance - 1) * delay_per_back_in_the_way,
+  }
+
+  if rig.side(watcher) != rig.side(target) {
+    seen.grip -= grip_lost_across_the_boat
+    seen.delay += delay_across_the_boat
+  }
+
+  seen
+}
+
+pub data Seated { seat: Seat, rower: Rower, side: Side, sight: Sight? }
+
+// The crew as the lineup has placed it, from the stern to the bow.
+pub fn seat_crew(crew: Crew, lineup: Lineup) -> List<Seated> {
+  claim result.size == seat_count
+  claim every seat in 0..seat_count {
+    result[seat].seat == seat
+      and result[seat].rower == crew[lineup.rowers[seat]]
+      and result[seat].side == lineup.rig.side(seat)
+      and result[seat].sight?.target == lineup.watched[seat]
+  }
+
+  seats.map(seat => Seated {
+    seat,
+    rower: crew[lineup.rowers[seat]],
+    side: lineup.rig.side(seat),
+    sight: lineup.watched[seat].map(target => sight(lineup.rig, seat, target)),
+  })
+}

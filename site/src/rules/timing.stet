@@ -1,0 +1,62 @@
+// How a rower times the next catch, which is the moment that the blade enters the water. All times
+// are whole milliseconds, so a race comes out the same in every browser.
+import ./boat { seat_count }
+import ./rower { Seated }
+
+// The percentage of their gap from the boat's surge that a rower makes up in one stroke.
+pub const feel = 12
+
+// However far off they are, a rower can only stretch or hurry a stroke by so much.
+const largest_correction = 300
+
+pub const largest_upset = 280
+pub type Upset = Int where -largest_upset <= it <= largest_upset
+
+// `due` is when the rower meant to catch. They miss that by a `slip` of their own, and by the
+// `lurch` of a boat that isn't level.
+pub data Catch { due: Int, slip: Upset = 0, lurch: Upset = 0 }
+
+pub fn Catch.time(self) -> Int { @due + @slip + @lurch }
+
+// What can be felt through the seat: when the boat surged, and how far it's down to starboard, in
+// tenths of a degree.
+pub data Motion { surge: Int, roll: Int }
+
+// `previous` has the last catch of every seat.
+pub fn next_catch(seated: Seated, previous: [Catch], motion: Motion, slip: Upset) -> Catch {
+  // However wild the crew gets, nobody stalls or takes their strokes out of order.
+  claim result.time() > previous[seated.seat].time()
+
+  due = previous[seated.seat].due
+  var correction = (motion.surge - due) * feel / 100
+  if seated.sight is some(sight) {
+    seen_at = previous[sight.target].time() + seated.rower.reaction + sight.delay
+    correction += (seen_at - due) * sight.grip / 100
+  }
+
+  Catch {
+    due: due + seated.rower.period() + correction.clamp(-largest_correction, largest_correction),
+    slip,
+    // A blade on the low side finds the water early, and one on the high side has to reach for it.
+    lurch: (-seated.side.sign * motion.roll).clamp(-largest_upset, largest_upset),
+  }
+}
+
+// No race comes near these numbers. They're only here to rule out an overflow.
+spec fn is_modest(number: Int) -> Bool { -1_000_000_000 <= number <= 1_000_000_000 }
+
+// A rower adjusts only to the chosen crewmate and the boat. If those two and the rower did the
+// same in two strokes, the next catch is the same, whatever the rest of the crew did.
+pub proof fn ignores_everyone_else(
+  seated: Seated,
+  one: [Catch],
+  other: [Catch],
+  motion: Motion,
+  slip: Upset,
+) {
+  require one.size == seat_count and other.size == seat_count
+  require is_modest(motion.surge) and is_modest(motion.roll) and one.all(it => is_modest(it.due))
+  require one[seated.seat] == other[seated.seat]
+  require if seated.sight is some(sight) { one[sight.target] == other[sight.target] }
+  claim next_catch(seated, one, motion, slip) == next_catch(seated, other, motion, slip)
+}
