@@ -36,7 +36,7 @@ pub fn Hull.after(self, pulls: [Pull], wave: Int) -> Hull {
 
 // The boat drops on the side that pulls less, or later.
 fn tipping(pulls: [Pull]) -> Int {
-  pulls.sum(pull => pull.side.sign * (pull.lateness * 3 - pull.force)) / 48
+  pulls.sum(pull => pull.side.sign * (pull.lateness * 2 - pull.force)) / 60
 }
 
 // An oar turns the boat away from its own side, and has more leverage toward the bow. So even

@@ -18,12 +18,12 @@ test "a harder pull to port tips and turns the boat to starboard" {
   var pulls = even_pulls(:italian)
   pulls[0].force += 480
   hull = Hull {}.after(pulls, 0)
-  expect (hull.roll, hull.heading, hull.drift) == (10, 27, 40)
+  expect (hull.roll, hull.heading, hull.drift) == (8, 27, 40)
 }
 
 test "a late pull drops its own side" {
   var pulls = even_pulls(:italian)
-  pulls[0].lateness = 160
+  pulls[0].lateness = 300
   expect Hull {}.after(pulls, 0).roll == -10
 }
 

@@ -1,6 +1,6 @@
 // A rower, and what they can make out from their seat. All times are in milliseconds.
 import ./boat { Rig, Seat, Side, seat_count, seats }
-import ./lineup { Lineup }
+import ./lineup { Lineup, RowerId }
 
 pub type Pace = Int where 30 <= it <= 40
 pub type Strength = Int where 1 <= it <= 10
@@ -27,29 +27,23 @@ pub fn Rower.period(self) -> Int { 60_000 / @pace }
 pub data Sight { target: Seat, grip: Grip, delay: Delay }
 
 // An oar that's right under a rower's nose makes them overreact, so an error grows as it passes
-// down a close chain. A distant oar has little hold on them, and they drift toward their own pace.
-table grip_at(distance: Int) -> Int {
-  1    => 125
-  2    => 100
-  3    => 75
-  4    => 55
-  5    => 42
-  6    => 33
-  else => 27
+// down a close chain. A distant one is glimpsed late, past the backs in between, and has less hold.
+table grip_and_delay(distance: Int) -> (Grip, Delay) {
+  1    => (120, 0)
+  2    => (100, 0)
+  3    => (85, 15)
+  4    => (75, 45)
+  5    => (65, 90)
+  6    => (55, 135)
+  else => (50, 180)
 }
 
-const delay_per_back_in_the_way = 14
 const delay_across_the_boat = 15
 const grip_lost_across_the_boat = 15
 
 pub fn sight(rig: Rig, watcher: Seat, target: Seat) -> Sight {
-  distance = watcher - target
-  var seen = Sight {
-    target,
-    grip: grip_at(distance),
-    delay: (distance - 1) * delay_per_back_in_the_way,
-  }
-
+  (grip, delay) = grip_and_delay(watcher - target)
+  var seen = Sight { target, grip, delay }
   if rig.side(watcher) != rig.side(target) {
     seen.grip -= grip_lost_across_the_boat
     seen.delay += delay_across_the_boat
@@ -58,7 +52,7 @@ pub fn sight(rig: Rig, watcher: Seat, target: Seat) -> Sight {
   seen
 }
 
-pub data Seated { seat: Seat, rower: Rower, side: Side, sight: Sight? }
+pub data Seated { seat: Seat, id: RowerId, rower: Rower, side: Side, sight: Sight? }
 
 // The crew as the lineup has placed it, from the stern to the bow.
 pub fn seat_crew(crew: Crew, lineup: Lineup) -> List<Seated> {
@@ -72,6 +66,7 @@ pub fn seat_crew(crew: Crew, lineup: Lineup) -> List<Seated> {
 
   seats.map(seat => Seated {
     seat,
+    id: lineup.rowers[seat],
     rower: crew[lineup.rowers[seat]],
     side: lineup.rig.side(seat),
     sight: lineup.watched[seat].map(target => sight(lineup.rig, seat, target)),

@@ -3,6 +3,7 @@ import ./rower { Rower, Sight }
 // Alone, she would take 1,500 ms over a stroke.
 const ada = Seated {
   seat: 2,
+  id: 0,
   rower: Rower { name: "Ada", pace: 40, strength: 5, reaction: 30 },
   side: :port,
   sight: Sight { target: 0, grip: 50, delay: 10 },

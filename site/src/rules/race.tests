@@ -1,0 +1,57 @@
+import ./boat { Seat, seats }
+import ./fixtures { stroke_with, twins }
+
+fn dreaming_at(seat: Seat, stroke: Int) -> Race {
+  var crew = twins()
+  crew[seat].daydreams = [stroke]
+  row(crew, Lineup(), [])
+}
+
+test "a late catch travels toward the bow, one link of the chain in each stroke" {
+  calm = row(twins(), Lineup(), [])
+  upset = dreaming_at(2, 10)
+  for link in 0..5 {
+    (before, after) = (calm.strokes[10 + link], upset.strokes[10 + link])
+    expect seats.max_by(seat => after.lateness(seat) - before.lateness(seat)) == 2 + link
+  }
+}
+
+test "a rower whom nobody watches reaches the others only faintly, through the boat" {
+  calm = row(twins(), Lineup(), []).strokes[11]
+  upset = dreaming_at(7, 10).strokes[11]
+  expect seats.all(seat => (upset.catches[seat].due - calm.catches[seat].due).abs() <= 3)
+}
+
+test "slow reactions and rough water both cost time" {
+  calm = row(twins(), Lineup(), [])
+  expect row(twins(reaction: 60), Lineup(), []).time > calm.time
+  expect row(twins(), Lineup(), [Wave { stroke: 5, roll: 70 }]).time > calm.time
+}
+
+test "any lineup finishes, during its last stroke" (orders: List<(Seat, Seat)>, rig: Rig) {
+  var crew = twins(reaction: 90), lineup = Lineup()
+  crew[3].pace = 30
+  crew[5].daydreams = [3, 4, 9]
+  lineup.set_rig(rig)
+  for (first, second) in orders {
+    if not lineup.watch(first, second) { lineup.swap(first, second) }
+  }
+
+  race = row(crew, lineup, [Wave { stroke: 6, roll: -90 }])
+  last = race.strokes[race.strokes.size - 1]
+  expect last.distance < 250_000
+  expect last.surge() <= race.time < last.surge() + 2500
+}
+
+test "a race's figures take in every stroke, and both sides" {
+  var strokes: List<Stroke> = [
+    stroke_with([0, 20, 0, 0, 0, 0, 0, 0]),
+    stroke_with([0, 0, 0, 0, 0, 0, 0, 140]),
+  ]
+  strokes[0].hull = Hull { roll: -30, drift: 100 }
+  strokes[1].hull = Hull { roll: 20, drift: -400 }
+  race = Race { crew: seat_crew(twins(), Lineup()), rig: :standard, strokes, time: 0 }
+  expect (race.average_spread(), race.worst_roll(), race.worst_drift()) == (80, 30, 400)
+  expect race.incidents()
+    == [Incident { stroke: 1, clash: Clash { earlier: 5, later: 7, gap: 140 } }]
+}

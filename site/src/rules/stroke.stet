@@ -1,0 +1,64 @@
+// One stroke by the whole crew: how far off each catch was, which oars met, and how hard they
+// pulled.
+import ./boat { Rig, Seat, seat_count, seats, stroke_seat }
+import ./hull { Hull, Pull }
+import ./rower { Seated }
+import ./timing { Catch }
+
+// `distance` is how far the boat had come at the surge, and `hull` is how the stroke left it.
+pub data Stroke { catches: List<Catch>, distance: Int = 0, hull: Hull = Hull {} }
+
+// Every catch is measured against the moment that Stroke meant to catch.
+pub fn Stroke.beat(self) -> Int { @catches[stroke_seat].due }
+
+pub fn Stroke.lateness(self, seat: Seat) -> Int { @catches[seat].time() - @beat() }
+
+pub fn Stroke.surge(self) -> Int { @catches.sum(it => it.time()) / seat_count }
+
+// The time from the first blade in to the last.
+pub fn Stroke.spread(self) -> Int {
+  times = @catches.map(it => it.time()).sorted()
+  times[seat_count - 1] - times[0]
+}
+
+pub data Clash { earlier: Seat, later: Seat, gap: Int }
+
+// How far out of time two oars on one side can be without meeting.
+table clearance(seats_apart: Int) -> Int? {
+  1    => 100
+  2    => 130
+  else => none
+}
+
+pub fn Stroke.clashes(self, rig: Rig) -> List<Clash> {
+  seats.filter_map(seat => @clash_ahead_of(seat, rig))
+}
+
+fn Stroke.clash_ahead_of(self, seat: Seat, rig: Rig) -> Clash? {
+  // Nobody is said to have hit an oar across the boat, or one that they were in time with.
+  claim if result is some(clash) {
+    rig.side(clash.earlier) == rig.side(clash.later)
+      and clash.gap > 100
+      and clash.gap == @catches[clash.later].time() - @catches[clash.earlier].time()
+  }
+
+  ahead = try rig.oar_ahead(seat)
+  room = try clearance(seat - ahead)
+  gap = @catches[seat].time() - @catches[ahead].time()
+  if gap > room { return Clash { earlier: ahead, later: seat, gap } }
+  if -gap > room { return Clash { earlier: seat, later: ahead, gap: -gap } }
+  none
+}
+
+// A pull loses a percent for each 4 ms that it's away from the surge, and a clash halves it.
+pub fn Stroke.pulls(self, crew: [Seated], rig: Rig) -> List<Pull> {
+  surge = @surge()
+  clashes = @clashes(rig)
+  crew.map(seated => {
+    seat = seated.seat
+    lateness = @catches[seat].time() - surge
+    var force = (seated.rower.strength + 7) * max(100 - lateness.abs() / 4, 30)
+    if clashes.any(clash => clash.earlier == seat or clash.later == seat) { force /= 2 }
+    Pull { seat, side: seated.side, force, lateness }
+  })
+}
