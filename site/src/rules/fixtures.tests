@@ -1,3 +1,5 @@
+import ./boat { Rig, Seat }
+import ./lineup { Lineup, RowerId }
 import ./rower { Crew, Rower }
 import ./stroke { Stroke }
 import ./timing { Catch }
@@ -9,4 +11,19 @@ pub fn twins(reaction: rower.Delay = 0) -> Crew {
 
 pub fn stroke_with(slips: [timing.Upset]) -> Stroke {
   Stroke { catches: slips.map(slip => Catch { due: 1000, slip }) }
+}
+
+// `watched` begins with the seat behind Stroke.
+pub fn lineup_of(rig: Rig, rowers: [RowerId], watched: [Seat]) -> Lineup {
+  var lineup = Lineup()
+  lineup.set_rig(rig)
+  for seat, id in rowers {
+    lineup.swap(seat, lineup.rowers.find(id) else panic("no such rower"))
+  }
+
+  for index, target in watched {
+    if not lineup.watch(index + 1, target) { panic("that seat can't be seen") }
+  }
+
+  lineup
 }
