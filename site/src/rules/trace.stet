@@ -1,0 +1,117 @@
+// Follows a clash back along the chains of attention, to the late catch that began it.
+import ./boat { Seat }
+import ./race { Incident, Race }
+import ./timing
+
+// A catch counts as late once it's this far off the beat.
+pub const tolerance = 50
+
+// A clash is traced through early catches only if neither of its oars was late.
+pub table Fault | sign: Int {
+  late          | 1
+  early         | -1
+}
+
+// One rower's catch in one stroke.
+pub data Spot { stroke: Int, seat: Seat }
+
+pub type Cause = daydream | reaction | view | pace | lurch | overcorrection
+
+// `path` begins at the clash and goes back a stroke at a time. `cause` explains where it ends.
+pub data Trace { incident: Incident, fault: Fault, path: List<Spot>, cause: Cause }
+
+pub fn Trace.origin(self) -> Spot { @path[@path.size - 1] }
+
+pub fn trace_back(race: Race, incident: Incident) -> Trace {
+  var fault = Fault.late, start = Spot { stroke: incident.stroke, seat: incident.clash.later }
+  if error(race, fault, start) < tolerance {
+    fault = :early
+    start.seat = incident.clash.earlier
+  }
+
+  path = path_from(race, fault, start)
+  cause = cause_of(race, fault, path[path.size - 1])
+  Trace { incident, fault, path, cause }
+}
+
+// How far off the beat a catch was, in the direction of the fault.
+fn error(race: Race, fault: Fault, spot: Spot) -> Int {
+  race.strokes[spot.stroke].lateness(spot.seat) * fault.sign
+}
+
+fn path_from(race: Race, fault: Fault, start: Spot) -> List<Spot> {
+  claim result.size >= 1 and result[0] == start
+
+  // The blame only passes to the stroke before, and to the same rower or the one they watched.
+  claim every i in 1..result.size { could_pass(race, result[i], result[i - 1]) }
+
+  // It never passes to a catch that was on time.
+  claim every i in 1..result.size { error(race, fault, result[i]) >= 50 }
+
+  var path: List<Spot> = [start], spot = start, is_lingering = false
+  while source_of(race, fault, spot, is_lingering) is some(source) {
+    invariant path.size >= 1 and path[0] == start and path[path.size - 1] == spot
+    invariant every i in 1..path.size { could_pass(race, path[i], path[i - 1]) }
+    invariant every i in 1..path.size { error(race, fault, path[i]) >= 50 }
+
+    is_lingering = source.seat == spot.seat
+    path.push(source)
+    spot = source
+  }
+
+  path
+}
+
+spec fn could_pass(race: Race, from: Spot, to: Spot) -> Bool {
+  from.stroke == to.stroke - 1
+    and (from.seat == to.seat or race.crew.get(to.seat)?.sight?.target == from.seat)
+}
+
+// The catch in the stroke before that this error came from. Once an error is found to have lingered
+// with one rower, it's followed to its beginning before anyone else is blamed.
+fn source_of(race: Race, fault: Fault, spot: Spot, is_lingering: Bool) -> Spot? {
+  if spot.stroke == 0 or is_daydream(race, fault, spot) { return none }
+  own = held_over(race, fault, spot)
+  seen = copied(race, fault, spot)
+  if seen is none or (is_lingering and own is not none) { own } else { seen }
+}
+
+// The watched catch is to blame if it accounts for a third of the error.
+fn copied(race: Race, fault: Fault, spot: Spot) -> Spot? {
+  sight = try race.crew[spot.seat].sight
+  source = Spot { stroke: spot.stroke - 1, seat: sight.target }
+  seen = error(race, fault, source)
+  if seen < tolerance or seen * sight.grip / 100 < error(race, fault, spot) / 3 { return none }
+  source
+}
+
+// The rower's own last catch is to blame if it already had two thirds of the error.
+fn held_over(race: Race, fault: Fault, spot: Spot) -> Spot? {
+  source = Spot { stroke: spot.stroke - 1, seat: spot.seat }
+  held = error(race, fault, source)
+  if held < tolerance or held < error(race, fault, spot) * 2 / 3 { return none }
+  source
+}
+
+fn is_daydream(race: Race, fault: Fault, spot: Spot) -> Bool {
+  fault == :late and race.crew[spot.seat].rower.daydreams.has(spot.stroke)
+}
+
+// Whatever pushed the catch furthest off the beat. The crew starts together, so a catch that's off
+// always has a stroke before it.
+fn cause_of(race: Race, fault: Fault, spot: Spot) -> Cause {
+  if is_daydream(race, fault, spot) { return :daydream }
+
+  seated = race.crew[spot.seat]
+  (before, stroke) = (race.strokes[spot.stroke - 1], race.strokes[spot.stroke])
+  grip = seated.sight?.grip else 0
+  was_off = before.catches[spot.seat].due - before.beat()
+  shares: List<(Cause, Int)> = [
+    (:reaction, seated.rower.reaction * grip / 100),
+    (:view, (seated.sight?.delay else 0) * grip / 100),
+    (:pace, seated.rower.period() - race.crew[boat.stroke_seat].rower.period()),
+    (:lurch, stroke.catches[spot.seat].lurch),
+    (:overcorrection, -was_off * max(grip + timing.feel - 100, 0) / 100),
+  ]
+  shares.max_by(((_, share)) => share * fault.sign)?.0 else panic("there are five shares")
+}
