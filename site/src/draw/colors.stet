@@ -1,0 +1,15 @@
+import ../rules/boat { Side }
+
+pub const ink = "#eef4f2"
+pub const night = "#0b1d24"
+
+// Each rower wears one of these, by their id, wherever they appear.
+pub const shirts: List<Literal> = [
+  "#f7d46b", "#7cc8f2", "#f59bb8", "#9be08d", "#c3a8f7", "#f9a76a", "#6fe3d2", "#e9e4d8",
+]
+
+// Port is red and starboard is green, as a ship's lights are.
+pub table of_side(side: Side) -> Literal {
+  :port      => "#ff7a70"
+  :starboard => "#5fe0a0"
+}

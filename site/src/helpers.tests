@@ -1,0 +1,17 @@
+import test_tabs { BrowserTab, css }
+
+pub fn color_at(tab: BrowserTab, canvas: Str, place: (F64, F64)) -> Text {
+  color = tab.color_at(css(canvas), place.0, place.1)
+  "#{color.r.hex(2)}{color.g.hex(2)}{color.b.hex(2)}"
+}
+
+// The pixel of the river that's this many meters from a seat, toward the bow and to starboard.
+pub fn beside_seat(tab: BrowserTab, seat: Int, along: F64 = 0.0, across: F64 = 0.0) -> (F64, F64) {
+  box = tab.bounding_box(css("#river"))
+  scale = min(box.width / 18.5, box.height / 10.4)
+  (box.width / 2.0 + ((F64(seat) - 3.4) * 1.55 + along) * scale, box.height / 2.0 + across * scale)
+}
+
+pub fn shirt_in(tab: BrowserTab, seat: Int) -> Text {
+  color_at(tab, "#river", beside_seat(tab, seat, across: 0.29))
+}
