@@ -9,14 +9,17 @@
   --night: #0b1d24;
   --panel: #112a33;
   --line: #24434d;
+  --soft: #9db6bc;
   --late: #ffb347;
+  /* A row of the crew list lines up with its lane in the chart. */
+  --lane: 40px;
 }
 
-body { background: var(--night) }
+html, body, main { background: var(--night) }
 
 main {
   display: grid;
-  grid-template-columns: minmax(0, 1fr);
+  grid-template-columns: 480px minmax(0, 1fr);
   gap: 10px;
   max-width: 1500px;
   margin: 0 auto;
@@ -24,6 +27,7 @@ main {
 }
 
 .masthead {
+  grid-column: 1 / -1;
   display: flex;
   flex-wrap: wrap;
   align-items: center;
@@ -31,6 +35,21 @@ main {
 
   h1 { margin: 0 auto 0 0; font-size: 26px; font-weight: 600 }
   em { color: var(--late) }
+}
+
+.panel {
+  overflow: hidden;
+  border-radius: 12px;
+  background: var(--panel);
+}
+
+.toolbar {
+  display: flex;
+  flex-wrap: wrap;
+  align-items: center;
+  gap: 6px 10px;
+  min-height: 52px;
+  padding: 6px 12px;
 }
 
 #river { display: block; width: 100%; height: 330px }

@@ -15,3 +15,5 @@ pub fn beside_seat(tab: BrowserTab, seat: Int, along: F64 = 0.0, across: F64 = 0
 pub fn shirt_in(tab: BrowserTab, seat: Int) -> Text {
   color_at(tab, "#river", beside_seat(tab, seat, across: 0.29))
 }
+
+pub fn names(tab: BrowserTab) -> Text { tab.texts(css(".who b")).join(" ") }

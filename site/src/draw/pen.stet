@@ -65,6 +65,19 @@ pub fn Pen.polygon(self, points: [Point], color: Str) {
   @fill(color)
 }
 
+// The arrow curves toward `bend`.
+pub fn Pen.arrow(self, from: Point, bend: Point, to: Point, width: F64, color: Str) {
+  head = 4.0 * width
+  neck = to.toward(bend, head / max(to.distance_to(bend), head))
+  @context.begin_path()
+  @context.move_to(from.x, from.y)
+  @context.quadratic_curve_to(bend.x, bend.y, neck.x, neck.y)
+  @outline(width, color)
+
+  (across, down) = ((to.y - neck.y) / 2.0, (neck.x - to.x) / 2.0)
+  @polygon([to, neck.moved(across, down), neck.moved(-across, -down)], color)
+}
+
 pub fn Pen.label(
   self,
   text: Str,

@@ -3,6 +3,7 @@ import browser
 
 import ../rules/rower { Seated }
 import ./camera { Camera }
+import ./gaze
 import ./geometry { point }
 import ./pen { Pen }
 import ./pose { Pose }
@@ -13,7 +14,13 @@ pub fn draw_start(pen: Pen, crew: [Seated]) {
   camera = Camera(pen.width, pen.height, 0.0)
   scenery.draw_water(pen)
   on_river(pen, camera, () => scenery.draw_course(pen, camera))
-  on_boat(pen, camera, pose.at_rest, () => shell.draw_shell(pen, crew, pose.at_rest))
+  on_boat(pen, camera, pose.at_rest, () => {
+    shell.draw_shell(pen, crew, pose.at_rest)
+    for seated in crew {
+      gaze.draw_name(pen, seated, camera.scale())
+      if seated.sight is some(sight) { gaze.draw_gaze(pen, seated, crew[sight.target]) }
+    }
+  })
 }
 
 // Has `draw` measure in meters from the start line.

@@ -1,0 +1,37 @@
+import test_tabs { css, open_tab, wait }
+
+import ./helpers { names, shirt_in }
+
+with test_tabs
+
+test "each rower is listed with their own figures" {
+  tab = open_tab("/")
+  expect names(tab) == "Ada Ben Cleo Dev Esme Finn Gus Hana"
+  expect tab.texts(css(".reaction")).join(",") == "20 ms,60 ms,70 ms,10 ms,70 ms,60 ms,10 ms,40 ms"
+  expect tab.texts(css(".pace"))[0] == "35/min"
+}
+
+test "a rower is offered only the crewmates in front of them" {
+  tab = open_tab("/")
+  expect tab.count(css("[aria-label='Dev watches'] option")) == 3
+  expect tab.is_visible("Ben watches") and not tab.is_visible("Ada watches")
+  tab.type("Dev watches", "Ben")
+  expect tab.value("Dev watches") == "1"
+}
+
+test "a rower can be moved with the keys, and takes over the seat's line of sight" {
+  tab = open_tab("/")
+  tab.type("Cleo watches", "Ada")
+  tab.press_in(css(".seats li:first-child button"), "space")
+  for key in ["down", "down", "space"] { tab.press(key) }
+  wait(500ms)
+  expect names(tab) == "Ben Cleo Ada Dev Esme Finn Gus Hana"
+  expect tab.value("Ada watches") == "0" and not tab.is_visible("Ben watches")
+  expect shirt_in(tab, 2) == colors.shirts[0]
+}
+
+test "another rig moves the oars, and leaves four on each side" {
+  tab = open_tab("/")
+  tab.type("Rig", "Italian")
+  expect tab.texts(css(".place small")).map(side => side[..1]).join("") == "pssppssp"
+}

@@ -1,0 +1,26 @@
+// Names and lines of sight, over the boat. The pen measures in meters from the middle of the boat.
+import browser
+
+import ../rules/rower { Seated }
+import ./camera { seat_x }
+import ./colors
+import ./geometry { point }
+import ./pen { Pen }
+
+// Each line bows out on the side of the oar that's being watched.
+pub fn draw_gaze(pen: Pen, watcher: Seated, target: Seated) {
+  side = F64(target.side.sign)
+  from = point(seat_x(watcher.seat) - 0.1, side * 0.45)
+  to = point(seat_x(target.seat) + 0.15, side * 0.6)
+  bend = from.toward(to, 0.5).moved(0.0, side * (0.5 + 0.55 * F64(watcher.seat - target.seat)))
+  pen.arrow(from, bend, to, 0.075, colors.shirts[watcher.id])
+}
+
+// `scale` is in pixels to a meter, so that a name keeps its size on a small screen.
+pub fn draw_name(pen: Pen, seated: Seated, scale: F64) {
+  pen.layer(() => {
+    pen.context.translate(seat_x(seated.seat) - 0.1, F64(seated.side.sign) * 3.5)
+    pen.context.scale(1.0 / scale, 1.0 / scale)
+    pen.label(seated.rower.name, point(0.0, 0.0), colors.shirts[seated.id], size: 13.0)
+  })
+}
