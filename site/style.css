@@ -52,4 +52,24 @@ main {
   padding: 6px 12px;
 }
 
-#river { display: block; width: 100%; height: 330px }
+.stage {
+  position: relative;
+  min-height: 320px;
+
+  canvas { position: absolute; width: 100%; height: 100%; touch-action: pan-y pinch-zoom }
+  .pointing { cursor: pointer }
+}
+
+.caption {
+  position: absolute;
+  inset: auto 0 5px;
+  width: fit-content;
+  max-width: 96%;
+  margin: 0 auto;
+  padding: 2px 12px;
+  border-radius: 12px;
+  background: #0b1d24d9;
+  font-size: 12px;
+  text-align: center;
+  pointer-events: none;
+}

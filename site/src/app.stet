@@ -1,13 +1,15 @@
+import widgets/toasts
 import widgets/tooltips
 
 import ./crew_list { CrewList }
-import ./river_view { River }
+import ./dock { Dock }
 
 view Page() {
   <main>
     <header class="masthead"><h1>"Who Watches " <em>"Whom"</em></h1></header>
-    <River/>
+    <Dock/>
     <CrewList/>
+    <toasts.ToastList/>
     <tooltips.Tooltips/>
   </main>
 }

@@ -8,6 +8,7 @@ pub var heat = Heat.caterpillar
 pub var lineup = Lineup()
 pub live crew = seat_crew(@heat.crew(), @lineup)
 
-pub fn watch(watcher: Seat, target: Seat) { _ = @lineup.watch(watcher, target) }
+pub fn watch(watcher: Seat, target: Seat) -> ignorable Bool { @lineup.watch(watcher, target) }
+pub fn swap(first: Seat, second: Seat) { @lineup.swap(first, second) }
 pub fn move(from: Seat, to: Seat) { @lineup.move(from, to) }
 pub fn set_rig(rig: Rig) { @lineup.set_rig(rig) }

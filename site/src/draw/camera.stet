@@ -1,9 +1,10 @@
 // Where things on the river fall on the canvas. The river is measured in meters, with x along the
 // course and y to starboard.
-import ../rules/boat { Seat }
+import ../rules/boat { Seat, seats }
 import ./geometry { Point, point }
 
 pub const half_boat = 8.6
+pub const seat_spacing = 1.55
 
 // The camera keeps the middle of the boat, which is at `center`, in the middle of the picture.
 pub data Camera { width: F64, height: F64, center: F64 }
@@ -28,4 +29,12 @@ pub fn Camera.in_view(self, spacing: F64) -> List<Int> {
 }
 
 // How far a seat is from the middle of the boat, toward the bow.
-pub fn seat_x(seat: Seat) -> F64 { (F64(seat) - 3.4) * 1.55 }
+pub fn seat_x(seat: Seat) -> F64 { (F64(seat) - 3.4) * seat_spacing }
+
+// The seat of the boat at the start whose rower, oar or name is at this pixel.
+pub fn Camera.seat_at(self, pixel: Point) -> Seat? {
+  along = (pixel.x - @width / 2.0) / @scale()
+  across = (pixel.y - @height / 2.0) / @scale()
+  if across.abs() > 4.0 { return none }
+  seats.first_where(seat => (seat_x(seat) - along).abs() <= seat_spacing / 2.0)
+}

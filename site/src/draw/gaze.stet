@@ -1,8 +1,9 @@
 // Names and lines of sight, over the boat. The pen measures in meters from the middle of the boat.
 import browser
 
+import ../rules/boat { Seat }
 import ../rules/rower { Seated }
-import ./camera { seat_x }
+import ./camera { seat_spacing, seat_x }
 import ./colors
 import ./geometry { point }
 import ./pen { Pen }
@@ -23,4 +24,15 @@ pub fn draw_name(pen: Pen, seated: Seated, scale: F64) {
     pen.context.scale(1.0 / scale, 1.0 / scale)
     pen.label(seated.rower.name, point(0.0, 0.0), colors.shirts[seated.id], size: 13.0)
   })
+}
+
+// Lights up what a rower can see, and darkens what's behind their back.
+pub fn draw_field_of_view(pen: Pen, seat: Seat) {
+  eye = point(seat_x(seat), 0.0)
+  pen.box(eye.moved(seat_spacing / 2.0, -50.0), 100.0, 100.0, "#06141acc")
+  pen.polygon([eye, eye.moved(-40.0, -22.0), eye.moved(-40.0, 22.0)], "#fff3c426")
+}
+
+pub fn draw_halo(pen: Pen, seat: Seat) {
+  pen.ring(point(seat_x(seat), 0.0), 0.68, 0.07, colors.ink)
 }

@@ -1,10 +1,12 @@
 // Puts the picture of the river together.
 import browser
 
+import ../rules/boat { Seat }
 import ../rules/rower { Seated }
 import ./camera { Camera }
+import ./colors
 import ./gaze
-import ./geometry { point }
+import ./geometry { Point, point }
 import ./pen { Pen }
 import ./pose { Pose }
 import ./scenery
@@ -21,6 +23,27 @@ pub fn draw_start(pen: Pen, crew: [Seated]) {
       if seated.sight is some(sight) { gaze.draw_gaze(pen, seated, crew[sight.target]) }
     }
   })
+}
+
+// A rower who's being dragged. `at` is a pixel of the canvas.
+pub data Carried { from: Seat, at: Point, over: Seat? }
+
+pub fn draw_gesture(pen: Pen, crew: [Seated], picked: Seat?, hovered: Seat?, carried: Carried?) {
+  on_boat(pen, Camera(pen.width, pen.height, 0.0), pose.at_rest, () => {
+    if picked is some(seat) {
+      gaze.draw_field_of_view(pen, seat)
+      gaze.draw_halo(pen, seat)
+    }
+
+    aimed_at = if carried is some(held) { held.over } else { hovered }
+    if aimed_at is some(seat) { gaze.draw_halo(pen, seat) }
+  })
+
+  if carried is some(held) {
+    seated = crew[held.from]
+    pen.oval(held.at.moved(0.0, -26.0), 36.0, 15.0, colors.shirts[seated.id])
+    pen.label(seated.rower.name, held.at.moved(0.0, -26.0), colors.night)
+  }
 }
 
 // Has `draw` measure in meters from the start line.

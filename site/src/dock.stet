@@ -1,0 +1,113 @@
+// The boat before a race. Two clicks give a rower someone to watch, and a drag swaps two seats.
+import browser
+import extra/sortable/dragging
+import widgets/toasts
+
+import ./draw/camera { Camera }
+import ./draw/geometry { Point, point }
+import ./draw/pen
+import ./draw/river { Carried }
+import ./regatta
+import ./rules/boat { Seat, stroke_seat }
+
+fn name_in(seat: Seat) -> Text { regatta.crew[seat].rower.name }
+
+fn seat_under(event: PointerEvent) -> Seat? {
+  Camera(event.width, event.height, 0.0).seat_at(point(event.x, event.y))
+}
+
+// `pointer` is measured from the corner of the window.
+fn carry(from: Seat, pointer: dragging.Point) -> Carried? {
+  box = (try document.query_selector("#river")).get_bounding_client_rect()
+  at = point(pointer.x - box.left, pointer.y - box.top)
+  Carried { from, at, over: Camera(box.width, box.height, 0.0).seat_at(at) }
+}
+
+pub view Dock() {
+  var picked: Seat? = none
+  var hovered: Seat? = none
+  var carried: Carried? = none
+
+  live drag = dragging.drag<Seat>(
+    on.lift: lift(value),
+    on.follow: follow(),
+    on.drop: drop(),
+    on.cancel: @carried = none,
+  )
+
+  // If the lineup is changed from elsewhere, someone else may be in the picked seat.
+  task forget_pick {
+    restart on regatta.lineup
+
+    @picked = none
+  }
+
+  fn lift(seat: Seat) {
+    @picked = none
+    @carried = carry(seat, @drag.pointer)
+
+    // This stops the drop from counting as a click on the canvas.
+    if document.query_selector("#dock")?.as<HTMLElement>() is some(frame) {
+      @drag.capture_in(frame)
+    }
+  }
+
+  fn follow() {
+    if @carried is some(carried) { @carried = carry(carried.from, @drag.pointer) }
+  }
+
+  fn drop() {
+    if @carried.take() is some(held) and held.over is some(seat) { regatta.swap(held.from, seat) }
+  }
+
+  fn choose(clicked: Seat?) {
+    match (@picked, clicked) {
+      (none, some(seat)) if seat == stroke_seat =>
+        toasts.show("{name_in(seat)} has nobody in front to watch, and sets the beat.")
+      (none, _) => @picked = clicked
+      (some(watcher), some(target)) if watcher != target => {
+        @picked = none
+        if not regatta.watch(watcher, target) {
+          toasts.show("{name_in(target)} sits behind {name_in(watcher)}'s back.", kind: :warning)
+        }
+      }
+      else => @picked = none
+    }
+  }
+
+  fn animate(canvas: HTMLCanvasElement) {
+    loop {
+      if pen.fresh(canvas) is some(fresh) {
+        river.draw_start(fresh, regatta.crew)
+        river.draw_gesture(fresh, regatta.crew, @picked, @hovered, @carried)
+      }
+
+      _ = await Window.next_frame()
+    }
+  }
+
+  <div id="dock" class="panel stage">
+    <canvas
+      id="river"
+      class.pointing={@hovered is not none}
+      role="img"
+      aria-label="The boat at the start, with an arrow from each rower to the one they watch"
+      on.mount={await animate(element)}
+      on.click={choose(seat_under(event))}
+      on.pointerdown={
+        if seat_under(event) is some(seat) { @drag.begin(seat, event.handle, on_handle: true) }
+      }
+      on.mousemove={@hovered = seat_under(event)}
+      on.pointerleave={@hovered = none}
+    ></canvas>
+    <p class="caption" role="status">
+      if @carried is some(carried) {
+        "Drop {name_in(carried.from)} on another seat to swap."
+      } else if @picked is some(seat) {
+        "Whom should {name_in(seat)} watch? Pick someone in the light."
+      } else {
+        "Pick a rower, then whom they watch. Drag one to swap seats."
+      }
+    </p>
+  </div>
+}

@@ -1,0 +1,87 @@
+import test_tabs { BrowserTab, css, open_tab, wait }
+
+import ./draw/colors
+import ./helpers { beside_seat, color_at, names, shirt_in }
+
+with test_tabs
+
+test "the boat has eight rowers, whose blades alternate from port" {
+  tab = open_tab("/")
+  wait(50ms)
+  for seat in 0..8 {
+    expect shirt_in(tab, seat) == colors.shirts[seat]
+    (across, blade) = if seat % 2 == 0 { (-2.75, "#ff7a70") } else { (2.75, "#5fe0a0") }
+    expect color_at(tab, "#river", beside_seat(tab, seat, along: -0.14, across: across)) == blade
+  }
+}
+
+fn point_at(tab: BrowserTab, seat: Int) {
+  (x, y) = beside_seat(tab, seat)
+  tab.point_at(css("#river"), x, y)
+}
+
+fn click_seat(tab: BrowserTab, seat: Int) {
+  point_at(tab, seat)
+  tab.pointer_down()
+  tab.pointer_up()
+}
+
+fn is_idle(tab: BrowserTab) -> Bool { tab.has_text(css(".caption"), "Pick a rower") }
+
+test "two clicks tell a rower whom to watch" {
+  tab = open_tab("/")
+  click_seat(tab, 5)
+  expect tab.has_text(css(".caption"), "Whom should Finn watch?")
+  click_seat(tab, 1)
+  expect tab.value("Finn watches") == "1" and is_idle(tab)
+}
+
+test "nobody can be told to watch someone behind their back" {
+  tab = open_tab("/")
+  click_seat(tab, 3)
+  click_seat(tab, 4)
+  expect tab.is_visible("Esme sits behind Dev's back.") and tab.value("Dev watches") == "2"
+  click_seat(tab, 0)
+  expect tab.is_visible("Ada has nobody in front to watch, and sets the beat.") and is_idle(tab)
+}
+
+test "a pick is dropped by a second click, or by a change in the list" {
+  tab = open_tab("/")
+  click_seat(tab, 3)
+  click_seat(tab, 3)
+  expect is_idle(tab)
+  click_seat(tab, 3)
+  tab.type("Rig", "German")
+  expect is_idle(tab)
+}
+
+test "a drag swaps two rowers, and isn't also a click" {
+  tab = open_tab("/")
+  point_at(tab, 1)
+  tab.pointer_down()
+  point_at(tab, 6)
+  expect tab.is_visible("Drop Ben on another seat to swap.")
+  tab.pointer_up()
+  expect names(tab) == "Ada Gus Cleo Dev Esme Finn Ben Hana" and is_idle(tab)
+}
+
+test "a rower who's dropped on the bank goes back to their seat" {
+  tab = open_tab("/")
+  point_at(tab, 1)
+  tab.pointer_down()
+  point_at(tab, 6)
+  tab.point_at(css("#river"), 5.0, 5.0)
+  tab.pointer_up()
+  expect names(tab) == "Ada Ben Cleo Dev Esme Finn Gus Hana" and is_idle(tab)
+}
+
+test "a finger swaps rowers too, unless it's interrupted" {
+  tab = open_tab("/")
+  (from, to) = (beside_seat(tab, 0), beside_seat(tab, 2))
+  for is_interrupted in [false, true] {
+    tab.finger_down(css("#river"), from.0, from.1)
+    tab.finger_move(css("#river"), to.0, to.1)
+    if is_interrupted { tab.cancel_touch() } else { tab.finger_up() }
+    expect names(tab) == "Cleo Ben Ada Dev Esme Finn Gus Hana" and is_idle(tab)
+  }
+}
