@@ -52,6 +52,8 @@ main {
   padding: 6px 12px;
 }
 
+.scrubber { flex: 1; width: 80px }
+
 .stage {
   position: relative;
   min-height: 320px;

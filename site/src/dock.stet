@@ -8,7 +8,7 @@ import ./draw/geometry { Point, point }
 import ./draw/pen
 import ./draw/river { Carried }
 import ./regatta
-import ./rules/boat { Seat, stroke_seat }
+import ./rules/boat { Seat, can_see, stroke_seat }
 
 fn name_in(seat: Seat) -> Text { regatta.crew[seat].rower.name }
 
@@ -67,7 +67,9 @@ pub view Dock() {
       (none, _) => @picked = clicked
       (some(watcher), some(target)) if watcher != target => {
         @picked = none
-        if not regatta.watch(watcher, target) {
+        if can_see(watcher, target) {
+          regatta.watch(watcher, target)
+        } else {
           toasts.show("{name_in(target)} sits behind {name_in(watcher)}'s back.", kind: :warning)
         }
       }

@@ -1,5 +1,7 @@
 import ../rules/boat { Side }
+import ../rules/heats { Medal }
 
+pub const clash = "#ff5470"
 pub const ink = "#eef4f2"
 pub const night = "#0b1d24"
 
@@ -12,4 +14,10 @@ pub const shirts: List<Literal> = [
 pub table of_side(side: Side) -> Literal {
   :port      => "#ff7a70"
   :starboard => "#5fe0a0"
+}
+
+pub table of_medal(medal: Medal) -> Literal {
+  :gold   => "#ffd45e"
+  :silver => "#d3dee4"
+  :bronze => "#e09a66"
 }

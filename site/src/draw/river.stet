@@ -2,6 +2,8 @@
 import browser
 
 import ../rules/boat { Seat }
+import ../rules/heats { Heat }
+import ../rules/race { Race }
 import ../rules/rower { Seated }
 import ./camera { Camera }
 import ./colors
@@ -9,8 +11,10 @@ import ./gaze
 import ./geometry { Point, point }
 import ./pen { Pen }
 import ./pose { Pose }
+import ./rivals
 import ./scenery
 import ./shell
+import ./splashes
 
 pub fn draw_start(pen: Pen, crew: [Seated]) {
   camera = Camera(pen.width, pen.height, 0.0)
@@ -22,6 +26,23 @@ pub fn draw_start(pen: Pen, crew: [Seated]) {
       gaze.draw_name(pen, seated, camera.scale())
       if seated.sight is some(sight) { gaze.draw_gaze(pen, seated, crew[sight.target]) }
     }
+  })
+}
+
+pub fn draw_race(pen: Pen, race: Race, heat: Heat, time: F64) {
+  lie = pose.pose_at(race, time)
+  camera = Camera(pen.width, pen.height, lie.distance)
+  scenery.draw_water(pen)
+  on_river(pen, camera, () => {
+    splashes.draw_puddles(pen, race, time)
+    scenery.draw_course(pen, camera)
+  })
+
+  rivals.draw_rivals(pen, camera, heat, time)
+  on_boat(pen, camera, lie, () => {
+    shell.draw_shell(pen, race.crew, lie)
+    splashes.draw_clashes(pen, race, lie, time)
+    for seated in race.crew { gaze.draw_name(pen, seated, camera.scale()) }
   })
 }
 

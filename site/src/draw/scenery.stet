@@ -24,7 +24,7 @@ pub fn draw_course(pen: Pen, camera: Camera) {
   for index in camera.in_view(0.3) { draw_ripple(pen, index) }
   for index in camera.in_view(5.0) {
     for side in [-1.0, 1.0] {
-      pen.disc(point(F64(index) * 5.0, side * 4.0), 0.11, "#ffb347")
+      pen.disc(point(F64(index) * 5.0, side * 4.3), 0.09, "#ffb347")
     }
   }
 

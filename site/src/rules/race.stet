@@ -9,10 +9,12 @@ import ./stroke { Clash, Stroke }
 import ./timing { Catch, Motion, Upset, next_catch }
 
 pub const course_meters = 250
+pub const first_catch = 600
+
+// A rower whose mind has wandered catches this many milliseconds late.
 pub const daydream = 160
 
 const course = course_meters * 1000
-const first_catch = 600
 const largest_wobble = 12
 
 // Wash that rolls the boat on one stroke, by tenths of a degree.

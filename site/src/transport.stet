@@ -1,0 +1,34 @@
+// The controls that play, pause and wind the race.
+import icons { Icon }
+
+import ./playback { Speed }
+import ./words
+
+pub view Transport(finish: Int) {
+  live time = playback.clock.to_int_clamped()
+
+  <button
+    class="icon ghost"
+    aria-label={if playback.is_playing { "Pause" } else { "Play" }}
+    on.click={playback.play_or_pause()}
+  >
+    <Icon name={if playback.is_playing { icons.pause } else { icons.play }}/>
+  </button>
+  <input
+    type="range"
+    class="scrubber"
+    aria-label="Race time"
+    aria-valuetext={words.seconds(@time)}
+    min="0"
+    max={finish}
+    value={@time}
+    on.input={playback.seek(F64(value))}
+  />
+  <div class="segmented" role="group" aria-label="Speed">
+    for speed in Speed.all {
+      <button aria-pressed={playback.speed == speed} on.click={playback.set_speed(speed)}>
+        {speed.label}
+      </button>
+    }
+  </div>
+}
