@@ -11,6 +11,7 @@
   --line: #24434d;
   --soft: #9db6bc;
   --late: #ffb347;
+  --clash: #ff7d92;
   /* A row of the crew list lines up with its lane in the chart. */
   --lane: 40px;
 }

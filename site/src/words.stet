@@ -1,4 +1,7 @@
 // How figures are written.
+import ./rules/heats { Heat, Medal }
+import ./rules/race { Race }
+import ./rules/stroke { Clash }
 
 // This rounds down, so a time that wins never looks the same as the time that it beat.
 pub fn seconds(ms: Int) -> Text { "{ms / 1000}.{(ms % 1000 / 10).zero_pad(2)} s" }
@@ -10,3 +13,25 @@ pub fn signed(number: Int) -> Text {
 }
 
 expect signed(-4) == "−4" and signed(12) == "+12"
+
+// `spread` is the time from the first blade in to the last.
+pub table togetherness(spread: Int) -> Str {
+  0..=119   => "Locked together"
+  120..=259 => "Rippling"
+  else      => "Chaos"
+}
+
+pub fn pair(race: Race, clash: Clash) -> Text {
+  "{race.crew[clash.later].rower.name} and {race.crew[clash.earlier].rower.name}"
+}
+
+// How far a time is from the next medal up.
+pub fn shortfall(heat: Heat, time: Int) -> Text {
+  missed = Medal.all.last_where(medal => time >= heat.time_to_beat(medal))
+    else return "You won {heat.title}"
+  "{seconds(time - heat.time_to_beat(missed))} behind {missed.name}"
+}
+
+expect shortfall(:caterpillar, 50_000) == "0.30 s behind gold"
+expect shortfall(:caterpillar, 51_000) == "0.70 s behind silver"
+expect shortfall(:caterpillar, 49_000) == "You won The Caterpillar"

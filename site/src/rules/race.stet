@@ -75,3 +75,8 @@ pub fn Race.incidents(self) -> List<Incident> {
 pub fn Race.average_spread(self) -> Int { @strokes.sum(it => it.spread()) / @strokes.size }
 pub fn Race.worst_roll(self) -> Int { @strokes.map(it => it.hull.roll.abs()).max() else 0 }
 pub fn Race.worst_drift(self) -> Int { @strokes.map(it => it.hull.drift.abs()).max() else 0 }
+
+// The latest stroke whose beat has come, or else the first.
+pub fn Race.stroke_at(self, time: Int) -> Int {
+  @strokes.find_last_where(it => it.beat() <= time) else 0
+}

@@ -1,0 +1,45 @@
+import test_tabs { css, open_tab }
+
+with test_tabs
+
+test "the briefing has the times to beat, and a hint for whoever asks" {
+  tab = open_tab("/")
+  expect tab.texts(css("dd")) == ["49.70 s", "50.30 s", "52.00 s"]
+  expect tab.count(css(".hint")) == 0
+  tab.click("Hint")
+  expect tab.has_text(css(".hint"), "let quick ones relay the beat")
+}
+
+// The crew's catches in these strokes run from 8 to 100 ms late, from 7 to 146, and from -1 to 309.
+test "the commentary follows the novices into chaos" {
+  tab = open_tab("/")
+  tab.click("Start the race")
+  for (time, verdict, spread) in [
+    ("2400", "Locked together", "92 ms"), ("4200", "Rippling", "139 ms"),
+    ("11200", "Chaos", "310 ms"),
+  ] {
+    tab.type("Race time", time)
+    expect tab.texts(css(".coach h2")) == [verdict] and tab.texts(css("dd"))[0] == spread
+  }
+
+  tab.type("Race time", "4200")
+  expect tab.texts(css(".calls li")) == ["Stroke 3: Cleo and Ada clash."]
+  expect tab.texts(css("dd"))[2] == "1"
+}
+
+test "the result has the race's figures, and stays up through a replay" {
+  tab = open_tab("/")
+  tab.click("Start the race")
+  tab.click("Skip to the finish")
+  tab.type("Race time", "1000")
+  expect tab.texts(css(".coach hgroup")) == ["13.96 s behind bronze No medal, in 65.96 s"]
+  expect tab.texts(css("dd")) == ["415 ms", "8.2°", "91 cm", "24"]
+  tab.click("Change the lineup")
+  expect tab.is_visible("Start the race")
+}
+
+test "a double click on Start only starts the race" {
+  tab = open_tab("/")
+  tab.double_click("Start the race")
+  expect tab.is_visible("Skip to the finish") and tab.is_visible("Pause")
+}
