@@ -54,6 +54,8 @@ main {
 }
 
 .scrubber { flex: 1; width: 80px }
+.legend { display: flex; gap: 10px; margin: 0; font-size: 12px }
+#chart { display: block; width: 100%; height: calc(26px + 8 * var(--lane)) }
 
 .stage {
   position: relative;

@@ -6,7 +6,7 @@ import ./course { Course }
 import ./crew_list { CrewList }
 import ./dock { Dock }
 import ./playback
-import ./transport { Transport }
+import ./replay { Replay }
 
 view Page() {
   <main>
@@ -15,7 +15,7 @@ view Page() {
     if playback.shown is some(race) { <Course race={race}/> } else { <Dock/> }
     <CrewList/>
     if playback.shown is some(race) {
-      <div class="panel toolbar"><Transport finish={race.time}/></div>
+      <Replay race={race}/>
     }
     <toasts.ToastList/>
     <tooltips.Tooltips/>

@@ -13,7 +13,7 @@ hgroup p {
   font-size: 12px;
 }
 
-h2 { display: flex; align-items: center; gap: 8px; margin: 0; font-size: 30px; line-height: 1.15 }
+h2 { display: flex; align-items: center; gap: 8px; margin: 0; font: 600 30px / 1.15 var(--font-heading) }
 dl { display: flex; flex-wrap: wrap; gap: 6px 26px; margin: 0 }
 dl div { display: block }
 dt { color: var(--soft); font-size: 12px }

@@ -2,6 +2,12 @@ import ../rules/boat { Side }
 import ../rules/heats { Medal }
 
 pub const clash = "#ff5470"
+pub const late = "#ffb347"
+pub const late_area = "#a87a3c"
+pub const early = "#62b8ff"
+pub const early_area = "#3f7db0"
+pub const rule = "#2c4d58"
+pub const soft = "#b4c9ce"
 pub const ink = "#eef4f2"
 pub const night = "#0b1d24"
 

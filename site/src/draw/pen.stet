@@ -34,6 +34,15 @@ pub fn Pen.layer(self, draw: fn()) {
   @context.restore()
 }
 
+pub fn Pen.clipped(self, corner: Point, width: F64, height: F64, draw: fn()) {
+  @layer(() => {
+    @context.begin_path()
+    @context.rect(corner.x, corner.y, width, height)
+    @context.clip()
+    draw()
+  })
+}
+
 pub fn Pen.box(self, corner: Point, width: F64, height: F64, color: Str) {
   @context.fill_style = color
   @context.fill_rect(corner.x, corner.y, width, height)

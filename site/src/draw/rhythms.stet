@@ -1,0 +1,89 @@
+// The replay's chart, which stacks the eight stroke rhythms.
+import ../rules/race { Race }
+import ../rules/rower { Seated }
+import ../rules/trace { Spot }
+import ./colors
+import ./geometry { Point, point }
+import ./lanes
+import ./pen { Pen }
+import ./pose { oar_at }
+import ./splashes { draw_burst }
+import ./timeline { Timeline, swing }
+
+// Nothing is drawn after `known_until`, so that a race doesn't give away its ending.
+pub fn draw(pen: Pen, race: Race, line: Timeline, clock: F64, known_until: F64) {
+  known = race.stroke_at(known_until.to_int_clamped()) + 1
+  lanes.draw(pen, race.crew)
+  pen.clipped(point(lanes.left, 0.0), pen.width, pen.height, () => {
+    draw_beats(pen, race, line)
+    for seated in race.crew {
+      match line.scope {
+        :whole => draw_lateness(pen, race, line, seated, known)
+        :close => {
+          draw_swing(pen, race, line, seated, known_until)
+          draw_catches(pen, race, line, seated, known)
+        }
+      }
+    }
+
+    draw_clashes(pen, race, line, known)
+    now = line.x_of(clock)
+    pen.line([point(now, lanes.top), point(now, pen.height)], 1.0, "#eef4f290")
+  })
+}
+
+fn draw_beats(pen: Pen, race: Race, line: Timeline) {
+  for index, stroke in race.strokes {
+    (x, number) = (line.x_of(F64(stroke.beat())), index + 1)
+    match line.scope {
+      :whole => if number % 5 == 0 { lanes.draw_rule(pen, x, "{number}") }
+      :close => lanes.draw_rule(pen, x, "stroke {number}")
+    }
+  }
+}
+
+fn draw_lateness(pen: Pen, race: Race, line: Timeline, seated: Seated, known: Int) {
+  y = lanes.middle(seated.seat)
+  ridge = List.filled_by(known, stroke => line.place(race, Spot { stroke, seat: seated.seat }))
+  area = ridge + [point(ridge[known - 1].x, y), point(ridge[0].x, y)]
+  pen.clipped(point(0.0, 0.0), pen.width, y, () => pen.polygon(area, colors.late_area))
+  pen.clipped(point(0.0, y), pen.width, pen.height, () => pen.polygon(area, colors.early_area))
+  pen.line(ridge, 1.5, colors.soft)
+}
+
+// The oar's own path, which is bold while the blade is in the water.
+fn draw_swing(pen: Pen, race: Race, line: Timeline, seated: Seated, known_until: F64) {
+  var run = List<Point>(), was_buried = false, time = max(line.start, 0.0)
+  end = min(line.time_at(pen.width), known_until)
+  while time <= end {
+    oar = oar_at(race, seated.seat, time)
+    here = point(line.x_of(time), lanes.middle(seated.seat) - swing * oar.reach)
+    run.push(here)
+    time += 25.0
+    if oar.is_buried != was_buried or time > end {
+      pen.line(run, if was_buried { 3.0 } else { 1.0 }, colors.shirts[seated.id])
+      run = [here]
+      was_buried = oar.is_buried
+    }
+  }
+}
+
+// Each catch is tied to its beat by a bar, which is as long as its error.
+fn draw_catches(pen: Pen, race: Race, line: Timeline, seated: Seated, known: Int) {
+  for stroke in 0..known {
+    caught = line.place(race, Spot { stroke, seat: seated.seat })
+    beat = point(line.x_of(F64(race.strokes[stroke].beat())), caught.y)
+    pen.line([beat, caught], 4.0, if caught.x > beat.x { colors.late } else { colors.early })
+    pen.disc(caught, 3.0, colors.ink)
+  }
+}
+
+fn draw_clashes(pen: Pen, race: Race, line: Timeline, known: Int) {
+  for stroke in 0..known {
+    for clash in race.strokes[stroke].clashes(race.rig) {
+      later = line.place(race, Spot { stroke, seat: clash.later })
+      pen.line([line.place(race, Spot { stroke, seat: clash.earlier }), later], 1.0, "#ff547060")
+      draw_burst(pen, later, 6.0, colors.clash)
+    }
+  }
+}

@@ -1,0 +1,58 @@
+// The chart of the crew's rhythms, with the controls that play it.
+import browser
+
+import ./draw/colors
+import ./draw/pen
+import ./draw/rhythms
+import ./draw/timeline { Scope, Timeline }
+import ./playback
+import ./rules/race { Race }
+import ./transport { Transport }
+
+var scope = Scope.whole
+
+fn draw(canvas: HTMLCanvasElement) {
+  race = playback.shown else return
+  fresh = pen.fresh(canvas) else return
+  line = Timeline(@scope, race, playback.clock, fresh.width)
+
+  // The last stroke's stragglers may catch after the bow has crossed the line.
+  known_until = if playback.has_finished { F64(race.time) + 1500.0 } else { playback.clock }
+  rhythms.draw(fresh, race, line, playback.clock, known_until)
+}
+
+fn animate(canvas: HTMLCanvasElement) {
+  loop {
+    draw(canvas)
+    _ = await Window.next_frame()
+  }
+}
+
+fn click(race: Race, event: PointerEvent) {
+  playback.seek(Timeline(@scope, race, playback.clock, event.width).time_at(event.x))
+}
+
+pub view Replay(race: Race) {
+  <section class="panel" aria-label="Replay">
+    <header class="toolbar">
+      <Transport finish={race.time}/>
+      <p class="legend">
+        <span style.color={colors.late}>"▲ late"</span>
+        <span style.color={colors.early}>"▼ early"</span>
+        <span style.color={colors.clash}>"✸ clash"</span>
+      </p>
+      <div class="segmented" role="group" aria-label="Zoom">
+        for choice in Scope.all {
+          <button aria-pressed={@scope == choice} on.click={@scope = choice}>{choice.label}</button>
+        }
+      </div>
+    </header>
+    <canvas
+      id="chart"
+      role="img"
+      aria-label="The eight stroke rhythms, stacked from Stroke to Bow"
+      on.mount={await animate(element)}
+      on.click={click(race, event)}
+    ></canvas>
+  </section>
+}

@@ -1,0 +1,60 @@
+import test_tabs { BrowserTab, css, open_tab, wait }
+
+import ./helpers { color_at }
+import ./rules/heats { Heat }
+import ./rules/lineup { Lineup }
+
+with test_tabs
+
+const novices = Heat.caterpillar.row(Lineup())
+
+fn finished() -> BrowserTab {
+  tab = open_tab("/")
+  tab.click("Start the race")
+  tab.click("Skip to the finish")
+  wait(50ms)
+  tab
+}
+
+fn plot_width(tab: BrowserTab) -> F64 { tab.bounding_box(css("#chart")).width - 90.0 }
+
+// The pixel of the whole race that's `rise` above the middle of a lane.
+fn pixel(tab: BrowserTab, stroke: Int, seat: Int, rise: F64) -> (F64, F64) {
+  share = F64(novices.strokes[stroke].beat()) / F64(novices.time)
+  (72.0 + share * plot_width(tab), 46.0 + 40.0 * F64(seat) - rise)
+}
+
+fn click_chart(tab: BrowserTab, place: (F64, F64)) {
+  tab.point_at(css("#chart"), place.0, place.1)
+  tab.pointer_down()
+  tab.pointer_up()
+}
+
+// Ben is 248 ms late in the 19th stroke, and Dev is 122 ms early in the next.
+test "a late catch rises from its lane, and an early one dips" {
+  tab = finished()
+  expect color_at(tab, "#chart", pixel(tab, 18, 1, 10.0)) == colors.late_area
+  expect color_at(tab, "#chart", pixel(tab, 19, 3, -4.0)) == colors.early_area
+}
+
+test "a race's chart doesn't run ahead of the boat" {
+  tab = open_tab("/")
+  tab.click("Start the race")
+  wait(50ms)
+  expect color_at(tab, "#chart", pixel(tab, 18, 1, 10.0)) != colors.late_area
+}
+
+test "a click winds the race to that moment, and the close-up shows how late each catch was" {
+  tab = finished()
+  click_chart(tab, pixel(tab, 18, 0, 32.0))
+  tab.click("Close-up")
+  wait(50ms)
+  clock = tab.value("Race time").to_int() else panic("it's a number")
+  beat = novices.strokes[18].beat()
+  expect (clock - beat).abs() < 120
+
+  for (ms, color) in [(120, colors.late), (248, colors.ink)] {
+    x = 72.0 + plot_width(tab) * (0.85 + F64(beat + ms - clock) / 7000.0)
+    expect color_at(tab, "#chart", (x, 73.0)) == color
+  }
+}
