@@ -3,6 +3,7 @@ import icons { Icon }
 
 import ./briefings
 import ./draw/colors
+import ./inquiry { Inquiry }
 import ./playback
 import ./regatta
 import ./rules/heats { Heat, Medal }
@@ -55,7 +56,7 @@ view Hint() {
 
 view Commentary(race: Race) {
   live number = race.stroke_at(playback.clock.to_int_clamped())
-  live incidents = race.incidents()
+  live so_far = playback.incidents.filter(it => it.stroke <= @number)
 
   stroke = race.strokes[@number]
 
@@ -66,10 +67,10 @@ view Commentary(race: Race) {
   <dl>
     <Figure label="First to last blade" amount="{stroke.spread()} ms"/>
     <Figure label="Speed" amount="{(F64(stroke.hull.speed) / 1000.0).to_fixed(1)} m/s"/>
-    <Figure label="Clashes" amount="{@incidents.count(it => it.stroke <= @number)}"/>
+    <Figure label="Clashes" amount="{@so_far.size}"/>
   </dl>
   <ul class="calls">
-    for i, incident in @incidents.filter(it => it.stroke <= @number).reversed() key i {
+    for i, incident in @so_far.reversed() key i {
       if i >= 4 { continue }
       <li>"Stroke {incident.stroke + 1}: {words.pair(race, incident.clash)} clash."</li>
     }
@@ -101,8 +102,19 @@ view Outcome(race: Race) {
     <Figure label="Off course" amount="{race.worst_drift() / 10} cm"/>
     <Figure label="Clashes" amount="{race.incidents().size}"/>
   </dl>
+  if playback.traced is some(trace) {
+    <Inquiry race={race} trace={trace}/>
+  } else {
+    <p>"That was a clean row, and no two oars touched."</p>
+    if medal != :gold {
+      <p>"The time that's left is in the spread, the roll and the steering."</p>
+    }
+  }
   <footer>
     <button class="primary" on.click={playback.stop()}>"Change the lineup"</button>
+    if playback.traced is not none {
+      <button on.click={playback.replay_trace()}>"Watch it spread"</button>
+    }
   </footer>
 }
 

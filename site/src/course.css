@@ -1,17 +1,22 @@
 .readout {
   position: absolute;
-  top: 6px;
+  top: 8px;
   left: 8px;
   display: flex;
   align-items: center;
-  gap: 12px;
+  flex-direction: column;
   margin: 0;
-  padding: 2px 12px;
+  padding: 4px 8px;
   border-radius: 10px;
   background: #0b1d24d9;
+  text-align: center;
   font-variant-numeric: tabular-nums;
 
   b { min-width: 4.2em; font-size: 16px }
 }
 
 .distance { min-width: 3.3em; color: var(--soft) }
+
+@media (width < 1180px) {
+  .readout { flex-direction: row; gap: 8px; top: 4px; padding-block: 0 }
+}

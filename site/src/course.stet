@@ -13,7 +13,7 @@ import ./words
 fn animate(canvas: HTMLCanvasElement) {
   loop {
     if playback.shown is some(race) and pen.fresh(canvas) is some(fresh) {
-      river.draw_race(fresh, race, regatta.heat, playback.clock)
+      river.draw_race(fresh, race, regatta.heat, playback.clock, playback.traced)
     }
 
     _ = await Window.next_frame()

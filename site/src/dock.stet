@@ -89,19 +89,23 @@ pub view Dock() {
   }
 
   <div id="dock" class="panel stage">
-    <canvas
-      id="river"
-      class.pointing={@hovered is not none}
+    <div
       role="img"
       aria-label="The boat at the start, with an arrow from each rower to the one they watch"
-      on.mount={await animate(element)}
-      on.click={choose(seat_under(event))}
-      on.pointerdown={
-        if seat_under(event) is some(seat) { @drag.begin(seat, event.handle, on_handle: true) }
-      }
-      on.mousemove={@hovered = seat_under(event)}
-      on.pointerleave={@hovered = none}
-    ></canvas>
+    >
+      <canvas
+        id="river"
+        class.pointing={@hovered is not none}
+        role="presentation"
+        on.mount={await animate(element)}
+        on.click={choose(seat_under(event))}
+        on.pointerdown={
+          if seat_under(event) is some(seat) { @drag.begin(seat, event.handle, on_handle: true) }
+        }
+        on.mousemove={@hovered = seat_under(event)}
+        on.pointerleave={@hovered = none}
+      ></canvas>
+    </div>
     <p class="caption" role="status">
       if @carried is some(carried) {
         "Drop {name_in(carried.from)} on another seat to swap."

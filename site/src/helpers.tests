@@ -1,4 +1,4 @@
-import test_tabs { BrowserTab, css }
+import test_tabs { BrowserTab, css, open_tab, wait }
 
 pub fn color_at(tab: BrowserTab, canvas: Str, place: (F64, F64)) -> Text {
   color = tab.color_at(css(canvas), place.0, place.1)
@@ -17,3 +17,12 @@ pub fn shirt_in(tab: BrowserTab, seat: Int) -> Text {
 }
 
 pub fn names(tab: BrowserTab) -> Text { tab.texts(css(".who b")).join(" ") }
+
+// The first heat, rowed with no coaching.
+pub fn finished() -> BrowserTab {
+  tab = open_tab("/")
+  tab.click("Start the race")
+  tab.click("Skip to the finish")
+  wait(50ms)
+  tab
+}

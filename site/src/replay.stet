@@ -2,6 +2,7 @@
 import browser
 
 import ./draw/colors
+import ./draw/geometry { point }
 import ./draw/pen
 import ./draw/rhythms
 import ./draw/timeline { Scope, Timeline }
@@ -19,6 +20,7 @@ fn draw(canvas: HTMLCanvasElement) {
   // The last stroke's stragglers may catch after the bow has crossed the line.
   known_until = if playback.has_finished { F64(race.time) + 1500.0 } else { playback.clock }
   rhythms.draw(fresh, race, line, playback.clock, known_until)
+  if playback.traced is some(trace) { rhythms.draw_trace(fresh, race, line, trace) }
 }
 
 fn animate(canvas: HTMLCanvasElement) {
@@ -29,7 +31,12 @@ fn animate(canvas: HTMLCanvasElement) {
 }
 
 fn click(race: Race, event: PointerEvent) {
-  playback.seek(Timeline(@scope, race, playback.clock, event.width).time_at(event.x))
+  line = Timeline(@scope, race, playback.clock, event.width)
+  if playback.has_finished and line.clash_at(race, point(event.x, event.y)) is some(index) {
+    playback.show_clash(index)
+  } else {
+    playback.seek(line.time_at(event.x))
+  }
 }
 
 pub view Replay(race: Race) {
@@ -47,12 +54,13 @@ pub view Replay(race: Race) {
         }
       </div>
     </header>
-    <canvas
-      id="chart"
-      role="img"
-      aria-label="The eight stroke rhythms, stacked from Stroke to Bow"
-      on.mount={await animate(element)}
-      on.click={click(race, event)}
-    ></canvas>
+    <div role="img" aria-label="The eight stroke rhythms, stacked from Stroke to Bow">
+      <canvas
+        id="chart"
+        role="presentation"
+        on.mount={await animate(element)}
+        on.click={click(race, event)}
+      ></canvas>
+    </div>
   </section>
 }

@@ -1,20 +1,12 @@
 import test_tabs { BrowserTab, css, open_tab, wait }
 
-import ./helpers { color_at }
+import ./helpers { color_at, finished }
 import ./rules/heats { Heat }
 import ./rules/lineup { Lineup }
 
 with test_tabs
 
 const novices = Heat.caterpillar.row(Lineup())
-
-fn finished() -> BrowserTab {
-  tab = open_tab("/")
-  tab.click("Start the race")
-  tab.click("Skip to the finish")
-  wait(50ms)
-  tab
-}
 
 fn plot_width(tab: BrowserTab) -> F64 { tab.bounding_box(css("#chart")).width - 90.0 }
 
@@ -57,4 +49,16 @@ test "a click winds the race to that moment, and the close-up shows how late eac
     x = 72.0 + plot_width(tab) * (0.85 + F64(beat + ms - clock) / 7000.0)
     expect color_at(tab, "#chart", (x, 73.0)) == color
   }
+}
+
+test "a click on a clash's mark traces it, and rings its first late catch" {
+  tab = finished()
+
+  // Finn is 270 ms late in the 7th stroke, and Ben is 82 ms late in the 3rd.
+  click_chart(tab, pixel(tab, 6, 5, 19.0))
+  wait(50ms)
+  expect tab.is_visible("Finn and Dev clash in stroke 7")
+  expect color_at(tab, "#chart", pixel(tab, 6, 5, 19.0)) == colors.clash
+  expect color_at(tab, "#chart", pixel(tab, 2, 1, 8.0)) == colors.ink
+  expect color_at(tab, "#chart", pixel(tab, 1, 1, 6.0)) == colors.late
 }

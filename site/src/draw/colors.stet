@@ -3,9 +3,9 @@ import ../rules/heats { Medal }
 
 pub const clash = "#ff5470"
 pub const late = "#ffb347"
-pub const late_area = "#a87a3c"
+pub const late_area = "#85663a"
 pub const early = "#62b8ff"
-pub const early_area = "#3f7db0"
+pub const early_area = "#356b98"
 pub const rule = "#2c4d58"
 pub const soft = "#b4c9ce"
 pub const ink = "#eef4f2"

@@ -1,7 +1,7 @@
 // The replay's chart, which stacks the eight stroke rhythms.
 import ../rules/race { Race }
 import ../rules/rower { Seated }
-import ../rules/trace { Spot }
+import ../rules/trace { Fault, Spot, Trace }
 import ./colors
 import ./geometry { Point, point }
 import ./lanes
@@ -86,4 +86,33 @@ fn draw_clashes(pen: Pen, race: Race, line: Timeline, known: Int) {
       draw_burst(pen, later, 6.0, colors.clash)
     }
   }
+}
+
+// Draws the error's path from its first catch to the clash.
+pub fn draw_trace(pen: Pen, race: Race, line: Timeline, trace: Trace) {
+  path = trace.path.map(spot => line.place(race, spot))
+  origin = line.place(race, trace.origin())
+  (stroke, clash) = (trace.incident.stroke, trace.incident.clash)
+  oars = [clash.earlier, clash.later].map(seat => line.place(race, Spot { stroke, seat }))
+
+  pen.clipped(point(lanes.left, 0.0), pen.width, pen.height, () => {
+    pen.line(oars, 2.0, colors.clash)
+    pen.line(path, 6.0, colors.night)
+    pen.line(path, 2.5, colors.ink)
+    for step in path { pen.disc(step, 4.0, colors.ink) }
+    for oar in oars { draw_burst(pen, oar, 10.0, colors.clash) }
+    draw_origin(pen, origin, trace.fault)
+  })
+}
+
+// The trace runs down and to the right, so the tag goes above it.
+fn draw_origin(pen: Pen, origin: Point, fault: Fault) {
+  if origin.x > pen.width { return }
+  color = if fault == :late { colors.late } else { colors.early }
+  tag = point(min(origin.x + 46.0, pen.width - 62.0), max(origin.y - 25.0, 10.0))
+  pen.line([origin, tag], 1.5, color)
+  pen.disc(origin, 5.0, color)
+  pen.ring(origin, 9.0, 2.0, color)
+  pen.line([tag.moved(-48.0, 0.0), tag.moved(48.0, 0.0)], 18.0, color)
+  pen.label("first {fault.name} catch", tag, colors.night, size: 11.0)
 }

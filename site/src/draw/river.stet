@@ -5,6 +5,7 @@ import ../rules/boat { Seat }
 import ../rules/heats { Heat }
 import ../rules/race { Race }
 import ../rules/rower { Seated }
+import ../rules/trace { Trace }
 import ./camera { Camera }
 import ./colors
 import ./gaze
@@ -29,7 +30,7 @@ pub fn draw_start(pen: Pen, crew: [Seated]) {
   })
 }
 
-pub fn draw_race(pen: Pen, race: Race, heat: Heat, time: F64) {
+pub fn draw_race(pen: Pen, race: Race, heat: Heat, time: F64, trace: Trace?) {
   lie = pose.pose_at(race, time)
   camera = Camera(pen.width, pen.height, lie.distance)
   scenery.draw_water(pen)
@@ -41,9 +42,21 @@ pub fn draw_race(pen: Pen, race: Race, heat: Heat, time: F64) {
   rivals.draw_rivals(pen, camera, heat, time)
   on_boat(pen, camera, lie, () => {
     shell.draw_shell(pen, race.crew, lie)
+    if trace is some(found) { draw_culprit(pen, race, found, time) }
     splashes.draw_clashes(pen, race, lie, time)
     for seated in race.crew { gaze.draw_name(pen, seated, camera.scale()) }
   })
+}
+
+// Rings whoever has the traced error in this stroke, and shows whom they got it from.
+fn draw_culprit(pen: Pen, race: Race, trace: Trace, time: F64) {
+  stroke = race.stroke_at(time.to_int_clamped())
+  step = trace.path.find_where(spot => spot.stroke == stroke) else return
+  seat = trace.path[step].seat
+  gaze.draw_halo(pen, seat)
+  if trace.path.get(step + 1) is some(source) and source.seat != seat {
+    gaze.draw_gaze(pen, race.crew[seat], race.crew[source.seat])
+  }
 }
 
 // A rower who's being dragged. `at` is a pixel of the canvas.

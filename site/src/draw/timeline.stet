@@ -41,3 +41,11 @@ pub fn Timeline.place(self, race: Race, spot: Spot) -> Point {
     :close => point(@x_of(F64(stroke.catches[spot.seat].time())), y - swing)
   }
 }
+
+// The position, among the race's incidents, of the clash whose mark is under this pixel.
+pub fn Timeline.clash_at(self, race: Race, pixel: Point) -> Int? {
+  distances = race.incidents()
+    .map(it => @place(race, Spot { stroke: it.stroke, seat: it.clash.later }).distance_to(pixel))
+  nearest = try distances.min()
+  if nearest > 14.0 { none } else { distances.find(nearest) }
+}

@@ -1,0 +1,66 @@
+// After a race, the player steps through its clashes and reads where each one began.
+import icons { Icon }
+
+import ./draw/colors
+import ./playback
+import ./rules/race { Race }
+import ./rules/trace { Cause, Fault, Spot, Trace }
+import ./words
+
+table reason(cause: Cause, fault: Fault) -> Str {
+  :daydream       | _      => "was daydreaming"
+  :reaction       | _      => "was slow to react"
+  :view           | _      => "had a poor view"
+  :pace           | :late  => "has a slower pace than Stroke"
+  :pace           | :early => "has a quicker pace than Stroke"
+  :lurch          | _      => "was thrown by the boat's roll"
+  :overcorrection | _      => "overcorrected the stroke before"
+}
+
+fn finding(race: Race, trace: Trace) -> Text {
+  origin = trace.origin()
+  name = race.crew[origin.seat].rower.name
+  "The first {trace.fault.name} catch was in stroke {origin.stroke + 1}: {name} "
+    + "{reason(trace.cause, trace.fault)}."
+}
+
+// The catch at which the error first reached each rower, from its origin on.
+fn handovers(trace: Trace) -> List<Spot> {
+  var found = List<Spot>()
+  for spot in trace.path.reversed() {
+    if found.last()?.seat != spot.seat { found.push(spot) }
+  }
+
+  found
+}
+
+pub view Inquiry(race: Race, trace: Trace) {
+  <section aria-label="Clash">
+    <header>
+      <h3>
+        "{words.pair(race, trace.incident.clash)} clash in stroke {trace.incident.stroke + 1}"
+      </h3>
+      <button
+        class="icon ghost small"
+        aria-label="Previous clash"
+        on.click={playback.step_clash(-1)}
+      >
+        <Icon name={icons.chevron_left}/>
+      </button>
+      <span class="count">"{playback.clash_index + 1}/{playback.incidents.size}"</span>
+      <button class="icon ghost small" aria-label="Next clash" on.click={playback.step_clash(1)}>
+        <Icon name={icons.chevron_right}/>
+      </button>
+    </header>
+    <p class="finding" role="status">{finding(race, trace)}</p>
+    <ol class="chain" aria-label="How it traveled">
+      for spot in handovers(trace) key spot.seat {
+        seated = race.crew[spot.seat]
+        <li>
+          <b style.color={colors.shirts[seated.id]}>{seated.rower.name}</b>
+          " {words.signed(race.strokes[spot.stroke].lateness(spot.seat))} ms"
+        </li>
+      }
+    </ol>
+  </section>
+}
