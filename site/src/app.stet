@@ -5,6 +5,7 @@ import ./coach { Coach }
 import ./course { Course }
 import ./crew_list { CrewList }
 import ./dock { Dock }
+import ./forecast { Forecast }
 import ./playback
 import ./replay { Replay }
 
@@ -14,9 +15,7 @@ view Page() {
     <Coach/>
     if playback.shown is some(race) { <Course race={race}/> } else { <Dock/> }
     <CrewList/>
-    if playback.shown is some(race) {
-      <Replay race={race}/>
-    }
+    if playback.shown is some(race) { <Replay race={race}/> } else { <Forecast/> }
     <toasts.ToastList/>
     <tooltips.Tooltips/>
   </main>

@@ -42,18 +42,20 @@ pub fn pose_at(race: Race, time: F64) -> Pose {
 
 pub fn oar_at(race: Race, seat: Seat, time: F64) -> Oar {
   taken = race.strokes.partition_point(it => F64(it.catches[seat].time()) <= time)
-  next = race.strokes.get(taken).map(it => F64(it.catches[seat].time()))
-  if taken == 0 {
-    return Oar { reach: ease(time / (next else panic("a race has strokes"))) }
-  }
+  if taken == 0 { return Oar { reach: ease(time / catch_time(race, seat, 0)) } }
 
-  last = F64(race.strokes[taken - 1].catches[seat].time())
-  share = min((time - last) / ((next else (last + usual_stroke)) - last), 1.0)
+  last = catch_time(race, seat, taken - 1)
+  next = if taken < race.strokes.size { catch_time(race, seat, taken) } else { last + usual_stroke }
+  share = min((time - last) / (next - last), 1.0)
   if share < drive {
     return Oar { reach: blend(1.0, -1.0, ease(share / drive)), is_buried: true }
   }
 
   Oar { reach: blend(-1.0, 1.0, ease((share - drive) / (1.0 - drive))) }
+}
+
+fn catch_time(race: Race, seat: Seat, stroke: Int) -> F64 {
+  F64(race.strokes[stroke].catches[seat].time())
 }
 
 // How far a rival has come who will finish at `finish_time`. It gathers speed as the crew does.
