@@ -6,12 +6,13 @@ import ./course { Course }
 import ./crew_list { CrewList }
 import ./dock { Dock }
 import ./forecast { Forecast }
+import ./masthead { Masthead }
 import ./playback
 import ./replay { Replay }
 
 view Page() {
   <main>
-    <header class="masthead"><h1>"Who Watches " <em>"Whom"</em></h1></header>
+    <Masthead/>
     <Coach/>
     if playback.shown is some(race) { <Course race={race}/> } else { <Dock/> }
     <CrewList/>

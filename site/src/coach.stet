@@ -35,6 +35,21 @@ view Briefing() {
         <dd>{seconds(heat.time_to_beat(medal))}</dd>
       </div>
     }
+    if regatta.best_times[heat] is some(best) {
+      <div>
+        <dt>"Your best"</dt>
+        <dd>
+          <button
+            class="link"
+            aria-label="{seconds(best)}, restore this lineup"
+            data-tip="Restore this lineup"
+            on.click={regatta.restore_fastest()}
+          >
+            {seconds(best)}
+          </button>
+        </dd>
+      </div>
+    }
   </dl>
   <footer>
     <button class="primary" on.click={regatta.start_race()}>
@@ -114,6 +129,12 @@ view Outcome(race: Race) {
     <button class="primary" on.click={playback.stop()}>"Change the lineup"</button>
     if playback.traced is not none {
       <button on.click={playback.replay_trace()}>"Watch it spread"</button>
+    }
+    if medal is not none and heat.next() is some(next) {
+      // This can appear under the second half of a double click on Skip.
+      <button on.click={if event.click_count < 2 { regatta.open(next) }}>
+        "Next heat"
+      </button>
     }
   </footer>
 }

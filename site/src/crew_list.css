@@ -6,7 +6,7 @@
   select { width: auto }
 }
 
-.balance { margin: 0 0 0 auto; color: var(--soft) }
+.balance { margin: 0 auto 0 0; color: var(--soft); font-size: 13px }
 
 .seats {
   gap: 0;

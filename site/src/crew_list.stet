@@ -12,6 +12,23 @@ pub view CrewList() {
     <header class="toolbar">
       <RigChoice/>
       <Balance/>
+      <button
+        class="icon ghost"
+        aria-label="Undo"
+        data-tip="Undo"
+        disabled={not regatta.can_undo}
+        on.click={regatta.take_back()}
+      >
+        <Icon name={icons.undo_2}/>
+      </button>
+      <button
+        class="icon ghost"
+        aria-label="Reset the lineup"
+        data-tip="Reset the lineup"
+        on.click={regatta.reset()}
+      >
+        <Icon name={icons.eraser}/>
+      </button>
     </header>
     <div class="seat headings" aria-hidden="true">
       for heading in ["Seat", "Rower", "Pace", "Strength", "Reacts", "Watches"] {
@@ -45,8 +62,9 @@ fn strength_on(side: Side) -> Int {
 }
 
 view Balance() {
-  <p class="balance">
-    "Strength: "
+  <p class="balance" data-tip="The total strength on each side">
+    <Icon name={icons.scale}/>
+    " "
     <span style.color={colors.of_side(:port)}>"port {strength_on(:port)}"</span>
     " · "
     <span style.color={colors.of_side(:starboard)}>"starboard {strength_on(:starboard)}"</span>

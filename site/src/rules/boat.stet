@@ -1,4 +1,5 @@
 // The seats of an eight, and the sides that their oars are on.
+import json { Json }
 
 pub const seat_count = 8
 
@@ -30,6 +31,8 @@ pub table Rig | label: Str   | port_seats: [Int] {
   italian     | "Italian"    | [0, 3, 4, 7]
   battleship  | "Battleship" | [0, 1, 6, 7]
 }
+
+pub Rig is Json
 
 pub fn Rig.side(self, seat: Seat) -> Side {
   if @port_seats.has(seat) { :port } else { :starboard }

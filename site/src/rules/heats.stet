@@ -1,4 +1,6 @@
 // The regatta's six heats. Each has a crew with a problem of its own.
+import json { Json }
+
 import ./lineup { Lineup }
 import ./race { Race, Wave }
 import ./rower { Crew, Delay, Pace, Rower, Strength }
@@ -12,6 +14,8 @@ pub table Heat | title: Str            | gold: Int | silver: Int | bronze: Int {
   wash         | "Rough Water"         | 48_600    | 49_300      | 50_500
   final        | "The Final"           | 48_300    | 49_200      | 50_500
 }
+
+pub Heat is Json
 
 pub table Medal | label: Str {
   gold          | "Gold"

@@ -1,4 +1,6 @@
 // All that the player decides: who sits where, who watches whom, and how the boat is rigged.
+import json { Json }
+
 import ./boat { Rig, Seat, can_see, seat_count, stroke_seat }
 
 // A rower's position in the list of their crew.
@@ -16,6 +18,9 @@ pub type Lineup {
   // Stroke has no oar to look at. Everyone else watches one crewmate, who is in front of them.
   claim @watched.size == seat_count and @watched[stroke_seat] is none
   claim every seat in 1..seat_count { @watched[seat] is some(target) and target < seat }
+
+// A saved lineup is tested against those claims when it's read.
+pub Lineup is Json
 
 // The crew sits in the order that it's listed, and each rower watches the back in front.
 pub fn Lineup.new() -> Lineup {

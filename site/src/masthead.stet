@@ -1,0 +1,32 @@
+import icons { Icon }
+
+import ./draw/colors
+import ./regatta
+import ./rules/heats { Heat, Medal }
+
+pub view Masthead() {
+  <header class="masthead">
+    <h1>"Who Watches " <em>"Whom"</em></h1>
+    <nav class="segmented" aria-label="Heats">
+      for heat in Heat.all { <HeatButton heat={heat}/> }
+    </nav>
+  </header>
+}
+
+fn medal_in(heat: Heat) -> Medal? { heat.medal(try regatta.best_times[heat]) }
+
+view HeatButton(heat: Heat) {
+  medal = medal_in(heat)
+
+  <button
+    aria-label={if medal is some(won) { "{heat.title}, {won.name}" } else { "{heat.title}" }}
+    aria-pressed={regatta.heat == heat}
+    data-tip={heat.title}
+    on.click={regatta.open(heat)}
+  >
+    <span><span class="wide-only">"Heat "</span>"{Int(heat) + 1}"</span>
+    if medal is some(won) {
+      <Icon name={icons.medal} style.color={colors.of_medal(won)}/>
+    }
+  </button>
+}
