@@ -1,7 +1,9 @@
+import widgets/shortcuts
 import widgets/toasts
 import widgets/tooltips
 
 import ./coach { Coach }
+import ./commands
 import ./course { Course }
 import ./crew_list { CrewList }
 import ./dock { Dock }
@@ -11,7 +13,9 @@ import ./playback
 import ./replay { Replay }
 
 view Page() {
-  <main>
+  var listener = shortcuts.Listener()
+
+  <main on.keydown={if @listener.press(event, commands.all) is some(id) { commands.run(id) }}>
     <Masthead/>
     <Coach/>
     if playback.shown is some(race) { <Course race={race}/> } else { <Dock/> }

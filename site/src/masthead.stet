@@ -1,16 +1,23 @@
 import icons { Icon }
 
 import ./draw/colors
+import ./help { Help }
 import ./regatta
 import ./rules/heats { Heat, Medal }
 
 pub view Masthead() {
+  var shows_help = false
+
   <header class="masthead">
     <h1>"Who Watches " <em>"Whom"</em></h1>
     <nav class="segmented" aria-label="Heats">
       for heat in Heat.all { <HeatButton heat={heat}/> }
     </nav>
+    <button class="ghost" aria-label="How to play" on.click={@shows_help = true}>
+      <Icon name={icons.circle_question_mark}/><span class="wide-only">"How to play"</span>
+    </button>
   </header>
+  if @shows_help { <Help on.close={@shows_help = false}/> }
 }
 
 fn medal_in(heat: Heat) -> Medal? { heat.medal(try regatta.best_times[heat]) }
