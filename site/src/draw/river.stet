@@ -16,6 +16,7 @@ import ./rivals
 import ./scenery
 import ./shell
 import ./splashes
+import ./upsets
 
 pub fn draw_start(pen: Pen, crew: [Seated]) {
   camera = Camera(pen.width, pen.height, 0.0)
@@ -35,6 +36,7 @@ pub fn draw_race(pen: Pen, race: Race, heat: Heat, time: F64, trace: Trace?) {
   camera = Camera(pen.width, pen.height, lie.distance)
   scenery.draw_water(pen)
   on_river(pen, camera, () => {
+    for wave in heat.waves() { upsets.draw_wash(pen, race, wave) }
     splashes.draw_puddles(pen, race, time)
     scenery.draw_course(pen, camera)
   })
@@ -43,6 +45,7 @@ pub fn draw_race(pen: Pen, race: Race, heat: Heat, time: F64, trace: Trace?) {
   on_boat(pen, camera, lie, () => {
     shell.draw_shell(pen, race.crew, lie)
     if trace is some(found) { draw_culprit(pen, race, found, time) }
+    upsets.draw_daydreams(pen, race, time)
     splashes.draw_clashes(pen, race, lie, time)
     for seated in race.crew { gaze.draw_name(pen, seated, camera.scale()) }
   })

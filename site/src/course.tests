@@ -1,0 +1,42 @@
+import test_tabs { BrowserTab, open_tab, wait }
+
+import ./draw/colors
+import ./helpers { beside_seat, color_at }
+import ./rules/heats { Heat }
+import ./rules/lineup { Lineup }
+
+with test_tabs
+
+const students = Heat.daydreamer.row(Lineup())
+
+// Winds the race to a stroke's beat, and looks where Otto's thought bubble would be.
+fn beside_otto(tab: BrowserTab, stroke: Int) -> Text {
+  beat = students.strokes[stroke].beat()
+  tab.type("Race time", "{beat}")
+  wait(50ms)
+  color_at(
+    tab,
+    "#river",
+    beside_seat(tab, 1, along: 0.25, across: pose_at(students, F64(beat)).drift - 1.6),
+  )
+}
+
+test "Otto is seen to daydream in the fifth stroke, and not in the fourth" {
+  tab = open_tab("/")
+  tab.click("The Daydreamer")
+  tab.click("Start the race")
+  expect beside_otto(tab, 3) != colors.ink
+  expect beside_otto(tab, 4) == colors.ink
+}
+
+test "every heat can be drawn to its finish, in both zooms" {
+  tab = open_tab("/")
+  for heat in Heat.all.reversed() {
+    for button in [heat.title, "Start the race", "Close-up", "Skip to the finish", "Whole race"] {
+      tab.click(button)
+      wait(20ms)
+    }
+
+    expect tab.is_visible("250 m")
+  }
+}
