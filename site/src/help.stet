@@ -17,7 +17,8 @@ pub view Help(on.close) {
         "no oar to watch, and sets the beat. Everyone also feels the boat."
       </li>
       <li>
-        <b>"Delays add up."</b> " Each link in a chain adds that rower's reaction. A distant oar is "
+        <b>"Delays add up."</b>
+        " Each link in a chain adds that rower's reaction. A distant oar is "
         "seen later still, and so is one across the boat."
       </li>
       <li>
@@ -25,14 +26,17 @@ pub view Help(on.close) {
         "behind it overreacts."
       </li>
       <li>
-        <b>"Pace tugs."</b> " A rower whose natural pace is quicker than Stroke's creeps early, and "
+        <b>"Pace tugs."</b>
+        " A rower whose natural pace is quicker than Stroke's creeps early, and "
         "a slower one drags."
       </li>
       <li>
-        <b>"Uneven pulls rock and turn the boat."</b> " The rig decides which four oars are on each side."
+        <b>"Uneven pulls rock and turn the boat."</b>
+        " The rig decides which four oars are on each side."
       </li>
       <li>
-        <b>"Oars on one side clash"</b> " when they're over 130 ms out and two seats apart, or over "
+        <b>"Oars on one side clash"</b>
+        " when they're over 130 ms out and two seats apart, or over "
         "100 ms out in adjacent seats. After a race, pick a clash on the chart to trace it."
       </li>
     </ul>

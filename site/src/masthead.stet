@@ -4,6 +4,7 @@ import ./draw/colors
 import ./help { Help }
 import ./regatta
 import ./rules/heats { Heat, Medal }
+import ./sound { SoundSwitch }
 
 pub view Masthead() {
   var shows_help = false
@@ -13,6 +14,7 @@ pub view Masthead() {
     <nav class="segmented" aria-label="Heats">
       for heat in Heat.all { <HeatButton heat={heat}/> }
     </nav>
+    <SoundSwitch/>
     <button class="ghost" aria-label="How to play" on.click={@shows_help = true}>
       <Icon name={icons.circle_question_mark}/><span class="wide-only">"How to play"</span>
     </button>

@@ -44,3 +44,10 @@ test "a change of lineup calls the race off" {
   tab.click("Start the race")
   expect clock(tab) < 500
 }
+
+test "a race plays on through its first clash with the sound on" {
+  tab = racing()
+  tab.click("Sound")
+  wait(5s)
+  expect tab.attribute("Sound", "aria-pressed") == "true" and clock(tab) > 4400
+}

@@ -13,6 +13,7 @@ pub fn draw_wash(pen: Pen, race: Race, wave: Wave) {
       y = (F64(index) - 11.5) * 0.42
       point(middle + F64(crest) + 0.7 * y + 0.12 * (3.0 * y + F64(crest)).sin(), y)
     })
+
     pen.line(line.map(it => it.moved(0.25, 0.0)), 0.4, "#06141a30")
     pen.line(line, 0.12, "#e6faff70")
   }
@@ -21,11 +22,14 @@ pub fn draw_wash(pen: Pen, race: Race, wave: Wave) {
 // A thought bubble shows around the missed beat. The pen measures from the middle of the boat.
 pub fn draw_daydreams(pen: Pen, race: Race, time: F64) {
   for seated in race.crew {
-    is_dreaming = seated.rower.daydreams.any(stroke => (F64(race.strokes[stroke].beat()) - time).abs() < 900.0)
+    is_dreaming =
+      seated.rower.daydreams.any(stroke => (F64(race.strokes[stroke].beat()) - time).abs() < 900.0)
     if not is_dreaming { continue }
 
     away = -F64(seated.side.sign)
-    for (x, y, radius) in [(0.0, 0.7, 0.07), (0.1, 0.98, 0.12), (-0.1, 1.55, 0.3), (0.25, 1.6, 0.4), (0.62, 1.55, 0.28)] {
+    for (x, y, radius) in [
+      (0.0, 0.7, 0.07), (0.1, 0.98, 0.12), (-0.1, 1.55, 0.3), (0.25, 1.6, 0.4), (0.62, 1.55, 0.28),
+    ] {
       pen.disc(point(seat_x(seated.seat) + x, away * y), radius, colors.ink)
     }
   }
