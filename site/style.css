@@ -16,12 +16,23 @@
   --lane: 40px;
 }
 
-html, body, main { background: var(--night) }
+/* The look's grays are replaced with the river's blues. */
+:root.dark {
+  --background: var(--night);
+  --card: var(--night);
+  --popover: var(--panel);
+  --secondary: #21424d;
+  --muted: #1b3943;
+  --accent: #21424d;
+  --muted-foreground: var(--soft);
+}
 
 main {
   display: grid;
   grid-template-columns: 480px minmax(0, 1fr);
+  grid-template-rows: auto minmax(min-content, 1fr) auto;
   gap: 10px;
+  min-height: min(100dvh, 980px);
   max-width: 1500px;
   margin: 0 auto;
   padding: 10px 16px 16px;
@@ -39,13 +50,17 @@ main {
 }
 
 .panel {
+  display: flex;
+  flex-direction: column;
   overflow: hidden;
   border-radius: 12px;
   background: var(--panel);
 }
 
+/* A toolbar takes up any spare height, so the rows and lanes stay level if its neighbor wraps. */
 .toolbar {
   display: flex;
+  flex: 1;
   flex-wrap: wrap;
   align-items: center;
   gap: 6px 10px;
@@ -53,7 +68,7 @@ main {
   padding: 6px 12px;
 }
 
-.scrubber { flex: 1; width: 80px }
+.scrubber { flex: 1 1 110px }
 .legend { display: flex; gap: 10px; margin: 0; font-size: 12px }
 #chart { display: block; width: 100%; height: calc(26px + 8 * var(--lane)) }
 
@@ -77,4 +92,17 @@ main {
   font-size: 12px;
   text-align: center;
   pointer-events: none;
+}
+
+@media (width < 1000px) {
+  main { grid-template: none / minmax(0, 1fr); padding-inline: 8px }
+  main:has(.replay) .crew { order: 1 }
+}
+
+@media (width < 600px) {
+  .masthead { gap: 6px 2px }
+  .masthead h1 { font-size: 24px }
+  .masthead nav { order: 1; width: 100% }
+  .masthead nav button { flex: 1; padding-inline: 4px }
+  .stage { min-height: 300px }
 }

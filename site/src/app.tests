@@ -20,3 +20,31 @@ test "the keys run a whole race, and do nothing out of turn" {
   tab.press("r")
   expect tab.is_visible("Start the race")
 }
+
+test "the page fits a phone, before and after a race" {
+  tab = open_tab("/")
+  tab.resize(360, 740)
+  for button in ["The Final", "Start the race", "Skip to the finish"] {
+    tab.click(button)
+    expect not tab.overflows_horizontally(css("html, .panel, .who"))
+  }
+}
+
+test "each row of the crew list lines up with its lane" {
+  tab = open_tab("/")
+  tab.resize(each(1000, 1200), 800)
+  for button in ["Hint", "Start the race"] {
+    tab.click(button)
+    top = tab.bounding_box(css("#chart")).y + 26.0
+    for seat, row in tab.bounding_boxes(css(".seats li")) {
+      expect row.y.is_near(top + 40.0 * F64(seat), 1.0)
+    }
+  }
+}
+
+test "random use doesn't break the page" {
+  set_time_limit(120s)
+  tab = open_tab("/")
+  tab.set_frame_rate(4)
+  tab.run_random_steps(60)
+}

@@ -7,7 +7,7 @@ pub table story(heat: Heat) -> Text {
       + "moments have added up. Change who sits where and who watches whom, until all eight catch as one."
   :daydreamer  =>
     "Otto is strong and quick, but three times in a race his mind wanders and he catches "
-      + "late. Just now, six people take their time from him."
+      + "late. To begin with, six people take their time from him."
   :lopsided    =>
     "It's the family outing, and all the grown-ups have sat down to port. The boat leans, "
       + "veers and drags its rudder."

@@ -51,6 +51,10 @@ view Briefing() {
       </div>
     }
   </dl>
+  <ol class="steps">
+    <li>"Seat the crew, and choose whom each of them watches."</li>
+    <li>"Race, and trace each clash to its first late catch."</li>
+  </ol>
   <footer>
     <button class="primary" on.click={regatta.start_race()}>
       <Icon name={icons.flag}/>"Start the race"
@@ -128,7 +132,7 @@ view Outcome(race: Race) {
   <footer>
     <button class="primary" on.click={playback.stop()}>"Change the lineup"</button>
     if playback.traced is not none {
-      <button on.click={playback.replay_trace()}>"Watch it spread"</button>
+      <button on.click={playback.replay_trace()}>"Replay this clash"</button>
     }
     if medal is not none and heat.next() is some(next) {
       // This can appear under the second half of a double click on Skip.

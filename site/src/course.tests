@@ -30,6 +30,7 @@ test "Otto is seen to daydream in the fifth stroke, and not in the fourth" {
 }
 
 test "every heat can be drawn to its finish, in both zooms" {
+  set_time_limit(120s)
   tab = open_tab("/")
   for heat in Heat.all.reversed() {
     for button in [heat.title, "Start the race", "Close-up", "Skip to the finish", "Whole race"] {

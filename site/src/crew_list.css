@@ -29,7 +29,7 @@
 .seat {
   display: grid;
   flex: 1;
-  grid-template-columns: 52px minmax(0, 1fr) 50px 62px 48px 96px;
+  grid-template-columns: 56px minmax(0, 1fr) 46px 60px 46px 100px;
   align-items: center;
   gap: 6px;
   font-variant-numeric: tabular-nums;
@@ -39,8 +39,9 @@
 }
 
 .headings {
+  flex: none;
   height: 26px;
-  padding: 0 12px 0 38px;
+  padding: 0 12px 0 42px;
   color: var(--soft);
   font-size: 12px;
 }
@@ -56,3 +57,15 @@
 .who, .strength { display: flex; align-items: center; gap: 6px }
 .who i { flex: none; width: 12px; height: 12px; border-radius: 50% }
 .strength i { height: 5px; border-radius: 3px; background: var(--soft) }
+
+@media (width < 500px) {
+  .seat { grid-template-columns: 46px minmax(0, 1fr) 24px 42px 36px 64px; gap: 3px; font-size: 12px }
+  .seat small { font-size: 9px }
+  .seat select { padding-inline: 6px 0; background-image: none }
+  .headings { font-size: 9px }
+  .pace small, .who i { display: none }
+  .who { gap: 2px }
+  .strength { gap: 3px; padding-right: 5px }
+  .balance { order: 1; width: 100% }
+  .rig { margin-right: auto }
+}

@@ -8,7 +8,7 @@ import ./rules/boat { Rig, Side, can_see, seat_name }
 import ./rules/rower { Seated }
 
 pub view CrewList() {
-  <section class="panel" aria-label="Crew">
+  <section class="panel crew" aria-label="Crew">
     <header class="toolbar">
       <RigChoice/>
       <Balance/>

@@ -14,7 +14,7 @@ pub view Help(on.close) {
     <ul>
       <li>
         <b>"Rowers face the stern."</b> " They can only watch someone in front of them. Stroke has "
-        "no oar to watch, and sets the beat. Everyone also feels the boat."
+        "no oar to watch, and sets the beat. Everyone also feels the boat. When rowers change seats, the lines of sight stay with the seats."
       </li>
       <li>
         <b>"Delays add up."</b>

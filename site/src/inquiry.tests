@@ -29,7 +29,7 @@ test "stepping wraps around, and a new race begins again at its first clash" {
 test "a clash is replayed from before its first late catch, and stops just after it" {
   tab = finished()
   tab.set_frame_rate(5)
-  tab.click("Watch it spread")
+  tab.click("Replay this clash")
   expect tab.texts(css("[role=timer]"))[0].starts_with("1.")
   wait(6s)
   expect tab.texts(css("[role=timer]")) == ["4.32 s"] and tab.is_visible("Play")

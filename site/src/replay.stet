@@ -40,7 +40,7 @@ fn click(race: Race, event: PointerEvent) {
 }
 
 pub view Replay(race: Race) {
-  <section class="panel" aria-label="Replay">
+  <section class="panel replay" aria-label="Replay">
     <header class="toolbar">
       <Transport finish={race.time}/>
       <p class="legend">

@@ -44,7 +44,8 @@ pub fn draw(pen: Pen, crew: [Seated], lateness: [F64], clashes: [Clash]) {
     figure = words.signed(lateness[seated.seat].round().to_int_clamped())
     pen.disc(place, 9.0, colors.shirts[seated.id])
     if seated.sight is not none {
-      pen.label(figure, place.moved(20.0, 0.0), colors.ink, align: :left)
+      pen.line([place.moved(26.0, 0.0), place.moved(50.0, 0.0)], 16.0, "#0b1d24c0")
+      pen.label(figure, place.moved(38.0, 0.0), colors.ink, size: 11.0)
     }
   }
 }

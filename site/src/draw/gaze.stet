@@ -17,12 +17,17 @@ pub fn draw_gaze(pen: Pen, watcher: Seated, target: Seated) {
   pen.arrow(from, bend, to, 0.075, colors.shirts[watcher.id])
 }
 
-// `scale` is in pixels to a meter, so that a name keeps its size on a small screen.
+// `scale` is in pixels to a meter, so that a name stays readable on a small screen.
 pub fn draw_name(pen: Pen, seated: Seated, scale: F64) {
   pen.layer(() => {
     pen.context.translate(seat_x(seated.seat) - 0.1, F64(seated.side.sign) * 3.5)
     pen.context.scale(1.0 / scale, 1.0 / scale)
-    pen.label(seated.rower.name, point(0.0, 0.0), colors.shirts[seated.id], size: 13.0)
+    pen.label(
+      seated.rower.name,
+      point(0.0, 0.0),
+      colors.shirts[seated.id],
+      size: (0.38 * scale).clamp(9.5, 15.0),
+    )
   })
 }
 

@@ -14,6 +14,7 @@ import ./timeline { Timeline, swing }
 pub fn draw(pen: Pen, race: Race, line: Timeline, clock: F64, known_until: F64) {
   known = race.stroke_at(known_until.to_int_clamped()) + 1
   lanes.draw(pen, race.crew)
+  pen.label("stroke", point(12.0, lanes.top / 2.0), colors.soft, size: 11.0, align: :left)
   pen.clipped(point(lanes.left, 0.0), pen.width, pen.height, () => {
     draw_beats(pen, race, line)
     for seated in race.crew {
@@ -35,10 +36,7 @@ pub fn draw(pen: Pen, race: Race, line: Timeline, clock: F64, known_until: F64) 
 fn draw_beats(pen: Pen, race: Race, line: Timeline) {
   for index, stroke in race.strokes {
     (x, number) = (line.x_of(F64(stroke.beat())), index + 1)
-    match line.scope {
-      :whole => if number % 5 == 0 { lanes.draw_rule(pen, x, "{number}") }
-      :close => lanes.draw_rule(pen, x, "stroke {number}")
-    }
+    if line.scope == :close or number % 5 == 0 { lanes.draw_rule(pen, x, "{number}") }
   }
 }
 
@@ -79,11 +77,13 @@ fn draw_catches(pen: Pen, race: Race, line: Timeline, seated: Seated, known: Int
 }
 
 fn draw_clashes(pen: Pen, race: Race, line: Timeline, known: Int) {
+  // The marks shrink on a narrow chart, where they would run together.
+  size = min(line.pixels_per_ms * 900.0, 7.0)
   for stroke in 0..known {
     for clash in race.strokes[stroke].clashes(race.rig) {
       later = line.place(race, Spot { stroke, seat: clash.later })
       pen.line([line.place(race, Spot { stroke, seat: clash.earlier }), later], 1.0, "#ff547060")
-      draw_burst(pen, later, 6.0, colors.clash)
+      draw_burst(pen, later, size, colors.clash)
     }
   }
 }
@@ -109,7 +109,7 @@ pub fn draw_trace(pen: Pen, race: Race, line: Timeline, trace: Trace) {
 fn draw_origin(pen: Pen, origin: Point, fault: Fault) {
   if origin.x > pen.width { return }
   color = if fault == :late { colors.late } else { colors.early }
-  tag = point(min(origin.x + 46.0, pen.width - 62.0), max(origin.y - 25.0, 10.0))
+  tag = point(min(origin.x + 56.0, pen.width - 62.0), max(origin.y - 25.0, 10.0))
   pen.line([origin, tag], 1.5, color)
   pen.disc(origin, 5.0, color)
   pen.ring(origin, 9.0, 2.0, color)

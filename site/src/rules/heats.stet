@@ -100,7 +100,7 @@ const family: Crew = [
   member("Tilly", 35, 2, 10),
   member("Greta", 35, 9, 40),
   member("Pip", 35, 1, 10),
-  member("Magnus", 35, 10, 50),
+  member("Max", 35, 10, 50),
   member("Wren", 35, 3, 10),
   member("Olga", 35, 7, 30),
   member("Sam", 35, 4, 20),
