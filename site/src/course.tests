@@ -1,6 +1,7 @@
 import test_tabs { BrowserTab, open_tab, wait }
 
 import ./draw/colors
+import ./draw/pose { rival_distance }
 import ./helpers { beside_seat, color_at }
 import ./rules/heats { Heat }
 import ./rules/lineup { Lineup }
@@ -40,4 +41,16 @@ test "every heat can be drawn to its finish, in both zooms" {
 
     expect tab.is_visible("250 m")
   }
+}
+
+// The tip of the boat is 3.02 m past the bow seat.
+test "a rival's line is as far ahead as the rival is" {
+  tab = open_tab("/")
+  tab.click("Start the race")
+  tab.type("Race time", "11370")
+  wait(50ms)
+  lead =
+    rival_distance(52_000, 11_370.0) - pose_at(Heat.caterpillar.row(Lineup()), 11_370.0).distance
+  expect color_at(tab, "#river", beside_seat(tab, 7, along: 3.02 + lead))
+    == colors.of_medal(:bronze)
 }

@@ -85,3 +85,14 @@ test "a finger swaps rowers too, unless it's interrupted" {
     expect names(tab) == "Cleo Ben Ada Dev Esme Finn Gus Hana" and is_idle(tab)
   }
 }
+
+// The top of an arc over four seats is about 1.9 m out, on the side of the watched oar.
+test "an arrow in the watcher's color arcs to whom they watch" {
+  tab = open_tab("/")
+  top = beside_seat(tab, 3, along: 0.05, across: 1.92)
+  wait(50ms)
+  expect color_at(tab, "#river", top) != colors.shirts[5]
+  tab.type("Finn watches", "Ben")
+  wait(50ms)
+  expect color_at(tab, "#river", top) == colors.shirts[5]
+}

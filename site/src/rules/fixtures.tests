@@ -27,3 +27,14 @@ pub fn lineup_of(rig: Rig, rowers: [RowerId], watched: [Seat]) -> Lineup {
 
   lineup
 }
+
+// Each order is a line of sight if it can be, and otherwise a swap.
+pub fn coached(rig: Rig, orders: [(Seat, Seat)]) -> Lineup {
+  var lineup = Lineup()
+  lineup.set_rig(rig)
+  for (first, second) in orders {
+    if not lineup.watch(first, second) { lineup.swap(first, second) }
+  }
+
+  lineup
+}

@@ -1,5 +1,5 @@
 import ./boat { Seat, seats }
-import ./fixtures { stroke_with, twins }
+import ./fixtures { coached, stroke_with, twins }
 
 fn dreaming_at(seat: Seat, stroke: Int) -> Race {
   var crew = twins()
@@ -29,15 +29,10 @@ test "slow reactions and rough water both cost time" {
 }
 
 test "any lineup finishes, during its last stroke" (orders: List<(Seat, Seat)>, rig: Rig) {
-  var crew = twins(reaction: 90), lineup = Lineup()
+  var crew = twins(reaction: 90)
   crew[3].pace = 30
   crew[5].daydreams = [3, 4, 9]
-  lineup.set_rig(rig)
-  for (first, second) in orders {
-    if not lineup.watch(first, second) { lineup.swap(first, second) }
-  }
-
-  race = row(crew, lineup, [Wave { stroke: 6, roll: -90 }])
+  race = row(crew, coached(rig, orders), [Wave { stroke: 6, roll: -90 }])
   last = race.strokes[race.strokes.size - 1]
   expect last.distance < 250_000
   expect last.surge() <= race.time < last.surge() + 2500
@@ -54,4 +49,25 @@ test "a race's figures take in every stroke, and both sides" {
   expect (race.average_spread(), race.worst_roll(), race.worst_drift()) == (80, 30, 400)
   expect race.incidents()
     == [Incident { stroke: 1, clash: Clash { earlier: 5, later: 7, gap: 140 } }]
+}
+
+test "each catch of a race follows from the watched oar and the boat alone" (
+  orders: List<(Seat, Seat)>,
+  rig: Rig,
+) {
+  lineup = coached(rig, orders)
+  race = row(twins(reaction: 40), lineup, [Wave { stroke: 6, roll: 60 }])
+  for number in 1..race.strokes.size {
+    last = race.strokes[number - 1]
+    motion = Motion { surge: last.surge(), roll: last.hull.roll }
+    for seat, caught in race.strokes[number].catches {
+      known = seats.map(it => if it == seat or lineup.watched[seat] == it {
+        last.catches[it]
+      } else {
+        Catch { due: 0 }
+      })
+
+      expect next_catch(race.crew[seat], known, motion, caught.slip) == caught
+    }
+  }
 }

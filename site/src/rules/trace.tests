@@ -1,4 +1,4 @@
-import ./fixtures { lineup_of, stroke_with, twins }
+import ./fixtures { coached, lineup_of, stroke_with, twins }
 import ./heats { Heat }
 import ./lineup { Lineup }
 import ./rower { Crew }
@@ -83,13 +83,7 @@ test "every clash has a trace, and all of its catches were off" (
   orders: List<(Seat, Seat)>,
   rig: boat.Rig,
 ) {
-  var lineup = Lineup()
-  lineup.set_rig(rig)
-  for (first, second) in orders {
-    if not lineup.watch(first, second) { lineup.swap(first, second) }
-  }
-
-  rowed = heat.row(lineup)
+  rowed = heat.row(coached(rig, orders))
   for incident in rowed.incidents() {
     found = trace_back(rowed, incident)
     expect found.path.all(spot => rowed.strokes[spot.stroke].lateness(spot.seat).abs() >= 50)
