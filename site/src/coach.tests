@@ -22,6 +22,10 @@ test "the commentary follows the novices into chaos" {
     expect tab.texts(css(".coach h2")) == [verdict] and tab.texts(css("dd"))[0] == spread
   }
 
+  // Two strokes take the boat three quarters of the way to about 5.3 m/s.
+  tab.type("Race time", "2400")
+  expect tab.texts(css("dd"))[1] == "4.0 m/s"
+
   tab.type("Race time", "4200")
   expect tab.texts(css(".calls li")) == ["Stroke 3: Cleo and Ada clash."]
   expect tab.texts(css("dd"))[2] == "1"

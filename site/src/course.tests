@@ -54,3 +54,28 @@ test "a rival's line is as far ahead as the rival is" {
   expect color_at(tab, "#river", beside_seat(tab, 7, along: 3.02 + lead))
     == colors.of_medal(:bronze)
 }
+
+test "a crew that's strong to port is drawn veering to starboard" {
+  tab = open_tab("/")
+  tab.click("Lopsided")
+  tab.click("Start the race")
+  tab.type("Race time", "3800")
+  wait(50ms)
+  lie = pose_at(Heat.lopsided.row(Lineup()), 3800.0)
+  expect lie.heading > 1.0 and lie.drift > 0.0
+  tip = beside_seat(tab, 7, along: 3.02, across: lie.drift + 8.6 * lie.heading.to_radians().sin())
+  expect color_at(tab, "#river", tip) == colors.ink
+}
+
+test "a burst shows between two oars once they've met" {
+  tab = open_tab("/")
+  tab.click("Start the race")
+
+  // Cleo's oar hits Ada's at 4,179 ms.
+  for (time, has_burst) in [("4170", false), ("4190", true)] {
+    tab.type("Race time", time)
+    wait(50ms)
+    between = color_at(tab, "#river", beside_seat(tab, 1, along: 0.85, across: -2.4))
+    expect (between == colors.ink) == has_burst
+  }
+}

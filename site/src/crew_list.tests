@@ -9,6 +9,10 @@ test "each rower is listed with their own figures" {
   expect names(tab) == "Ada Ben Cleo Dev Esme Finn Gus Hana"
   expect tab.texts(css(".reaction")).join(",") == "20 ms,60 ms,70 ms,10 ms,70 ms,60 ms,10 ms,40 ms"
   expect tab.texts(css(".pace"))[0] == "35/min"
+
+  tab.click("The Final")
+  expect tab.texts(css(".pace"))[..3] == ["37/min", "34/min", "36/min"]
+  expect tab.texts(css(".strength"))[..3] == ["Strength 8", "Strength 9", "Strength 3"]
 }
 
 test "a rower is offered only the crewmates in front of them" {

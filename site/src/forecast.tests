@@ -13,6 +13,7 @@ test "a shorter chain moves a rower toward the beat, and clears their clash" {
   wait(50ms)
   expect color_at(tab, "#chart", (92.0 + width * 237.0 / 400.0, 126.0)) == colors.shirts[2]
   expect tab.is_visible("Oars clash") and tab.name_of(css("#chart")).contains("Cleo +13")
+  expect tab.name_of(css("#chart")).ends_with("Hana +275") and tab.is_visible("Spread 275 ms")
 
   tab.type("Cleo watches", "Ada")
   wait(1s)
