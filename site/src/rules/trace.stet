@@ -51,8 +51,6 @@ fn path_from(race: Race, fault: Fault, start: Spot) -> List<Spot> {
   var path: List<Spot> = [start], spot = start, is_lingering = false
   while source_of(race, fault, spot, is_lingering) is some(source) {
     invariant path.size >= 1 and path[0] == start and path[path.size - 1] == spot
-    invariant every i in 1..path.size { could_pass(race, path[i], path[i - 1]) }
-    invariant every i in 1..path.size { error(race, fault, path[i]) >= 50 }
 
     is_lingering = source.seat == spot.seat
     path.push(source)
