@@ -18,11 +18,21 @@ pub fn shirt_in(tab: BrowserTab, seat: Int) -> Text {
 
 pub fn names(tab: BrowserTab) -> Text { tab.texts(css(".who b")).join(" ") }
 
-// The first heat, rowed with no coaching.
-pub fn finished() -> BrowserTab {
-  tab = open_tab("/")
+pub fn race_to_finish(tab: BrowserTab) {
   tab.click("Start the race")
   tab.click("Skip to the finish")
   wait(50ms)
+}
+
+// The first heat, rowed with no coaching.
+pub fn finished() -> BrowserTab {
+  tab = open_tab("/")
+  race_to_finish(tab)
+  tab
+}
+
+pub fn open_heat(title: Str) -> BrowserTab {
+  tab = open_tab("/")
+  tab.click(title)
   tab
 }

@@ -1,6 +1,6 @@
-import test_tabs { css, wait }
+import test_tabs { BrowserTab, css, wait }
 
-import ./helpers { finished }
+import ./helpers { beside_seat, finished, open_heat, race_to_finish }
 
 with test_tabs
 
@@ -37,4 +37,95 @@ test "a clash is replayed from before its first late catch, and stops just after
   tab.click("Play")
   wait(1s)
   expect tab.is_visible("Pause")
+}
+
+fn race_to_clash(tab: BrowserTab, number: Int) {
+  race_to_finish(tab)
+  for _ in 1..number { tab.press("n") }
+}
+
+// The clash's heading and number, and the coach's sentence.
+fn report(tab: BrowserTab) -> List<Text> {
+  tab.texts(css("[aria-label=Clash] h3, .count, .finding"))
+}
+
+test "a race's last clash is traced to a rower who was late all along, and replayed from there" {
+  tab = open_heat("Hares and Tortoises")
+  race_to_finish(tab)
+  expect tab.texts(css("[role=timer]")) == ["79.45 s"]
+
+  tab.click("Previous clash")
+  expect report(tab) == [
+    "Quinn and Yuki clash in stroke 48",
+    "243/243",
+    "The first late catch was in stroke 2: Tomas has a slower pace than Stroke.",
+  ]
+  expect tab.texts(css(".chain li")) == [
+    "Tomas +251 ms", "Uma +203 ms", "Vik +205 ms", "Wim +537 ms", "Yuki +557 ms", "Rosa +865 ms",
+    "Quinn +751 ms",
+  ]
+
+  // The second stroke's beat comes at 2.17 s.
+  tab.click("Replay this clash")
+  expect tab.texts(css("[role=timer]")) == ["1.27 s"]
+}
+
+// Jonas's first eight catches are 0, 177, 128, 226, 43, 298, 106 and 318 ms late.
+test "the first late catch comes after the one that broke a rower's run" {
+  tab = open_heat("The Final")
+  race_to_clash(tab, 17)
+  expect report(tab) == [
+    "Suki and Amara clash in stroke 9",
+    "17/174",
+    "The first late catch was in stroke 6: Jonas has a slower pace than Stroke.",
+  ]
+  expect tab.texts(css(".chain li")) == ["Jonas +298 ms", "Suki +461 ms"]
+}
+
+test "a daydream partway through a run isn't blamed" {
+  tab = open_heat("The Final")
+  tab.type("Rig", "Italian")
+  race_to_clash(tab, 18)
+  expect report(tab) == [
+    "Elke and Rafa clash in stroke 13",
+    "18/74",
+    "The first late catch was in stroke 2: Jonas has a slower pace than Stroke.",
+  ]
+  expect tab.texts(css(".chain li"))[0] == "Jonas +147 ms"
+}
+
+test "the first early catch is the first of its run too" {
+  tab = open_heat("Hares and Tortoises")
+  (zara, tomas) = (beside_seat(tab, 0), beside_seat(tab, 1))
+  tab.finger_down(css("#river"), zara.0, zara.1)
+  tab.finger_move(css("#river"), tomas.0, tomas.1)
+  tab.finger_up()
+  race_to_clash(tab, 13)
+  expect report(tab) == [
+    "Tomas and Uma clash in stroke 10",
+    "13/65",
+    "The first early catch was in stroke 2: Zara has a quicker pace than Stroke.",
+  ]
+  expect tab.texts(css(".chain li"))[0] == "Zara −164 ms"
+}
+
+test "a daydream that was copied is blamed, though its rower was already late" {
+  set_time_limit(120s)
+  tab = open_heat("The Final")
+  race_to_clash(tab, 59)
+  expect report(tab) == [
+    "Suki and Amara clash in stroke 20",
+    "59/174",
+    "The first late catch was in stroke 19: Jonas was daydreaming.",
+  ]
+}
+
+test "a roll is blamed when it throws a rower who was back on time" {
+  tab = open_heat("Rough Water")
+  race_to_clash(tab, 15)
+  expect report(tab) == [
+    "Moana and Isla clash in stroke 11",
+    "15/87",
+    "The first late catch was in stroke 10: Erik was thrown by the boat's roll.",
+  ]
 }

@@ -1,6 +1,6 @@
 import test_tabs { BrowserTab, css, open_tab, wait }
 
-import ./helpers { color_at, finished }
+import ./helpers { color_at, finished, open_heat, race_to_finish }
 import ./rules/heats { Heat }
 import ./rules/lineup { Lineup }
 
@@ -11,8 +11,8 @@ const novices = Heat.caterpillar.row(Lineup())
 fn plot_width(tab: BrowserTab) -> F64 { tab.bounding_box(css("#chart")).width - 90.0 }
 
 // The pixel of the whole race that's `rise` above the middle of a lane.
-fn pixel(tab: BrowserTab, stroke: Int, seat: Int, rise: F64) -> (F64, F64) {
-  share = F64(novices.strokes[stroke].beat()) / F64(novices.time)
+fn pixel(tab: BrowserTab, stroke: Int, seat: Int, rise: F64, race: Race = novices) -> (F64, F64) {
+  share = F64(race.strokes[stroke].beat()) / F64(race.time)
   (72.0 + share * plot_width(tab), 46.0 + 40.0 * F64(seat) - rise)
 }
 
@@ -61,4 +61,14 @@ test "a click on a clash's mark traces it, and rings its first late catch" {
   expect color_at(tab, "#chart", pixel(tab, 6, 5, 19.0)) == colors.clash
   expect color_at(tab, "#chart", pixel(tab, 2, 1, 8.0)) == colors.ink
   expect color_at(tab, "#chart", pixel(tab, 1, 1, 6.0)) == colors.late
+}
+
+// Tomas is 251 ms late in the 2nd stroke, and is never on time again.
+test "the ring is on the first catch of a long run" {
+  tab = open_heat("Hares and Tortoises")
+  race_to_finish(tab)
+  tab.click("Previous clash")
+  wait(50ms)
+  expect color_at(tab, "#chart", pixel(tab, 1, 1, 19.0, race: Heat.hares.row(Lineup())))
+    == colors.late
 }

@@ -43,6 +43,76 @@ test "a slightly late crewmate isn't blamed for a large error" {
   expect steps(found) == [(2, 6)]
 }
 
+test "a run is followed however it swings, and takes in 50 ms but not 49" {
+  fault = each(Fault.late, Fault.early)
+  (dip, first) = each((50, 1), (49, 3))
+  slips: List<List<timing.Upset>> =
+    [60, dip, 125, 55, 280].map(ms => [0, 0, 0, 0, 0, 0, ms * fault.sign, 0])
+  found = first_trace(staged(twins(), own_side, slips))
+  expect found.fault == fault and found.origin() == Spot { stroke: first, seat: 6 }
+}
+
+test "a run is followed past a daydream, a roll and a late crewmate, and then passed on" {
+  var crew = twins()
+  crew[6].daydreams = [6]
+  var rowed = staged(crew, own_side, [
+    [0, 0, 0, 0, 60, 0, 0, 0],
+    [0, 0, 0, 0, 90, 0, 55, 0],
+    [0, 0, 0, 0, 0, 0, 125, 0],
+    [0, 0, 0, 0, 0, 0, 55, 0],
+    [0, 0, 0, 0, 0, 0, 0, 0],
+    [0, 0, 0, 0, 0, 0, 125, 0],
+    [0, 0, 0, 0, 0, 0, 140, 0],
+  ])
+  rowed.strokes[5].catches[6].lurch = 125
+  expect steps(first_trace(rowed)) == [(7, 6), (6, 6), (5, 6), (4, 6), (3, 6), (2, 6), (1, 4)]
+}
+
+test "a daydream that begins a run is blamed, and not a crewmate who was late before it" {
+  var crew = twins()
+  crew[6].daydreams = [2]
+  found = first_trace(staged(crew, own_side, [
+    [0, 0, 0, 0, 60, 0, 0, 0],
+    [0, 0, 0, 0, 0, 0, 60, 0],
+    [0, 0, 0, 0, 0, 0, 200, 0],
+  ]))
+  expect steps(found) == [(3, 6), (2, 6)] and found.cause == :daydream
+}
+
+test "a roll at the clash is blamed, unless the rower already had two thirds of the error" {
+  fault = each(Fault.late, Fault.early)
+  (held, first) = each((99, 2), (100, 1))
+  var rowed =
+    staged(twins(), own_side, [[0, 0, 0, 0, 0, 0, held * fault.sign, 0], [0, 0, 0, 0, 0, 0, 0, 0]])
+  rowed.strokes[2].catches[6].lurch = 150 * fault.sign
+  found = first_trace(rowed)
+  expect found.origin() == Spot { stroke: first, seat: 6 }
+  expect (found.cause == :lurch) == (first == 2)
+}
+
+test "a roll is blamed at the catch that a run's first catch copied" {
+  var rowed = staged(twins(), own_side, [
+    [0, 0, 0, 0, 55, 0, 0, 0],
+    [0, 0, 0, 0, 0, 0, 0, 0],
+    [0, 0, 0, 0, 0, 0, 100, 0],
+    [0, 0, 0, 0, 0, 0, 200, 0],
+  ])
+  rowed.strokes[2].catches[4].lurch = 120
+  found = first_trace(rowed)
+  expect steps(found) == [(4, 6), (3, 6), (2, 4)] and found.cause == :lurch
+}
+
+test "every clash of the uncoached hares goes back to a slower pace in the second stroke" {
+  rowed = Heat.hares.row(Lineup())
+  traces = rowed.incidents().map(incident => trace_back(rowed, incident))
+  expect traces.size == 243
+  expect traces.count(it => it.origin().stroke == 1 and (it.fault, it.cause) == (:late, :pace))
+    == 243
+
+  blamed = traces.map(it => rowed.crew[it.origin().seat].rower.name)
+  expect blamed.count(it => it == "Tomas") == 238 and blamed.count(it => it == "Uma") == 5
+}
+
 test "every clash in a daydream's wake is traced to the daydream" {
   var crew = twins()
   crew[2].daydreams = [10]
