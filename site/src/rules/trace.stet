@@ -23,6 +23,11 @@ pub data Trace { incident: Incident, fault: Fault, path: List<Spot>, cause: Caus
 pub fn Trace.origin(self) -> Spot { @path[@path.size - 1] }
 
 pub fn trace_back(race: Race, incident: Incident) -> Trace {
+  // Whoever is blamed wasn't already off one stroke earlier, unless it's for a daydream or a roll
+  // at the very catch where the trace reached them.
+  claim not was_already_off(race, result.fault, result.origin())
+    or (is_arrival(result.path, result.path.size - 1) and result.cause is :daydream | :lurch)
+
   var fault = Fault.late, start = Spot { stroke: incident.stroke, seat: incident.clash.later }
   if error(race, fault, start) < tolerance {
     fault = :early
@@ -48,6 +53,13 @@ fn path_from(race: Race, fault: Fault, start: Spot) -> List<Spot> {
   // It never passes to a catch that was on time.
   claim every i in 1..result.size { error(race, fault, result[i]) >= 50 }
 
+  // It only passes to a crewmate where it reached a rower, or at the first catch of their run.
+  claim every i in 1..result.size {
+    result[i].seat == result[i - 1].seat
+      or is_arrival(result, i - 1)
+      or not was_already_off(race, fault, result[i - 1])
+  }
+
   var path: List<Spot> = [start], spot = start, is_lingering = false
   while source_of(race, fault, spot, is_lingering) is some(source) {
     invariant path.size >= 1 and path[0] == start and path[path.size - 1] == spot
@@ -63,6 +75,17 @@ fn path_from(race: Race, fault: Fault, start: Spot) -> List<Spot> {
 spec fn could_pass(race: Race, from: Spot, to: Spot) -> Bool {
   from.stroke == to.stroke - 1
     and (from.seat == to.seat or race.crew.get(to.seat)?.sight?.target == from.seat)
+}
+
+spec fn was_already_off(race: Race, fault: Fault, spot: Spot) -> Bool {
+  if spot.stroke == 0 { return false }
+  lateness = race.strokes[spot.stroke - 1].lateness(spot.seat)
+  if fault == :late { lateness >= 50 } else { lateness <= -50 }
+}
+
+// Whether this step is the catch at which the trace first reached its rower.
+spec fn is_arrival(path: [Spot], step: Int) -> Bool {
+  step == 0 or path[step - 1].seat != path[step].seat
 }
 
 // The catch in the stroke before that this error came from. Once an error is found to have lingered
