@@ -60,9 +60,14 @@ fn path_from(race: Race, fault: Fault, start: Spot) -> List<Spot> {
       or not was_already_off(race, fault, result[i - 1])
   }
 
+  // It goes on until it comes to a catch whose error has no source.
+  spec last = result.size - 1
+  claim source_of(race, fault, result[last], not is_arrival(result, last)) is none
+
   var path: List<Spot> = [start], spot = start, is_lingering = false
   while source_of(race, fault, spot, is_lingering) is some(source) {
     invariant path.size >= 1 and path[0] == start and path[path.size - 1] == spot
+    invariant is_lingering != is_arrival(path, path.size - 1)
 
     is_lingering = source.seat == spot.seat
     path.push(source)
@@ -78,8 +83,8 @@ spec fn could_pass(race: Race, from: Spot, to: Spot) -> Bool {
 }
 
 spec fn was_already_off(race: Race, fault: Fault, spot: Spot) -> Bool {
-  if spot.stroke == 0 { return false }
-  lateness = race.strokes[spot.stroke - 1].lateness(spot.seat)
+  before = race.strokes.get(spot.stroke - 1) else return false
+  lateness = before.lateness(spot.seat)
   if fault == :late { lateness >= 50 } else { lateness <= -50 }
 }
 
@@ -89,12 +94,15 @@ spec fn is_arrival(path: [Spot], step: Int) -> Bool {
 }
 
 // The catch in the stroke before that this error came from. Once an error is found to have lingered
-// with one rower, it's followed to its beginning before anyone else is blamed.
+// with one rower, it's followed to the first catch of their run before anything else is blamed.
 fn source_of(race: Race, fault: Fault, spot: Spot, is_lingering: Bool) -> Spot? {
-  if spot.stroke == 0 or is_daydream(race, fault, spot) { return none }
+  if spot.stroke == 0 { return none }
   own = held_over(race, fault, spot)
-  seen = copied(race, fault, spot)
-  if seen is none or (is_lingering and own is not none) { own } else { seen }
+  if is_lingering and own is not none { return own }
+
+  if is_daydream(race, fault, spot) { return none }
+  if copied(race, fault, spot) is some(seen) { return seen }
+  if is_thrown(race, fault, spot) { none } else { own }
 }
 
 // The watched catch is to blame if it accounts for a third of the error.
@@ -106,12 +114,16 @@ fn copied(race: Race, fault: Fault, spot: Spot) -> Spot? {
   source
 }
 
-// The rower's own last catch is to blame if it already had two thirds of the error.
+// The rower's own last catch, if it's in the same run: an unbroken series of catches that are off.
 fn held_over(race: Race, fault: Fault, spot: Spot) -> Spot? {
   source = Spot { stroke: spot.stroke - 1, seat: spot.seat }
-  held = error(race, fault, source)
-  if held < tolerance or held < error(race, fault, spot) * 2 / 3 { return none }
-  source
+  if error(race, fault, source) < tolerance { none } else { source }
+}
+
+// The boat's roll isn't to blame if the rower's last catch already had two thirds of the error.
+fn is_thrown(race: Race, fault: Fault, spot: Spot) -> Bool {
+  held = error(race, fault, Spot { stroke: spot.stroke - 1, seat: spot.seat })
+  held < error(race, fault, spot) * 2 / 3 and cause_of(race, fault, spot) == :lurch
 }
 
 fn is_daydream(race: Race, fault: Fault, spot: Spot) -> Bool {
