@@ -16,6 +16,19 @@ It's written in Stet, whose pages are experimental. It has only been tried in Ch
 
 The browser keeps your latest and your fastest lineup for each heat.
 
+## Where a trace ends
+
+A *run* is one rower's unbroken series of catches that are each at least 50 ms late. Exactly 50 is in the run, and 49 breaks it. A trace goes back from the clash a stroke at a time:
+
+1. **At the catch where it first reaches a rower,** which includes the clash itself, the first of these that applies decides:
+   - If the catch is a daydream, the trace ends there.
+   - If the watched crewmate's last catch was at least 50 ms late, and accounts for a third of the error, the trace passes to them.
+   - If the boat's roll pushed the catch furthest, and the rower's last catch had less than two thirds of the error, the trace ends there.
+2. **Otherwise it follows that rower to the first catch of their run,** however much their lateness swings, and past any daydream, roll or late crewmate on the way.
+3. **At the run's first catch** it ends in a daydream or passes to the watched crewmate, as above. Failing those, it ends with whatever pushed that catch furthest: reaction, view, pace, roll or overcorrection.
+
+Early traces follow the same rules with early catches, though a daydream never explains one. The coach's sentence, the list of who passed the error on, the chart's marker and "Replay this clash" all use the catch where the trace ends.
+
 ## Where the brief was silent
 
 - **Stroke watches nobody,** since every other oar is behind their back. They still feel the boat. Anyone in front counts as visible, though a distant oar is read late.
@@ -34,7 +47,8 @@ These are proved, for calls that don't panic:
 - **A rower adjusts only to the chosen crewmate and the boat's motion.** Given those two, their own last catch and their own slip, their next catch is the same whatever the rest of the crew did. That's proved of the function that times one catch, for times of up to eleven days. That a race gives it the right catches and motion, and that it does respond to them, is only tested.
 - Each catch that's timed comes after the rower's last one. No stroke stops the boat, rolls it past 9° or takes it over 1.5 m off course.
 - Two oars are only found to clash if they're on the same side, and over 100 ms apart. Finding every clash is only tested.
-- Each step of a trace goes back one stroke, to the same rower or the one they watched, and to a catch that was at least 50 ms off in the same direction. Where a trace starts, that it goes back far enough, and the cause that it names are only tested.
+- Each step of a trace goes back one stroke, to the same rower or the one they watched, and to a catch that was at least 50 ms off in the same direction.
+- **The rower whom a trace blames wasn't already 50 ms off,** in the same direction, one stroke earlier. The only exception is when it names a daydream or a roll at the very catch where it reached them. It only passes to a crewmate where it reached a rower, or at the first catch of their run. Where a trace starts, whether it passes on or ends at those two catches, and that the cause it names is the right one are only tested.
 
 These are only tested:
 
