@@ -1,5 +1,8 @@
 import ./boat { Seat, seats }
 import ./fixtures { coached, stroke_with, twins }
+import ./heats { Heat }
+import ./lineup { RowerId }
+import ./rower { Rower }
 
 fn dreaming_at(seat: Seat, stroke: Int) -> Race {
   var crew = twins()
@@ -51,23 +54,48 @@ test "a race's figures take in every stroke, and both sides" {
     == [Incident { stroke: 1, clash: Clash { earlier: 5, later: 7, gap: 140 } }]
 }
 
-test "each catch of a race follows from the watched oar and the boat alone" (
-  orders: List<(Seat, Seat)>,
-  rig: Rig,
-) {
-  lineup = coached(rig, orders)
-  race = row(twins(reaction: 40), lineup, [Wave { stroke: 6, roll: 60 }])
-  for number in 1..race.strokes.size {
-    last = race.strokes[number - 1]
-    motion = Motion { surge: last.surge(), roll: last.hull.roll }
-    for seat, caught in race.strokes[number].catches {
+// Worked out apart from the race, and from nothing but the rower and the stroke.
+fn own_slip(who: Rower, id: RowerId, number: Int) -> Upset {
+  var rng = random.new(number * 8 + id)
+  if who.daydreams.has(number) { 160 } else { rng.below(25) - 12 }
+}
+
+// Times each catch again, with the other rowers' catches hidden.
+fn expect_own_cues_alone(race: Race, rowers: Crew, lineup: Lineup) {
+  for seat, id in lineup.rowers {
+    sight = lineup.watched[seat].map(target => rower.sight(lineup.rig, seat, target))
+    seated = Seated { seat, id, rower: rowers[id], side: lineup.rig.side(seat), sight }
+    for number in 1..race.strokes.size {
+      last = race.strokes[number - 1]
+      surge = last.catches.sum(it => it.due + it.slip + it.lurch) / 8
+      motion = Motion { surge, roll: last.hull.roll }
       known = seats.map(it => if it == seat or lineup.watched[seat] == it {
         last.catches[it]
       } else {
         Catch { due: 0 }
       })
 
-      expect next_catch(race.crew[seat], known, motion, caught.slip) == caught
+      expect race.strokes[number].catches[seat]
+        == next_catch(seated, known, motion, own_slip(rowers[id], id, number))
     }
   }
+}
+
+test "each catch of a race follows from the watched oar and the boat alone" (
+  strangers: Crew,
+  orders: List<(Seat, Seat)>,
+  rig: Rig,
+) {
+  lineup = coached(rig, orders)
+  for rowers in [twins(reaction: 40), strangers] {
+    expect_own_cues_alone(row(rowers, lineup, [Wave { stroke: 6, roll: 60 }]), rowers, lineup)
+  }
+}
+
+test "each catch of a heat follows from the watched oar and the boat alone" (
+  orders: List<(Seat, Seat)>,
+  rig: Rig,
+) {
+  lineup = coached(rig, orders)
+  for heat in Heat.all { expect_own_cues_alone(heat.row(lineup), heat.crew(), lineup) }
 }
