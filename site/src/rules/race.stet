@@ -1,7 +1,7 @@
 // A whole race, rowed in advance. The page only plays it back, so a replay can't differ from it.
 import random
 
-import ./boat { Rig, seat_count }
+import ./boat { Rig, Seat, seat_count }
 import ./hull { Hull }
 import ./lineup { Lineup }
 import ./rower { Crew, Seated, seat_crew }
@@ -24,6 +24,9 @@ pub data Wave { stroke: Int, roll: Int }
 pub data Race { crew: List<Seated>, rig: Rig, strokes: List<Stroke>, time: Int }
 
 pub fn row(rowers: Crew, lineup: Lineup, waves: [Wave]) -> Race {
+  claim result.crew == seat_crew(rowers, lineup) and result.rig == lineup.rig
+  claim is_rowed(result)
+
   crew = seat_crew(rowers, lineup)
   var strokes = List<Stroke>(), before = Hull {}
   var stroke = Stroke { catches: List.filled(seat_count, Catch { due: first_catch }) }
@@ -44,6 +47,8 @@ pub fn row(rowers: Crew, lineup: Lineup, waves: [Wave]) -> Race {
 }
 
 fn follow(last: Stroke, crew: [Seated], number: Int) -> Stroke {
+  claim is_timed_from(last, result.catches, crew, number)
+
   motion = Motion { surge: last.surge(), roll: last.hull.roll }
   var next = Stroke {
     catches: crew.map(seated => next_catch(seated, last.catches, motion, slip(seated, number))),
@@ -55,9 +60,80 @@ fn follow(last: Stroke, crew: [Seated], number: Int) -> Stroke {
 
 // A rower makes the same slips in every race and every seat, so only the lineup changes a result.
 fn slip(seated: Seated, number: Int) -> Upset {
+  claim if seated.rower.daydreams.has(number) { result == 160 } else { -12 <= result <= 12 }
+
   if seated.rower.daydreams.has(number) { return daydream }
   var rng = random.new(number * seat_count + seated.id)
   rng.below(2 * largest_wobble + 1) - largest_wobble
+}
+
+// The crew starts together, and each later catch is timed from the stroke before it.
+pub spec fn is_rowed(race: Race) -> Bool {
+  race.crew.size == seat_count
+    and (every seat, seated in race.crew { seated.seat == seat })
+    and race.strokes.size >= 1
+    and (every stroke in race.strokes { stroke.catches.size == seat_count })
+    and (every caught in race.strokes[0].catches { caught == Catch { due: first_catch } })
+    and every number in 1..race.strokes.size {
+      is_timed_from(race.strokes[number - 1], race.strokes[number].catches, race.crew, number)
+    }
+}
+
+spec fn is_timed_from(last: Stroke, catches: [Catch], crew: [Seated], number: Int) -> Bool {
+  motion = Motion { surge: last.surge(), roll: last.hull.roll }
+  catches.size == crew.size and every seat, seated in crew {
+    next_catch(seated, last.catches, motion, slip(seated, number)) returns _
+      and catches[seat] == next_catch(seated, last.catches, motion, slip(seated, number))
+  }
+}
+
+// Whether a rower meant to catch at the same moment in two strokes, felt the same motion, and saw
+// the watched oar go in at the same moment.
+spec fn has_same_cues(seated: Seated, one: Stroke, other: Stroke) -> Bool {
+  one.catches.get(seated.seat)?.due == other.catches.get(seated.seat)?.due
+    and one.surge() == other.surge()
+    and one.hull.roll == other.hull.roll
+    and if seated.sight is some(sight) {
+      one.catches.get(sight.target)?.time() == other.catches.get(sight.target)?.time()
+    }
+}
+
+// A rower adjusts only to the chosen crewmate and the boat. Seat them alike in two races. Wherever
+// their cues are the same, so is their next catch, whoever else is aboard and whatever those did.
+pub proof fn only_cues_matter(one: Race, other: Race, seat: Seat, number: Int) {
+  require is_rowed(one) and is_rowed(other) and one.crew[seat] == other.crew[seat]
+  require 1 <= number < min(one.strokes.size, other.strokes.size)
+  require has_same_cues(one.crew[seat], one.strokes[number - 1], other.strokes[number - 1])
+  claim one.strokes[number].catches[seat] == other.strokes[number].catches[seat]
+
+  spec seated = one.crew[seat]
+  spec last = one.strokes[number - 1]
+  spec other_last = other.strokes[number - 1]
+  prove is_timed_from(last, one.strokes[number].catches, one.crew, number)
+  prove is_timed_from(other_last, other.strokes[number].catches, other.crew, number)
+  spec motion = Motion { surge: last.surge(), roll: last.hull.roll }
+  timing.ignores_everyone_else(
+    seated,
+    last.catches,
+    other_last.catches,
+    motion,
+    slip(seated, number),
+  )
+}
+
+// A slip doesn't depend on the seat, the orders, the water or anyone else in the boat.
+pub proof fn slips_are_a_rowers_own(
+  one: Race,
+  seat: Seat,
+  other: Race,
+  other_seat: Seat,
+  number: Int,
+) {
+  require is_rowed(one) and is_rowed(other)
+  require one.crew[seat].id == other.crew[other_seat].id
+  require one.crew[seat].rower == other.crew[other_seat].rower
+  require 0 <= number < min(one.strokes.size, other.strokes.size)
+  claim one.strokes[number].catches[seat].slip == other.strokes[number].catches[other_seat].slip
 }
 
 pub data Incident { stroke: Int, clash: Clash }

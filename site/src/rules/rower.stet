@@ -59,9 +59,15 @@ pub fn seat_crew(crew: Crew, lineup: Lineup) -> List<Seated> {
   claim result.size == seat_count
   claim every seat in 0..seat_count {
     result[seat].seat == seat
+      and result[seat].id == lineup.rowers[seat]
       and result[seat].rower == crew[lineup.rowers[seat]]
       and result[seat].side == lineup.rig.side(seat)
       and result[seat].sight?.target == lineup.watched[seat]
+  }
+
+  // How well a rower sees depends on the two seats and the rig, and not on who sits in them.
+  claim every seat in 0..seat_count {
+    if result[seat].sight is some(seen) { seen == sight(lineup.rig, seat, seen.target) }
   }
 
   seats.map(seat => Seated {

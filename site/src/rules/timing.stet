@@ -42,9 +42,6 @@ pub fn next_catch(seated: Seated, previous: [Catch], motion: Motion, slip: Upset
   }
 }
 
-// No race comes near these numbers. They're only here to rule out an overflow.
-spec fn is_modest(number: Int) -> Bool { -1_000_000_000 <= number <= 1_000_000_000 }
-
 // A rower adjusts only to the chosen crewmate and the boat. If those two and the rower did the
 // same in two strokes, the next catch is the same, whatever the rest of the crew did.
 pub proof fn ignores_everyone_else(
@@ -55,8 +52,9 @@ pub proof fn ignores_everyone_else(
   slip: Upset,
 ) {
   require one.size == seat_count and other.size == seat_count
-  require is_modest(motion.surge) and is_modest(motion.roll) and one.all(it => is_modest(it.due))
-  require one[seated.seat] == other[seated.seat]
-  require if seated.sight is some(sight) { one[sight.target] == other[sight.target] }
+  require next_catch(seated, one, motion, slip) returns _
+  require next_catch(seated, other, motion, slip) returns _
+  require one[seated.seat].due == other[seated.seat].due
+  require if seated.sight is some(sight) { one[sight.target].time() == other[sight.target].time() }
   claim next_catch(seated, one, motion, slip) == next_catch(seated, other, motion, slip)
 }
