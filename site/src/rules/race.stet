@@ -27,6 +27,17 @@ pub fn row(rowers: Crew, lineup: Lineup, waves: [Wave]) -> Race {
   claim result.crew == seat_crew(rowers, lineup) and result.rig == lineup.rig
   claim is_rowed(result)
 
+  // No race stalls a rower, stops the boat, rolls it past 9° or takes it over 1.5 m off course.
+  claim every number in 1..result.strokes.size {
+    comes_after(result.strokes[number - 1].catches, result.strokes[number].catches)
+  }
+
+  claim every stroke in result.strokes {
+    stroke.hull.speed >= 1000
+      and -90 <= stroke.hull.roll <= 90
+      and -1500 <= stroke.hull.drift <= 1500
+  }
+
   crew = seat_crew(rowers, lineup)
   var strokes = List<Stroke>(), before = Hull {}
   var stroke = Stroke { catches: List.filled(seat_count, Catch { due: first_catch }) }
@@ -48,6 +59,9 @@ pub fn row(rowers: Crew, lineup: Lineup, waves: [Wave]) -> Race {
 
 fn follow(last: Stroke, crew: [Seated], number: Int) -> Stroke {
   claim is_timed_from(last, result.catches, crew, number)
+  claim if (every seat, seated in crew { seated.seat == seat }) {
+    comes_after(last.catches, result.catches)
+  }
 
   motion = Motion { surge: last.surge(), roll: last.hull.roll }
   var next = Stroke {
@@ -85,6 +99,10 @@ spec fn is_timed_from(last: Stroke, catches: [Catch], crew: [Seated], number: In
     next_catch(seated, last.catches, motion, slip(seated, number)) returns _
       and catches[seat] == next_catch(seated, last.catches, motion, slip(seated, number))
   }
+}
+
+spec fn comes_after(last: [Catch], next: [Catch]) -> Bool {
+  every seat in 0..min(last.size, next.size) { next[seat].time() > last[seat].time() }
 }
 
 // Whether a rower meant to catch at the same moment in two strokes, felt the same motion, and saw

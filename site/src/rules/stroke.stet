@@ -11,9 +11,18 @@ pub data Stroke { catches: List<Catch>, distance: Int = 0, hull: Hull = Hull {} 
 // Every catch is measured against the moment that Stroke meant to catch.
 pub fn Stroke.beat(self) -> Int { @catches[stroke_seat].due }
 
-pub fn Stroke.lateness(self, seat: Seat) -> Int { @catches[seat].time() - @beat() }
+pub fn Stroke.lateness(self, seat: Seat) -> Int {
+  claim result == @catches[seat].due + @catches[seat].slip + @catches[seat].lurch - @catches[0].due
 
-pub fn Stroke.surge(self) -> Int { @catches.sum(it => it.time()) / seat_count }
+  @catches[seat].time() - @beat()
+}
+
+pub fn Stroke.surge(self) -> Int {
+  // Every oar counts alike, so the surge can't be a way to watch a second crewmate.
+  claim result == @catches.sum(it => it.due + it.slip + it.lurch) / 8
+
+  @catches.sum(it => it.time()) / seat_count
+}
 
 // The time from the first blade in to the last.
 pub fn Stroke.spread(self) -> Int {

@@ -27,6 +27,15 @@ pub fn next_catch(seated: Seated, previous: [Catch], motion: Motion, slip: Upset
   // However wild the crew gets, nobody stalls or takes their strokes out of order.
   claim result.time() > previous[seated.seat].time()
 
+  // They do respond to the watched oar and to the boat, and miss by just their slip and its roll.
+  spec last_due = previous[seated.seat].due
+  spec urge = pull_of_oar(seated, previous) + (motion.surge - last_due) * 12 / 100
+  claim result.due == last_due + 60_000 / seated.rower.pace + max(-300, min(urge, 300))
+  claim result.slip == slip
+  claim if -280 <= motion.roll <= 280 {
+    result.lurch == if seated.side == :port { motion.roll } else { -motion.roll }
+  }
+
   due = previous[seated.seat].due
   var correction = (motion.surge - due) * feel / 100
   if seated.sight is some(sight) {
@@ -40,6 +49,15 @@ pub fn next_catch(seated: Seated, previous: [Catch], motion: Motion, slip: Upset
     // A blade on the low side finds the water early, and one on the high side has to reach for it.
     lurch: (-seated.side.sign * motion.roll).clamp(-largest_upset, largest_upset),
   }
+}
+
+// A share of the gap between when a rower meant to catch and when they saw the watched oar go in.
+spec fn pull_of_oar(seated: Seated, previous: [Catch]) -> Int {
+  sight = seated.sight else return 0
+  own = previous.get(seated.seat) else return 0
+  watched = previous.get(sight.target) else return 0
+  seen_at = watched.due + watched.slip + watched.lurch + seated.rower.reaction + sight.delay
+  (seen_at - own.due) * sight.grip / 100
 }
 
 // A rower adjusts only to the chosen crewmate and the boat. If those two and the rower did the
