@@ -156,11 +156,36 @@ pub proof fn slips_are_a_rowers_own(
 
 pub data Incident { stroke: Int, clash: Clash }
 
-// Every clash, in the order of the strokes.
+pub spec fn Race.has_incident(self, incident: Incident) -> Bool {
+  @strokes.get(incident.stroke) is some(stroke) and stroke.has_clash(@rig, incident.clash)
+}
+
 pub fn Race.incidents(self) -> List<Incident> {
+  // Every clash is listed, just once and in the order of the strokes, and nothing else is.
+  claim every incident: Incident {
+    if @has_incident(incident) { result.has(incident) }
+  }
+
+  claim every incident in result { @has_incident(incident) }
+  claim every i in 0..result.size {
+    every j in 0..i {
+      result[j] != result[i] and result[j].stroke <= result[i].stroke
+    }
+  }
+
   var found = List<Incident>()
   for number, stroke in @strokes {
-    for clash in stroke.clashes(@rig) { found.push(Incident { stroke: number, clash }) }
+    invariant every incident in found { incident.stroke < number }
+
+    clashes = stroke.clashes(@rig)
+    for at, clash in clashes {
+      invariant every incident in found {
+        incident.stroke < number
+          or (incident.stroke == number and clashes[..at].has(incident.clash))
+      }
+
+      found.push(Incident { stroke: number, clash })
+    }
   }
 
   found

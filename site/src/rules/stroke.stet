@@ -39,7 +39,34 @@ table clearance(seats_apart: Int) -> Int? {
   else => none
 }
 
+// Two oars are neighbors if they're on one side, and no other oar of that side is between them.
+spec fn are_neighbors(rig: Rig, one: Seat, other: Seat) -> Bool {
+  rig.side(one) == rig.side(other) and every between: Seat {
+    if min(one, other) < between < max(one, other) { rig.side(between) != rig.side(one) }
+  }
+}
+
+// Neighbors clash when they're over 100 ms out in adjacent seats, or over 130 ms two seats apart.
+pub spec fn Stroke.has_clash(self, rig: Rig, clash: Clash) -> Bool {
+  earlier = @catches.get(clash.earlier) else return false
+  later = @catches.get(clash.later) else return false
+  apart = max(clash.later - clash.earlier, clash.earlier - clash.later)
+  are_neighbors(rig, clash.earlier, clash.later)
+    and clash.gap == later.time() - earlier.time()
+    and ((apart == 1 and clash.gap > 100) or (apart == 2 and clash.gap > 130))
+}
+
 pub fn Stroke.clashes(self, rig: Rig) -> List<Clash> {
+  // Every clash is found, just once, and nothing else is.
+  claim every clash: Clash {
+    if @has_clash(rig, clash) { result.has(clash) }
+  }
+
+  claim every clash in result { @has_clash(rig, clash) }
+  claim every i in 0..result.size {
+    every j in 0..i { result[j] != result[i] }
+  }
+
   seats.filter_map(seat => @clash_ahead_of(seat, rig))
 }
 
@@ -49,6 +76,10 @@ fn Stroke.clash_ahead_of(self, seat: Seat, rig: Rig) -> Clash? {
     rig.side(clash.earlier) == rig.side(clash.later)
       and clash.gap > 100
       and clash.gap == @catches[clash.later].time() - @catches[clash.earlier].time()
+  }
+
+  claim every clash: Clash {
+    (result == clash) == (@has_clash(rig, clash) and max(clash.earlier, clash.later) == seat)
   }
 
   ahead = try rig.oar_ahead(seat)
