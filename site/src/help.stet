@@ -35,7 +35,7 @@ pub view Help(on.close) {
         " The rig decides which four oars are on each side."
       </li>
       <li>
-        <b>"Oars on one side clash"</b>
+        <b>"Neighboring oars on one side clash"</b>
         " when they're over 130 ms out and two seats apart, or over "
         "100 ms out in adjacent seats. After a race, pick a clash on the chart to trace it."
       </li>

@@ -19,6 +19,12 @@ test "oars in adjacent seats clash sooner, and oars three seats apart never do" 
     == [Clash { earlier: 1, later: 2, gap: 101 }]
 }
 
+test "two oars don't clash through a third that's between them" {
+  expect stroke_with([0, 0, 0, 100, 200, 200, 0, 0]).clashes(:battleship) == []
+  expect stroke_with([0, 0, 0, 0, 200, 200, 0, 0]).clashes(:battleship)
+    == [Clash { earlier: 3, later: 4, gap: 200 }]
+}
+
 test "bad timing weakens a pull, and a clash halves it" {
   crew = rower.seat_crew(twins(), Lineup())
   pulls = stroke_with([0, 0, 0, 0, 0, 0, 0, 160]).pulls(crew, :standard)
