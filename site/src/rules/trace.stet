@@ -2,6 +2,7 @@
 import ./boat { Seat }
 import ./race { Incident, Race }
 import ./timing
+import ./trace_rules { could_pass, is_arrival, main_cause, next_seat, off_by, was_already_off }
 
 // A catch counts as late once it's this far off the beat.
 pub const tolerance = 50
@@ -18,11 +19,58 @@ pub data Spot { stroke: Int, seat: Seat }
 pub type Cause = daydream | reaction | view | pace | lurch | overcorrection
 
 // `path` begins at the clash and goes back a stroke at a time. `cause` explains where it ends.
-pub data Trace { incident: Incident, fault: Fault, path: List<Spot>, cause: Cause }
+// No other file can build or change one, so a trace that the page shows came from trace_back.
+pub type Trace {
+  pub readonly incident: Incident,
+  pub readonly fault: Fault,
+  pub readonly path: List<Spot>,
+  pub readonly cause: Cause,
+}
 
-pub fn Trace.origin(self) -> Spot { @path[@path.size - 1] }
+pub fn Trace.origin(self) -> Spot {
+  claim @path.last() == result
+
+  @path[@path.size - 1]
+}
 
 pub fn trace_back(race: Race, incident: Incident) -> Trace {
+  spec steps = result.path
+  spec last = steps.size - 1
+  spec later = Spot { stroke: incident.stroke, seat: incident.clash.later }
+  spec earlier = Spot { stroke: incident.stroke, seat: incident.clash.earlier }
+
+  // It starts at the clash's later oar if that was late, and otherwise at the one that rushed.
+  claim result.incident == incident and steps.size >= 1
+  claim (result.fault == :late) == (off_by(race, :late, later.stroke, later.seat) >= 50)
+  claim steps[0] == if result.fault == :late { later } else { earlier }
+
+  // Each step is the one that the rules call for, and it ends just where they call for none.
+  claim every i in 1..steps.size {
+    next_seat(race, result.fault, steps[i - 1], is_arrival(steps, i - 1)) == steps[i].seat
+  }
+
+  claim next_seat(race, result.fault, steps[last], is_arrival(steps, last)) is none
+
+  // The blame only passes to the stroke before, and to the same rower or the one they watched.
+  claim every i in 1..steps.size { could_pass(race, steps[i], steps[i - 1]) }
+
+  // No catch that was on time is ever drawn into it.
+  claim every i, spot in steps {
+    if i > 0 or race.has_incident(incident) {
+      off_by(race, result.fault, spot.stroke, spot.seat) >= 50
+    }
+  }
+
+  // It only passes to a crewmate where it reached a rower, or at the first catch of their run.
+  claim every i in 1..steps.size {
+    steps[i].seat == steps[i - 1].seat
+      or is_arrival(steps, i - 1)
+      or not was_already_off(race, result.fault, steps[i - 1])
+  }
+
+  // The cause is that of the catch where it ends.
+  claim result.cause == main_cause(race, result.fault, steps[last])
+
   // Whoever is blamed wasn't already off one stroke earlier, unless it's for a daydream or a roll
   // at the very catch where the trace reached them.
   claim not was_already_off(race, result.fault, result.origin())
@@ -45,25 +93,6 @@ fn error(race: Race, fault: Fault, spot: Spot) -> Int {
 }
 
 fn path_from(race: Race, fault: Fault, start: Spot) -> List<Spot> {
-  claim result.size >= 1 and result[0] == start
-
-  // The blame only passes to the stroke before, and to the same rower or the one they watched.
-  claim every i in 1..result.size { could_pass(race, result[i], result[i - 1]) }
-
-  // It never passes to a catch that was on time.
-  claim every i in 1..result.size { error(race, fault, result[i]) >= 50 }
-
-  // It only passes to a crewmate where it reached a rower, or at the first catch of their run.
-  claim every i in 1..result.size {
-    result[i].seat == result[i - 1].seat
-      or is_arrival(result, i - 1)
-      or not was_already_off(race, fault, result[i - 1])
-  }
-
-  // It goes on until it comes to a catch whose error has no source.
-  spec last = result.size - 1
-  claim source_of(race, fault, result[last], not is_arrival(result, last)) is none
-
   var path: List<Spot> = [start], spot = start, is_lingering = false
   while source_of(race, fault, spot, is_lingering) is some(source) {
     invariant path.size >= 1 and path[0] == start and path[path.size - 1] == spot
@@ -77,25 +106,11 @@ fn path_from(race: Race, fault: Fault, start: Spot) -> List<Spot> {
   path
 }
 
-spec fn could_pass(race: Race, from: Spot, to: Spot) -> Bool {
-  from.stroke == to.stroke - 1
-    and (from.seat == to.seat or race.crew.get(to.seat)?.sight?.target == from.seat)
-}
-
-spec fn was_already_off(race: Race, fault: Fault, spot: Spot) -> Bool {
-  before = race.strokes.get(spot.stroke - 1) else return false
-  lateness = before.lateness(spot.seat)
-  if fault == :late { lateness >= 50 } else { lateness <= -50 }
-}
-
-// Whether this step is the catch at which the trace first reached its rower.
-spec fn is_arrival(path: [Spot], step: Int) -> Bool {
-  step == 0 or path[step - 1].seat != path[step].seat
-}
-
 // The catch in the stroke before that this error came from. Once an error is found to have lingered
 // with one rower, it's followed to the first catch of their run before anything else is blamed.
 fn source_of(race: Race, fault: Fault, spot: Spot, is_lingering: Bool) -> Spot? {
+  claim result?.seat == next_seat(race, fault, spot, not is_lingering)
+
   if spot.stroke == 0 { return none }
   own = held_over(race, fault, spot)
   if is_lingering and own is not none { return own }
@@ -133,6 +148,8 @@ fn is_daydream(race: Race, fault: Fault, spot: Spot) -> Bool {
 // Whatever pushed the catch furthest off the beat. The crew starts together, so a catch that's off
 // always has a stroke before it.
 fn cause_of(race: Race, fault: Fault, spot: Spot) -> Cause {
+  claim result == main_cause(race, fault, spot)
+
   if is_daydream(race, fault, spot) { return :daydream }
 
   seated = race.crew[spot.seat]

@@ -1,0 +1,82 @@
+// The words that the claims about a trace are written in. They call none of trace.stet's code,
+// so that one slip can't change both.
+import ./boat { Seat }
+import ./race { Race }
+import ./trace { Cause, Fault, Spot }
+
+pub spec fn could_pass(race: Race, from: Spot, to: Spot) -> Bool {
+  from.stroke == to.stroke - 1
+    and (from.seat == to.seat or race.crew.get(to.seat)?.sight?.target == from.seat)
+}
+
+pub spec fn was_already_off(race: Race, fault: Fault, spot: Spot) -> Bool {
+  before = race.strokes.get(spot.stroke - 1) else return false
+  lateness = before.lateness(spot.seat)
+  if fault == :late { lateness >= 50 } else { lateness <= -50 }
+}
+
+// Whether this step is the catch at which the trace first reached its rower.
+pub spec fn is_arrival(path: [Spot], step: Int) -> Bool {
+  step == 0 or path[step - 1].seat != path[step].seat
+}
+
+// How far off the beat a catch was, in the direction of the fault. It's 0 if there's no such catch.
+pub spec fn off_by(race: Race, fault: Fault, number: Int, seat: Seat) -> Int {
+  catches = race.strokes.get(number)?.catches else return 0
+  caught = catches.get(seat) else return 0
+  lateness = caught.due + caught.slip + caught.lurch - catches[0].due
+  if fault == :late { lateness } else { -lateness }
+}
+
+// Whose catch in the stroke before a trace goes to. README.md has this as "Where a trace ends".
+pub spec fn next_seat(race: Race, fault: Fault, spot: Spot, has_just_arrived: Bool) -> Seat? {
+  off = off_by(race, fault, spot.stroke, spot.seat)
+  held = off_by(race, fault, spot.stroke - 1, spot.seat)
+  if held >= 50 and not has_just_arrived { return spot.seat }
+
+  cause = main_cause(race, fault, spot)
+  if cause == :daydream { return none }
+  if race.crew.get(spot.seat)?.sight is some(sight) {
+    seen = off_by(race, fault, spot.stroke - 1, sight.target)
+    if seen >= 50 and seen * sight.grip / 100 >= off / 3 { return sight.target }
+  }
+
+  if held < 50 or (cause == :lurch and held < off * 2 / 3) { none } else { spot.seat }
+}
+
+// A daydream explains a late catch. Otherwise it's whatever pushed furthest, and a tie goes to the
+// one that's named first.
+pub spec fn main_cause(race: Race, fault: Fault, spot: Spot) -> Cause {
+  if fault == :late
+      and race.crew.get(spot.seat) is some(seated)
+      and seated.rower.daydreams.has(spot.stroke) {
+    return :daydream
+  }
+
+  var furthest = Cause.reaction
+  for cause in [Cause.view, :pace, :lurch, :overcorrection] {
+    if push(race, fault, spot, cause) > push(race, fault, spot, furthest) { furthest = cause }
+  }
+
+  furthest
+}
+
+// How many milliseconds one cause moved a catch, in the direction of the fault.
+pub spec fn push(race: Race, fault: Fault, spot: Spot, cause: Cause) -> Int {
+  seated = race.crew.get(spot.seat) else return 0
+  caught = race.strokes.get(spot.stroke)?.catches.get(spot.seat) else return 0
+  previous = race.strokes.get(spot.stroke - 1)?.catches else return 0
+  last = previous.get(spot.seat) else return 0
+  grip = seated.sight?.grip else 0
+  later_by = match cause {
+    :reaction => seated.rower.reaction * grip / 100
+    :view => (seated.sight?.delay else 0) * grip / 100
+    :pace => 60_000 / seated.rower.pace - 60_000 / race.crew[0].rower.pace
+    :lurch => caught.lurch
+    // With the 12% that comes from the boat, a grip of over 88% makes up more than the whole gap.
+    :overcorrection if grip > 88 => (previous[0].due - last.due) * (grip - 88) / 100
+    else => 0
+  }
+
+  if fault == :late { later_by } else { -later_by }
+}
