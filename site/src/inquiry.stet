@@ -15,6 +15,7 @@ table reason(cause: Cause, fault: Fault) -> Str {
   :pace           | :early => "has a quicker pace than Stroke"
   :lurch          | _      => "was thrown by the boat's roll"
   :overcorrection | _      => "overcorrected the stroke before"
+  :unexplained    | _      => "strayed from the beat, for no single reason"
 }
 
 fn finding(race: Race, trace: Trace) -> Text {

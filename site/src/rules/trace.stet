@@ -2,7 +2,9 @@
 import ./boat { Seat }
 import ./race { Incident, Race }
 import ./timing
-import ./trace_rules { could_pass, is_arrival, main_cause, next_seat, off_by, was_already_off }
+import ./trace_rules {
+  could_pass, is_arrival, is_true_of, main_cause, next_seat, off_by, was_already_off,
+}
 
 // A catch counts as late once it's this far off the beat.
 pub const tolerance = 50
@@ -16,7 +18,7 @@ pub table Fault | sign: Int {
 // One rower's catch in one stroke.
 pub data Spot { stroke: Int, seat: Seat }
 
-pub type Cause = daydream | reaction | view | pace | lurch | overcorrection
+pub type Cause = daydream | reaction | view | pace | lurch | overcorrection | unexplained
 
 // `path` begins at the clash and goes back a stroke at a time. `cause` explains where it ends.
 // No other file can build or change one, so a trace that the page shows came from trace_back.
@@ -70,6 +72,9 @@ pub fn trace_back(race: Race, incident: Incident) -> Trace {
 
   // The cause is that of the catch where it ends.
   claim result.cause == main_cause(race, result.fault, steps[last])
+
+  // The player is never sent to mend a weakness that the rower hasn't got.
+  claim is_true_of(race, result.fault, steps[last], result.cause)
 
   // Whoever is blamed wasn't already off one stroke earlier, unless it's for a daydream or a roll
   // at the very catch where the trace reached them.
@@ -163,5 +168,9 @@ fn cause_of(race: Race, fault: Fault, spot: Spot) -> Cause {
     (:lurch, stroke.catches[spot.seat].lurch),
     (:overcorrection, -was_off * max(grip + timing.feel - 100, 0) / 100),
   ]
-  shares.max_by(((_, share)) => share * fault.sign)?.0 else panic("there are five shares")
+  (cause, largest) =
+    shares.max_by(((_, share)) => share * fault.sign) else panic("there are five shares")
+
+  // A wobble and a crewmate who's nearly on time can put a catch off without any of these.
+  if largest * fault.sign > 0 { cause } else { :unexplained }
 }

@@ -141,6 +141,15 @@ test "the cause can be a distant oar, or a wave" {
     == :lurch
 }
 
+// Jonas has a perfect view of an oar that's 46 ms early, and wobbles by 8 ms. The boat is level,
+// and his reaction and his pace can't make him early.
+test "a catch that none of the causes pushed isn't blamed on one of them" {
+  rowed = Heat.final.row(lineup_of(:italian, [5, 6, 2, 0, 1, 4, 3, 7], [0, 0, 0, 3, 4, 5, 1]))
+  found = trace_back(rowed, rowed.incidents()[4])
+  expect steps(found) == [(12, 5), (11, 4)]
+  expect (found.fault, found.cause) == (:early, :unexplained)
+}
+
 test "when neither oar was late, the one that rushed is traced" {
   var crew = twins()
   for seat in 0..7 { crew[seat].pace = 35 }

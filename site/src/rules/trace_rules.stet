@@ -45,7 +45,7 @@ pub spec fn next_seat(race: Race, fault: Fault, spot: Spot, has_just_arrived: Bo
 }
 
 // A daydream explains a late catch. Otherwise it's whatever pushed furthest, and a tie goes to the
-// one that's named first.
+// one that's named first. If nothing pushed it that way, it's unexplained.
 pub spec fn main_cause(race: Race, fault: Fault, spot: Spot) -> Cause {
   if fault == :late
       and race.crew.get(spot.seat) is some(seated)
@@ -53,8 +53,8 @@ pub spec fn main_cause(race: Race, fault: Fault, spot: Spot) -> Cause {
     return :daydream
   }
 
-  var furthest = Cause.reaction
-  for cause in [Cause.view, :pace, :lurch, :overcorrection] {
+  var furthest = Cause.unexplained
+  for cause in [Cause.reaction, :view, :pace, :lurch, :overcorrection] {
     if push(race, fault, spot, cause) > push(race, fault, spot, furthest) { furthest = cause }
   }
 
@@ -62,7 +62,7 @@ pub spec fn main_cause(race: Race, fault: Fault, spot: Spot) -> Cause {
 }
 
 // How many milliseconds one cause moved a catch, in the direction of the fault.
-pub spec fn push(race: Race, fault: Fault, spot: Spot, cause: Cause) -> Int {
+spec fn push(race: Race, fault: Fault, spot: Spot, cause: Cause) -> Int {
   seated = race.crew.get(spot.seat) else return 0
   caught = race.strokes.get(spot.stroke)?.catches.get(spot.seat) else return 0
   previous = race.strokes.get(spot.stroke - 1)?.catches else return 0
@@ -79,4 +79,27 @@ pub spec fn push(race: Race, fault: Fault, spot: Spot, cause: Cause) -> Int {
   }
 
   if fault == :late { later_by } else { -later_by }
+}
+
+// Whether what the coach says of a rower is so, and could have put the catch off in this direction.
+pub spec fn is_true_of(race: Race, fault: Fault, spot: Spot, cause: Cause) -> Bool {
+  seated = race.crew.get(spot.seat) else return false
+  is_late = fault == :late
+  match cause {
+    :daydream => is_late and seated.rower.daydreams.has(spot.stroke)
+    :reaction => is_late and seated.sight is not none and seated.rower.reaction > 0
+    :view => is_late and seated.sight is some(sight) and sight.delay > 0
+    :pace => leans(fault, race.crew[0].rower.pace - seated.rower.pace)
+    :lurch => leans(fault, race.strokes.get(spot.stroke)?.catches.get(spot.seat)?.lurch else 0)
+    :overcorrection => {
+      // In the stroke before, they meant to catch on the other side of the beat.
+      previous = race.strokes.get(spot.stroke - 1)?.catches else return false
+      previous.get(spot.seat) is some(last) and leans(fault, previous[0].due - last.due)
+    }
+    :unexplained => true
+  }
+}
+
+spec fn leans(fault: Fault, toward_late: Int) -> Bool {
+  if fault == :late { toward_late > 0 } else { toward_late < 0 }
 }
