@@ -4,7 +4,7 @@ import icons { Icon }
 import ./draw/colors
 import ./playback
 import ./rules/race { Race }
-import ./rules/trace { Cause, Fault, Spot, Trace }
+import ./rules/trace { Cause, Fault, Trace }
 import ./words
 
 table reason(cause: Cause, fault: Fault) -> Str {
@@ -23,16 +23,6 @@ fn finding(race: Race, trace: Trace) -> Text {
   name = race.crew[origin.seat].rower.name
   "The first {trace.fault.name} catch was in stroke {origin.stroke + 1}: {name} "
     + "{reason(trace.cause, trace.fault)}."
-}
-
-// The catch at which the error first reached each rower, from its origin on.
-fn handovers(trace: Trace) -> List<Spot> {
-  var found = List<Spot>()
-  for spot in trace.path.reversed() {
-    if found.last()?.seat != spot.seat { found.push(spot) }
-  }
-
-  found
 }
 
 pub view Inquiry(race: Race, trace: Trace) {
@@ -55,7 +45,7 @@ pub view Inquiry(race: Race, trace: Trace) {
     </header>
     <p class="finding" role="status">{finding(race, trace)}</p>
     <ol class="chain" aria-label="How it traveled">
-      for spot in handovers(trace) key spot.seat {
+      for spot in trace.handovers() key spot.seat {
         seated = race.crew[spot.seat]
         <li>
           <b style.color={colors.shirts[seated.id]}>{seated.rower.name}</b>

@@ -3,7 +3,7 @@ import ./boat { Seat }
 import ./race { Incident, Race }
 import ./timing
 import ./trace_rules {
-  could_pass, is_arrival, is_true_of, main_cause, next_seat, off_by, was_already_off,
+  arrivals, could_pass, is_arrival, is_true_of, main_cause, next_seat, off_by, was_already_off,
 }
 
 // A catch counts as late once it's this far off the beat.
@@ -33,6 +33,22 @@ pub fn Trace.origin(self) -> Spot {
   claim @path.last() == result
 
   @path[@path.size - 1]
+}
+
+// The catch at which the error first reached each rower, from its origin on.
+pub fn Trace.handovers(self) -> List<Spot> {
+  claim result == arrivals(@path.reversed())
+
+  var found = List<Spot>()
+  forward = @path.reversed()
+  for at, spot in forward {
+    invariant found == arrivals(forward[..at])
+    invariant at == 0 or found.last()?.seat == forward[at - 1].seat
+
+    if found.last()?.seat != spot.seat { found.push(spot) }
+  }
+
+  found
 }
 
 pub fn trace_back(race: Race, incident: Incident) -> Trace {

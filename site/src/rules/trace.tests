@@ -66,6 +66,8 @@ test "a run is followed past a daydream, a roll and a late crewmate, and then pa
   ])
   rowed.strokes[5].catches[6].lurch = 125
   expect steps(first_trace(rowed)) == [(7, 6), (6, 6), (5, 6), (4, 6), (3, 6), (2, 6), (1, 4)]
+  expect first_trace(rowed).handovers()
+    == [Spot { stroke: 1, seat: 4 }, Spot { stroke: 2, seat: 6 }]
 }
 
 test "a daydream that begins a run is blamed, and not a crewmate who was late before it" {

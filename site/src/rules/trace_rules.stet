@@ -20,6 +20,11 @@ pub spec fn is_arrival(path: [Spot], step: Int) -> Bool {
   step == 0 or path[step - 1].seat != path[step].seat
 }
 
+pub spec fn arrivals(path: [Spot]) -> [Spot] {
+  spot = path.last() else return []
+  arrivals(path[..path.size - 1]) + if is_arrival(path, path.size - 1) { [spot] } else { [] }
+}
+
 // How far off the beat a catch was, in the direction of the fault. It's 0 if there's no such catch.
 pub spec fn off_by(race: Race, fault: Fault, number: Int, seat: Seat) -> Int {
   catches = race.strokes.get(number)?.catches else return 0
