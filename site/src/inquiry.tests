@@ -1,4 +1,4 @@
-import test_tabs { BrowserTab, css, wait }
+import test_tabs { BrowserTab, css, open_tab, wait }
 
 import ./helpers { beside_seat, finished, open_heat, race_to_finish }
 
@@ -128,4 +128,35 @@ test "a roll is blamed when it throws a rower who was back on time" {
     "15/87",
     "The first late catch was in stroke 10: Erik was thrown by the boat's roll.",
   ]
+}
+
+// Jun copies Otto's daydream and means to catch 237 ms late, and then overshoots the beat.
+test "an overcorrection is blamed, and then a poor view" {
+  tab = open_heat("The Daydreamer")
+  tab.type("Rig", "Italian")
+  race_to_clash(tab, 3)
+  expect report(tab) == [
+    "Otto and Jun clash in stroke 7",
+    "3/42",
+    "The first early catch was in stroke 7: Jun overcorrected the stroke before.",
+  ]
+  expect tab.texts(css(".chain li")) == ["Jun −73 ms"]
+
+  // Kofi reacts in 10 ms, and takes 15 more to read an oar across the boat.
+  tab.click("Next clash")
+  expect tab.is_visible("The first late catch was in stroke 3: Kofi had a poor view.")
+}
+
+test "a rower with a perfect view isn't told that a poor one made him early" {
+  tab = open_tab("/")
+  lineup = `{"rowers":[5,6,2,0,1,4,3,7],"watched":[null,0,0,0,3,4,5,1],"rig":"italian"}`
+  tab.store(:local, "logbook", `{"open_heat":"final","latest":[["final",` + lineup + `]]}`)
+  tab.reload()
+  race_to_clash(tab, 5)
+  expect report(tab) == [
+    "Rafa and Elke clash in stroke 13",
+    "5/12",
+    "The first early catch was in stroke 12: Jonas strayed from the beat, for no single reason.",
+  ]
+  expect tab.texts(css(".chain li"))[0] == "Jonas −50 ms"
 }

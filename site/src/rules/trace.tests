@@ -143,6 +143,25 @@ test "the cause can be a distant oar, or a wave" {
     == :lurch
 }
 
+// Right behind an oar, a rower makes up 132% of a gap. So one of 200 ms is overshot by 64.
+test "an overcorrection is blamed once it pushes further than the roll" {
+  fault = each(Fault.late, Fault.early)
+  (lurch, cause) = each((63, Cause.overcorrection), (64, Cause.lurch))
+  var rowed =
+    staged(twins(), coached(:battleship, []), [[0, 0, 0, 0, 0, 0, 0, 0], [0, 0, 0, 0, 0, 0, 0, 0]])
+  rowed.strokes[1].catches[7].due -= 200 * fault.sign
+  rowed.strokes[2].catches[7].due += 64 * fault.sign
+  rowed.strokes[2].catches[7].lurch = lurch * fault.sign
+  found = trace_back(rowed, rowed.incidents()[1])
+  expect (found.fault, found.cause) == (fault, cause) and steps(found) == [(2, 7)]
+}
+
+test "a trace starts at the later oar if it's 50 ms late, and at the earlier one if it's 49" {
+  (later, fault, seat) = each((50, Fault.late, 4), (49, Fault.early, 6))
+  found = first_trace(staged(twins(), own_side, [[0, 0, 0, 0, later, 0, -200, 0]]))
+  expect found.fault == fault and steps(found) == [(1, seat)]
+}
+
 // Jonas has a perfect view of an oar that's 46 ms early, and wobbles by 8 ms. The boat is level,
 // and his reaction and his pace can't make him early.
 test "a catch that none of the causes pushed isn't blamed on one of them" {
@@ -168,5 +187,50 @@ test "every clash has a trace, and all of its catches were off" (
   for incident in rowed.incidents() {
     found = trace_back(rowed, incident)
     expect found.path.all(spot => rowed.strokes[spot.stroke].lateness(spot.seat).abs() >= 50)
+  }
+}
+
+// Times a catch again with one cause taken away. It's none if the rower was correcting as hard as
+// they could, since taking a cause away may then change nothing.
+fn time_without(rowed: Race, spot: Spot, cause: Cause) -> Int? {
+  before = rowed.strokes[spot.stroke - 1]
+  var seated = copy rowed.crew[spot.seat], previous = copy before.catches
+  var motion = timing.Motion { surge: before.surge(), roll: before.hull.roll }
+  match cause {
+    :reaction => seated.rower.reaction = 0
+    :view => if edit seated.sight is some(sight) { sight.delay = 0 }
+    :pace => seated.rower.pace = rowed.crew[0].rower.pace
+    :lurch => motion.roll = 0
+    :overcorrection if (seated.sight?.grip else 0) + timing.feel > 100 =>
+      previous[spot.seat].due = before.beat()
+    else => {}
+  }
+
+  caught = timing.next_catch(seated, previous, motion, 0)
+  correction = caught.due - previous[spot.seat].due - seated.rower.period()
+  if correction.abs() == 300 { none } else { caught.time() }
+}
+
+test "taking the named cause away would have helped its catch the most" (
+  heat: Heat,
+  orders: List<(Seat, Seat)>,
+  rig: boat.Rig,
+) {
+  rowed = heat.row(coached(rig, orders))
+  for incident in rowed.incidents() {
+    found = trace_back(rowed, incident)
+    spot = found.origin()
+    if found.cause == :daydream {
+      expect rowed.strokes[spot.stroke].catches[spot.seat].slip == 160
+      continue
+    }
+
+    mended = time_without(rowed, spot, found.cause) else continue
+    for other in Cause.all {
+      rival = time_without(rowed, spot, other) else continue
+
+      // A correction has two parts, and each is rounded to a millisecond.
+      expect (mended - rival) * found.fault.sign <= 2
+    }
   }
 }
