@@ -38,10 +38,16 @@ pub fn row(rowers: Crew, lineup: Lineup, waves: [Wave]) -> Race {
       and -1500 <= stroke.hull.drift <= 1500
   }
 
+  // Every stroke gains ground, so no lineup leaves the page rowing forever.
+  claim terminates
+
   crew = seat_crew(rowers, lineup)
   var strokes = List<Stroke>(), before = Hull {}
   var stroke = Stroke { catches: List.filled(seat_count, Catch { due: first_catch }) }
   loop {
+    invariant stroke.distance < course
+    decreases course - stroke.distance
+
     wave = waves.first_where(it => it.stroke == strokes.size)?.roll else 0
     stroke.hull = before.after(stroke.pulls(crew, lineup.rig), wave)
     before = stroke.hull
@@ -58,16 +64,18 @@ pub fn row(rowers: Crew, lineup: Lineup, waves: [Wave]) -> Race {
 }
 
 fn follow(last: Stroke, crew: [Seated], number: Int) -> Stroke {
+  proved require fills_the_seats(crew) and last.catches.size == seat_count
+  proved require last.hull.speed >= 1000
   claim is_timed_from(last, result.catches, crew, number)
-  claim if (every seat, seated in crew { seated.seat == seat }) {
-    comes_after(last.catches, result.catches)
-  }
+  claim comes_after(last.catches, result.catches)
+  claim result.distance > last.distance
 
   motion = Motion { surge: last.surge(), roll: last.hull.roll }
   var next = Stroke {
     catches: crew.map(seated => next_catch(seated, last.catches, motion, slip(seated, number))),
   }
 
+  prove every seat in 0..seat_count { crew[seat].seat == seat }
   next.distance = last.distance + last.hull.speed * (next.surge() - motion.surge) / 1000
   next
 }
@@ -83,14 +91,17 @@ fn slip(seated: Seated, number: Int) -> Upset {
 
 // The crew starts together, and each later catch is timed from the stroke before it.
 pub spec fn is_rowed(race: Race) -> Bool {
-  race.crew.size == seat_count
-    and (every seat, seated in race.crew { seated.seat == seat })
+  fills_the_seats(race.crew)
     and race.strokes.size >= 1
     and (every stroke in race.strokes { stroke.catches.size == seat_count })
     and (every caught in race.strokes[0].catches { caught == Catch { due: first_catch } })
     and every number in 1..race.strokes.size {
       is_timed_from(race.strokes[number - 1], race.strokes[number].catches, race.crew, number)
     }
+}
+
+spec fn fills_the_seats(crew: [Seated]) -> Bool {
+  crew.size == seat_count and every seat, seated in crew { seated.seat == seat }
 }
 
 spec fn is_timed_from(last: Stroke, catches: [Catch], crew: [Seated], number: Int) -> Bool {

@@ -1,6 +1,6 @@
 // Follows a clash back along the chains of attention, to the late catch that began it.
 import ./boat { Seat }
-import ./race { Incident, Race }
+import ./race { Incident, Race, is_rowed }
 import ./timing
 import ./trace_rules {
   arrivals, could_pass, is_arrival, is_true_of, main_cause, next_seat, off_by, was_already_off,
@@ -91,11 +91,16 @@ pub fn trace_back(race: Race, incident: Incident) -> Trace {
 
   // The player is never sent to mend a weakness that the rower hasn't got.
   claim is_true_of(race, result.fault, steps[last], result.cause)
+  claim if is_rowed(race) and race.has_incident(incident) and result.cause == :daydream {
+    race.strokes[steps[last].stroke].catches[steps[last].seat].slip == 160
+  }
 
   // Whoever is blamed wasn't already off one stroke earlier, unless it's for a daydream or a roll
   // at the very catch where the trace reached them.
   claim not was_already_off(race, result.fault, result.origin())
     or (is_arrival(result.path, result.path.size - 1) and result.cause is :daydream | :lurch)
+
+  claim terminates
 
   var fault = Fault.late, start = Spot { stroke: incident.stroke, seat: incident.clash.later }
   if error(race, fault, start) < tolerance {
