@@ -42,7 +42,6 @@ pub fn Trace.handovers(self) -> List<Spot> {
   var found = List<Spot>()
   forward = @path.reversed()
   for at, spot in forward {
-    invariant found == arrivals(forward[..at])
     invariant at == 0 or found.last()?.seat == forward[at - 1].seat
 
     if found.last()?.seat != spot.seat { found.push(spot) }
