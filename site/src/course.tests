@@ -1,8 +1,10 @@
 import test_tabs { BrowserTab, open_tab, wait }
 
+import ./draw/camera
 import ./draw/colors
 import ./draw/pose { rival_distance }
-import ./helpers { beside_seat, color_at }
+import ./helpers { beside_seat, color_at, finished }
+import ./rules/boat
 import ./rules/heats { Heat }
 import ./rules/lineup { Lineup }
 
@@ -78,4 +80,33 @@ test "a burst shows between two oars once they've met" {
     between = color_at(tab, "#river", beside_seat(tab, 1, along: 0.85, across: -2.4))
     expect (between == colors.ink) == has_burst
   }
+}
+
+// The first heat's fifth clash came from Ben, and then Cleo, Dev, Esme and Finn had a stroke each.
+test "the boat rings whoever has the traced error, and points to whom they got it from" {
+  novices = Heat.caterpillar.row(Lineup())
+  tab = finished()
+  for _ in 0..4 { tab.click("Next clash") }
+  for (stroke, holder, watched_side) in [(3, 2, 1.0), (4, 3, -1.0)] {
+    beat = novices.strokes[stroke].beat()
+    tab.type("Race time", "{beat + 50}")
+    wait(50ms)
+    lie = pose_at(novices, F64(beat + 50))
+    ringed = boat.seats.filter(seat => on_boat(tab, lie, seat, 0.0, 0.68) == colors.ink)
+    expect ringed == [holder]
+
+    // The middle of the arrowhead is beside the seat in front.
+    expect on_boat(tab, lie, holder, -1.29, 0.77 * watched_side) == colors.shirts[holder]
+  }
+}
+
+// The color beside a seat, in a boat that has drifted and turned.
+fn on_boat(tab: BrowserTab, lie: pose.Pose, seat: Int, along: F64, across: F64) -> Text {
+  turn = lie.heading.to_radians().sin()
+  swung = lie.drift + (camera.seat_x(seat) + along) * turn
+  color_at(
+    tab,
+    "#river",
+    beside_seat(tab, seat, along: along - across * turn, across: across + swung),
+  )
 }
