@@ -56,4 +56,8 @@ pub fn Lineup.move(edit self, from: Seat, to: Seat) {
   for seat in reverse to..from { @swap(seat, seat + 1) }
 }
 
-pub fn Lineup.set_rig(edit self, rig: Rig) { @rig = rig }
+pub fn Lineup.set_rig(edit self, rig: Rig) {
+  claim @rig == rig and @rowers == old @rowers and @watched == old @watched
+
+  @rig = rig
+}
