@@ -18,48 +18,61 @@ The browser keeps your latest and your fastest lineup for each heat.
 
 ## Where a trace ends
 
-A *run* is one rower's unbroken series of catches that are each at least 50 ms late. Exactly 50 is in the run, and 49 breaks it. A trace goes back from the clash a stroke at a time:
+A *run* is one rower's unbroken series of catches that are each at least 50 ms late. Exactly 50 is in the run, and 49 breaks it. A trace starts at the later of the clash's two oars, and goes back a stroke at a time:
 
 1. **At the catch where it first reaches a rower,** which includes the clash itself, the first of these that applies decides:
    - If the catch is a daydream, the trace ends there.
    - If the watched crewmate's last catch was at least 50 ms late, and accounts for a third of the error, the trace passes to them.
    - If the boat's roll pushed the catch furthest, and the rower's last catch had less than two thirds of the error, the trace ends there.
 2. **Otherwise it follows that rower to the first catch of their run,** however much their lateness swings, and past any daydream, roll or late crewmate on the way.
-3. **At the run's first catch** it ends in a daydream or passes to the watched crewmate, as above. Failing those, it ends with whatever pushed that catch furthest: reaction, view, pace, roll or overcorrection.
+3. **At the run's first catch** it ends in a daydream or passes to the watched crewmate, as above. Failing those, it ends with whichever of five causes pushed that catch furthest: reaction, view, pace, roll or overcorrection. A tie goes to the one named first. If none of them pushed it that way, which is very rare, the coach says that there's no single reason. A wobble, or a crewmate who was under 50 ms off, is never named, even where it pushed further than the cause that is.
 
-Early traces follow the same rules with early catches, though a daydream never explains one. The coach's sentence, the list of who passed the error on, the chart's marker and "Replay this clash" all use the catch where the trace ends.
+Shares of an error are rounded down. Early traces follow the same rules with early catches, though a daydream never explains one. The coach's sentence, the list of who passed the error on, the chart's marker and "Replay this clash" all use the catch where the trace ends.
 
 ## Where the brief was silent
 
 - **Stroke watches nobody,** since every other oar is behind their back. They still feel the boat. Anyone in front counts as visible, though a distant oar is read late.
-- **A clash can come from rushing.** If neither oar was 50 ms late, it's traced to its first *early* catch.
+- **A clash can come from rushing.** If neither oar was 50 ms late, it's traced from the earlier oar to its first *early* catch.
+- **Only neighboring oars on one side clash:** over 100 ms out in adjacent seats, or over 130 ms two seats apart. Two oars never meet through a third, or from three seats apart.
 - **Errors need a start.** Everyone wobbles by up to 12 ms, a few rowers daydream, and two heats have wash. None of it is left to chance, so a lineup always rows the same race.
 - Lines of sight stay with the seats when rowers move. There are four rigs to choose from.
 - Changing the lineup calls off the race that's showing. A dead heat goes to the rival.
 
 ## The rules, and how they're kept
 
-These are proved, for calls that don't panic:
+These are proved, for any crew, lineup and water, of calls that don't panic:
 
 - **Each seat holds exactly one rower,** and each rower has exactly one seat.
-- **Every rig has four oars on each side.**
-- **Nobody watches someone behind their back.** Everyone but Stroke watches one crewmate in front, and an order is accepted exactly when its target is in front.
-- **A rower adjusts only to the chosen crewmate and the boat's motion.** Given those two, their own last catch and their own slip, their next catch is the same whatever the rest of the crew did. That's proved of the function that times one catch, for times of up to eleven days. That a race gives it the right catches and motion, and that it does respond to them, is only tested.
-- Each catch that's timed comes after the rower's last one. No stroke stops the boat, rolls it past 9° or takes it over 1.5 m off course.
-- Two oars are only found to clash if they're on the same side, and over 100 ms apart. Finding every clash is only tested.
-- Each step of a trace goes back one stroke, to the same rower or the one they watched, and to a catch that was at least 50 ms off in the same direction.
-- **The rower whom a trace blames wasn't already 50 ms off,** in the same direction, one stroke earlier. The only exception is when it names a daydream or a roll at the very catch where it reached them. It only passes to a crewmate where it reached a rower, or at the first catch of their run. Where a trace starts, whether it passes on or ends at those two catches, and that the cause it names is the right one are only tested.
+- **Every rig has four oars on each side.** Changing it keeps the seats and the orders.
+- **Nobody watches someone behind their back.** Everyone but Stroke watches one crewmate in front, and an order is accepted exactly when its target is in front. A race is rowed with its lineup's seats, sides and orders.
+- **A rower adjusts only to the chosen crewmate and the boat's motion,** all through a race. Give a rower the same seat, rig and order in two races. In any stroke where they meant to catch at the same moment, and the watched catch and the boat's surge and roll were the same, their next catch is the same, whoever else is aboard.
+  - They do respond to both, by the amounts that rules/timing.stet claims. The surge is the mean of all eight catches.
+  - Their slips are the same in every race and every seat. After the first stroke, which everyone catches together, a slip is 160 ms in a daydream, and otherwise at most 12 ms either way.
+- Every race ends. Each catch comes after the rower's last one, and no stroke stops the boat, rolls it past 9° or takes it over 1.5 m off course.
+- **Every clash is found, just once, and nothing else is.** That holds for each stroke, and for a race's list, which is in the order of the strokes.
+- **A trace starts, passes on, ends and names its cause just as "Where a trace ends" says.** That and these four are proved of `trace_back`, the only function that makes a trace. No other file can build or change one.
+  - Each step goes back one stroke, to the same rower or the one they watched. Every catch in a clash's trace was at least 50 ms off, in the same direction.
+  - It only passes to a crewmate where it reached a rower, or at the first catch of their run.
+  - **The rower whom it blames wasn't already 50 ms off,** in the same direction, one stroke earlier. The only exception is when it names a daydream or a roll at the very catch where it reached them.
+  - **A cause that it names is true of that rower.** A daydreamer did slip by 160 ms in that stroke, and a slower or quicker pace is slower or quicker than Stroke's. A roll threw the catch that way, and whoever overcorrected had aimed for the other side of the beat. A reaction or a view is only blamed for a late catch, and only if it has some delay.
+- The list of who passed the error on has the trace's earliest catch for each rower in turn, from its origin on.
+
+The proofs stop at the values that rules/ returns. None says what the page draws or writes. The claims about a catch's timing, and about how far each cause pushed, restate the game's formulas, so tests check those in other ways too.
 
 These are only tested:
 
+- Races and traces don't panic, on generated lineups. Indexes and sums that the compiler can't prove safe are checked at run time.
+- Of the five causes, taking the named one away would have helped its catch the most, to within 2 ms. That leaves out a rower who was correcting as hard as they could.
+- The figures for how well an oar is seen from each seat, and the warm-up.
 - Errors travel one link in each stroke, and uneven pulls rock, turn and slow the boat.
 - Every heat can be won without a clash, and its starting lineup wins no medal.
 - A saved lineup that breaks a rule is refused.
+- The page races the lineup that it shows, and traces the clash that's picked. Each of the coach's reasons is read back, as are the trace's marks on the chart and on the boat.
 - The page's gestures, controls, saving and layout, the figures that it shows, and sample pixels of the boat and both charts. The notes to be played are tested, but not how they sound.
 
 ## The code
 
-In site/src, rules/ has the lineup, the race and the trace, with no vars or views. draw/ has the canvas pictures. regatta.stet and playback.stet hold the state, and the other files are the views and their words. rules/heats.tests gives away the solutions.
+In site/src, rules/ has the lineup, the race and the trace, with no vars or views. rules/trace_rules.stet states the trace's rules for its claims, apart from the code. draw/ has the canvas pictures. regatta.stet and playback.stet hold the state, and the other files are the views and their words. rules/heats.tests gives away the solutions.
 
 The page uses Stet's look, icons, dialog, toasts, tooltips and shortcuts, extra/undo, and extra/sortable with its dragging. It leaves two parts that might seem to fit:
 
