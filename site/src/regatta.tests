@@ -80,6 +80,15 @@ test "two tabs share their medals, and don't disturb each other's races" {
   expect one.value("Rig") == "german"
 }
 
+test "a tab that was left open doesn't wipe out the lineup that another has made" {
+  (stale, other) = (open_tab("/"), open_tab("/"))
+  stale.type("Rig", "German")
+  all_watch_ada(other)
+  if each(true, false) { stale.press("ctrl+z") } else { stale.type("Rig", "Italian") }
+  other.reload()
+  expect other.value("Hana watches") == "0"
+}
+
 test "the game can be played when its storage is damaged or full" {
   tab = open_tab("/")
   tab.store(:local, "logbook", "nonsense")
