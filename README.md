@@ -14,7 +14,7 @@ It's written in Stet, whose pages are experimental. It has only been tried in Ch
 2. **Race** over 250 m. Turn the sound on, and a crew that's together plays a chord.
 3. **Read the replay.** It stacks the eight rhythms, and draws each clash's path back to its first late catch. Mend that, and race again.
 
-The browser keeps your latest and your fastest lineup for each heat.
+The browser keeps your latest and your fastest lineup for each heat. Tabs on the same heat share its lineup, so a change in one shows in the other, and empties that tab's Undo. A tab that's showing a race keeps the lineup that rowed it until the race is closed.
 
 ## Where a trace ends
 

@@ -9,13 +9,17 @@ import ./rules/lineup { Lineup }
 import ./rules/logbook { Logbook }
 import ./rules/rower { seat_crew }
 
-live saved = storage.slot("logbook", Logbook {})
+live saved = storage.slot("logbook", Logbook {}, on.outside_change: catch_up())
 
-// These two are this tab's own, so that another tab can't change a crew in the middle of a race.
+// Each tab has its own heat, and tabs that are on the same one share its latest lineup.
 pub var heat: Heat = @saved.value.open_heat
-pub var lineup: Lineup = @saved.value.lineup_for(@heat)
+var latest: Lineup = @saved.value.lineup_for(@heat)
 var history = undo.History<Lineup>.new()
 
+// A race keeps the lineup that rowed it, whatever another tab does.
+var raced = Lineup()
+
+pub live lineup = if playback.shown is none { @latest } else { @raced }
 pub live crew = seat_crew(@heat.crew(), @lineup)
 pub live can_undo = @history.can_undo()
 pub live best_times = Map.of(Heat.all, it => (it, @saved.value.best_time(it)))
@@ -25,16 +29,28 @@ pub fn open(chosen: Heat) {
   playback.stop()
   @history.clear()
   @heat = chosen
-  @lineup = @saved.value.lineup_for(chosen)
+  @latest = @saved.value.lineup_for(chosen)
   @saved.change(it => it.open_heat = chosen)
 }
 
-pub fn start_race() { playback.start(@heat.row(@lineup)) }
+fn catch_up() {
+  newest = @saved.value.lineup_for(@heat)
+  if newest == @latest { return }
+  @latest = newest
+
+  // Undo would now take back the other tab's work too.
+  @history.clear()
+}
+
+pub fn start_race() {
+  @raced = @latest
+  playback.start(@heat.row(@raced))
+}
 
 task record_finish {
   run while playback.has_finished
 
-  (rowed, seating) = (@heat, @lineup)
+  (rowed, seating) = (@heat, @raced)
   @saved.change(it => it.record_finish(rowed, seating))
 }
 
@@ -50,20 +66,20 @@ pub fn restore_fastest() {
 }
 
 pub fn take_back() {
-  if @history.undo(edit @lineup) { after_change() }
+  if @history.undo(edit @latest) { after_change() }
 }
 
 fn revise(change: fn(edit Lineup)) {
-  var revised = copy @lineup
+  var revised = copy @latest
   change(edit revised)
-  if revised == @lineup { return }
-  @history.record(replace(edit @lineup, revised))
+  if revised == @latest and revised == @lineup { return }
+  @history.change(edit @latest, it => it = copy revised)
   after_change()
 }
 
 fn after_change() {
   // A race is never shown beside a lineup that didn't row it.
   playback.stop()
-  (current, seating) = (@heat, @lineup)
+  (current, seating) = (@heat, @latest)
   @saved.change(it => it.latest[current] = seating)
 }
