@@ -39,6 +39,22 @@ test "a clash is replayed from before its first late catch, and stops just after
   expect tab.is_visible("Pause")
 }
 
+// The bow crosses the line at 63,182 ms, and Gus hits Esme's oar at 63,218.
+test "a clash that comes just after the line is replayed too" {
+  tab = open_tab("/")
+  tab.type("Rig", "German")
+  race_to_finish(tab)
+  tab.set_frame_rate(5)
+  for _ in 0..2 { tab.click("Previous clash") }
+  expect tab.is_visible("Gus and Esme clash in stroke 37")
+  expect tab.value("Race time") == "63368"
+
+  for button in ["4×", "Replay this clash"] { tab.click(button) }
+  wait(5s)
+  expect tab.value("Race time") == "63368" and tab.is_visible("Play")
+  expect tab.texts(css("[role=timer], .coach h2")) == ["No medal, in 63.18 s", "63.18 s"]
+}
+
 fn race_to_clash(tab: BrowserTab, number: Int) {
   race_to_finish(tab)
   for _ in 1..number { tab.press("n") }
