@@ -1,4 +1,5 @@
 // The race that's being shown, and how far into it the page is.
+import ./rules/moments
 import ./rules/race { Race }
 import ./rules/trace { Trace, trace_back }
 
@@ -18,6 +19,10 @@ pub var speed = Speed.normal
 
 // Once the line has been crossed, the result stays up wherever the clock is put.
 pub var has_finished = false
+
+// The clock goes no further than this.
+pub live end =
+  @shown.map(race => if @has_finished { moments.replay_end(race) } else { race.time }) else 0
 
 // The replay of one clash pauses here.
 var pause_at: F64? = none
@@ -71,9 +76,8 @@ pub fn step_clash(steps: Int) {
 // Winds the race to just after the blades meet.
 pub fn show_clash(index: Int) {
   race = @shown else return
-  incident = @incidents[index]
   @clash_index = index
-  seek(F64(race.strokes[incident.stroke].catches[incident.clash.later].time()) + 150.0)
+  seek(F64(moments.clash_pause(race, @incidents[index])))
 }
 
 // Plays from a moment before the first late catch, up to the clash.
@@ -87,9 +91,9 @@ pub fn replay_trace() {
 }
 
 fn advance_to(time: F64) {
-  finish = F64(@shown?.time else return)
-  @clock = time.clamp(0.0, finish)
-  if @clock == finish {
+  if @shown is none { return }
+  @clock = time.clamp(0.0, F64(@end))
+  if @clock == F64(@end) {
     @is_playing = false
     @has_finished = true
   }

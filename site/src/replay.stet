@@ -42,7 +42,7 @@ fn click(race: Race, event: PointerEvent) {
 pub view Replay(race: Race) {
   <section class="panel replay" aria-label="Replay">
     <header class="toolbar">
-      <Transport finish={race.time}/>
+      <Transport/>
       <p class="legend">
         <span style.color={colors.late}>"▲ late"</span>
         <span style.color={colors.early}>"▼ early"</span>

@@ -4,7 +4,7 @@ import icons { Icon }
 import ./playback { Speed }
 import ./words
 
-pub view Transport(finish: Int) {
+pub view Transport() {
   live time = playback.clock.to_int_clamped()
 
   <button
@@ -20,7 +20,7 @@ pub view Transport(finish: Int) {
     aria-label="Race time"
     aria-valuetext={words.seconds(@time)}
     min="0"
-    max={finish}
+    max={playback.end}
     value={@time}
     on.input={playback.seek(F64(value))}
   />

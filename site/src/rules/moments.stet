@@ -1,0 +1,22 @@
+// When things happen in a race's replay. All times are in milliseconds from the start.
+import ./race { Incident, Race }
+
+// The blades meet as the later one goes in.
+pub fn clash_time(race: Race, incident: Incident) -> Int {
+  race.strokes[incident.stroke].catches[incident.clash.later].time()
+}
+
+// A clash is shown a moment after the blades meet.
+pub fn clash_pause(race: Race, incident: Incident) -> Int { clash_time(race, incident) + 150 }
+
+pub fn replay_end(race: Race) -> Int {
+  // A replay reaches the line, and the pause after every clash.
+  claim result >= race.time
+  claim every incident: Incident {
+    if race.has_incident(incident) {
+      result >= race.strokes[incident.stroke].catches[incident.clash.later].time() + 150
+    }
+  }
+
+  race.time
+}
