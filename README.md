@@ -35,6 +35,7 @@ Shares of an error are rounded down. Early traces follow the same rules with ear
 - **A clash can come from rushing.** If neither oar was 50 ms late, it's traced from the earlier oar to its first *early* catch.
 - **Only neighboring oars on one side clash:** over 100 ms out in adjacent seats, or over 130 ms two seats apart. Two oars never meet through a third, or from three seats apart.
 - **Errors need a start.** Everyone wobbles by up to 12 ms, a few rowers daydream, and two heats have wash. None of it is left to chance, so a lineup always rows the same race.
+- **The last stroke counts in full.** If a straggler clashes after the bow has crossed the line, the replay runs on to show it, while the watch stays at the finish time.
 - Lines of sight stay with the seats when rowers move. There are four rigs to choose from.
 - Changing the lineup calls off the race that's showing. A dead heat goes to the rival.
 
@@ -50,6 +51,7 @@ These are proved, for any crew, lineup and water, of calls that don't panic:
   - Their slips are the same in every race and every seat. After the first stroke, which everyone catches together, a slip is 160 ms in a daydream, and otherwise at most 12 ms either way.
 - Every race ends. Each catch comes after the rower's last one, and no stroke stops the boat, rolls it past 9° or takes it over 1.5 m off course.
 - **Every clash is found, just once, and nothing else is.** That holds for each stroke, and for a race's list, which is in the order of the strokes.
+- A replay is long enough to reach the line and every clash.
 - **A trace starts, passes on, ends and names its cause just as "Where a trace ends" says.** That and these four are proved of `trace_back`, the only function that makes a trace. No other file can build or change one.
   - Each step goes back one stroke, to the same rower or the one they watched. Every catch in a clash's trace was at least 50 ms off, in the same direction.
   - It only passes to a crewmate where it reached a rower, or at the first catch of their run.

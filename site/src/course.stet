@@ -31,7 +31,8 @@ pub view Course(race: Race) {
       on.mount={await animate(element)}
     ></canvas>
     <p class="readout">
-      <b role="timer">{words.seconds(playback.clock.to_int_clamped())}</b>
+      // The watch stops on the line, though a replay may run a little past it.
+      <b role="timer">{words.seconds(min(playback.clock.to_int_clamped(), race.time))}</b>
       <span class="distance">"{@lie.distance.to_fixed(0)} m"</span>
       <SternView roll={@lie.roll}/>
     </p>

@@ -55,7 +55,7 @@ pub fn set_speed(chosen: Speed) { @speed = chosen }
 
 pub fn play_or_pause() {
   finish = @shown?.time else return
-  if @clock >= F64(finish) { @clock = 0.0 }
+  if not @is_playing and @clock >= F64(finish) { @clock = 0.0 }
   @is_playing = not @is_playing
 }
 

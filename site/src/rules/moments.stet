@@ -18,5 +18,6 @@ pub fn replay_end(race: Race) -> Int {
     }
   }
 
-  race.time
+  // The last stroke's stragglers may clash after the bow has crossed the line.
+  max(race.time, race.incidents().map(it => clash_pause(race, it)).max() else 0)
 }
