@@ -31,6 +31,16 @@ test "the commentary follows the novices into chaos" {
   expect tab.texts(css("dd"))[2] == "1"
 }
 
+// The third beat comes at about 4,030 ms, and Cleo's oar hits Ada's at 4,179.
+test "a clash isn't called until the blades meet" {
+  tab = open_tab("/")
+  tab.click("Start the race")
+  for (time, calls) in [("4178", 0), ("4179", 1)] {
+    tab.type("Race time", time)
+    expect tab.count(css(".calls li")) == calls and tab.texts(css("dd"))[2] == "{calls}"
+  }
+}
+
 test "the result has the race's figures, and stays up through a replay" {
   tab = open_tab("/")
   tab.click("Start the race")

@@ -100,6 +100,22 @@ test "the boat rings whoever has the traced error, and points to whom they got i
   }
 }
 
+// With Tomas at Stroke, Wim rushes into Uma's oar 169 ms before the fifth beat.
+test "the boat rings the rower who rushed, at a clash that comes before its beat" {
+  tab = helpers.open_heat("Hares and Tortoises")
+  tab.press_in("Move Zara", "space")
+  for key in ["down", "space"] { tab.press(key) }
+  helpers.race_to_finish(tab)
+  for _ in 0..4 { tab.press("n") }
+  wait(50ms)
+  expect tab.is_visible("Uma and Wim clash in stroke 5") and tab.value("Race time") == "7810"
+
+  var lineup = Lineup()
+  lineup.swap(0, 1)
+  lie = pose_at(Heat.hares.row(lineup), 7810.0)
+  expect boat.seats.filter(seat => on_boat(tab, lie, seat, 0.0, 0.68) == colors.ink) == [4]
+}
+
 // The color beside a seat, in a boat that has drifted and turned.
 fn on_boat(tab: BrowserTab, lie: pose.Pose, seat: Int, along: F64, across: F64) -> Text {
   turn = lie.heading.to_radians().sin()
