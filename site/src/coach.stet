@@ -7,6 +7,7 @@ import ./inquiry { Inquiry }
 import ./playback
 import ./regatta
 import ./rules/heats { Heat, Medal }
+import ./rules/moments
 import ./rules/race { Race, course_meters }
 import ./words { seconds }
 
@@ -75,7 +76,7 @@ view Hint() {
 
 view Commentary(race: Race) {
   live number = race.stroke_at(playback.clock.to_int_clamped())
-  live so_far = playback.incidents.filter(it => it.stroke <= @number)
+  live so_far = moments.clashes_by(race, playback.clock.to_int_clamped())
 
   stroke = race.strokes[@number]
 

@@ -1,4 +1,5 @@
 // The replay's chart, which stacks the eight stroke rhythms.
+import ../rules/moments
 import ../rules/race { Race }
 import ../rules/rower { Seated }
 import ../rules/trace { Fault, Spot, Trace }
@@ -12,12 +13,12 @@ import ./timeline { Timeline, swing }
 
 // Nothing is drawn after `known_until`, so that a race doesn't give away its ending.
 pub fn draw(pen: Pen, race: Race, line: Timeline, clock: F64, known_until: F64) {
-  known = race.stroke_at(known_until.to_int_clamped()) + 1
   lanes.draw(pen, race.crew)
   pen.label("stroke", point(12.0, lanes.top / 2.0), colors.soft, size: 11.0, align: :left)
   pen.clipped(point(lanes.left, 0.0), pen.width, pen.height, () => {
     draw_beats(pen, race, line)
     for seated in race.crew {
+      known = moments.catches_by(race, seated.seat, known_until.to_int_clamped())
       match line.scope {
         :whole => draw_lateness(pen, race, line, seated, known)
         :close => {
@@ -27,7 +28,7 @@ pub fn draw(pen: Pen, race: Race, line: Timeline, clock: F64, known_until: F64) 
       }
     }
 
-    draw_clashes(pen, race, line, known)
+    draw_clashes(pen, race, line, known_until)
     now = line.x_of(clock)
     pen.line([point(now, lanes.top), point(now, pen.height)], 1.0, "#eef4f290")
   })
@@ -76,15 +77,14 @@ fn draw_catches(pen: Pen, race: Race, line: Timeline, seated: Seated, known: Int
   }
 }
 
-fn draw_clashes(pen: Pen, race: Race, line: Timeline, known: Int) {
+fn draw_clashes(pen: Pen, race: Race, line: Timeline, known_until: F64) {
   // The marks shrink on a narrow chart, where they would run together.
   size = min(line.pixels_per_ms * 900.0, 7.0)
-  for stroke in 0..known {
-    for clash in race.strokes[stroke].clashes(race.rig) {
-      later = line.place(race, Spot { stroke, seat: clash.later })
-      pen.line([line.place(race, Spot { stroke, seat: clash.earlier }), later], 1.0, "#ff547060")
-      draw_burst(pen, later, size, colors.clash)
-    }
+  for incident in moments.clashes_by(race, known_until.to_int_clamped()) {
+    (stroke, clash) = (incident.stroke, incident.clash)
+    later = line.place(race, Spot { stroke, seat: clash.later })
+    pen.line([line.place(race, Spot { stroke, seat: clash.earlier }), later], 1.0, "#ff547060")
+    draw_burst(pen, later, size, colors.clash)
   }
 }
 

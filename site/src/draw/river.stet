@@ -3,6 +3,7 @@ import browser
 
 import ../rules/boat { Seat }
 import ../rules/heats { Heat }
+import ../rules/moments
 import ../rules/race { Race }
 import ../rules/rower { Seated }
 import ../rules/trace { Trace }
@@ -53,8 +54,7 @@ pub fn draw_race(pen: Pen, race: Race, heat: Heat, time: F64, trace: Trace?) {
 
 // Rings whoever has the traced error in this stroke, and shows whom they got it from.
 fn draw_culprit(pen: Pen, race: Race, trace: Trace, time: F64) {
-  stroke = race.stroke_at(time.to_int_clamped())
-  step = trace.path.find_where(spot => spot.stroke == stroke) else return
+  step = moments.step_at(race, trace, time.to_int_clamped()) else return
   seat = trace.path[step].seat
   gaze.draw_halo(pen, seat)
   if trace.path.get(step + 1) is some(source) and source.seat != seat {

@@ -1,5 +1,7 @@
 // When things happen in a race's replay. All times are in milliseconds from the start.
+import ./boat { Seat }
 import ./race { Incident, Race }
+import ./trace { Trace }
 
 // The blades meet as the later one goes in.
 pub fn clash_time(race: Race, incident: Incident) -> Int {
@@ -20,4 +22,16 @@ pub fn replay_end(race: Race) -> Int {
 
   // The last stroke's stragglers may clash after the bow has crossed the line.
   max(race.time, race.incidents().map(it => clash_pause(race, it)).max() else 0)
+}
+
+// How many catches a rower has made so far.
+pub fn catches_by(race: Race, _seat: Seat, time: Int) -> Int { race.stroke_at(time) + 1 }
+
+pub fn clashes_by(race: Race, time: Int) -> List<Incident> {
+  race.incidents().filter(it => it.stroke <= race.stroke_at(time))
+}
+
+// The position in a trace's path of the catch that has the error now.
+pub fn step_at(race: Race, trace: Trace, time: Int) -> Int? {
+  trace.path.find_where(spot => spot.stroke == race.stroke_at(time))
 }
