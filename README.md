@@ -69,6 +69,7 @@ These are only tested:
 - Errors travel one link in each stroke, and uneven pulls rock, turn and slow the boat.
 - Every heat can be won without a clash, and its starting lineup wins no medal.
 - A saved lineup that breaks a rule is refused.
+- Each catch and clash shows from the moment that it happens, and the boat rings each rower in a trace as they catch.
 - The page races the lineup that it shows, and traces the clash that's picked. Each of the coach's reasons is read back, as are the trace's marks on the chart and on the boat.
 - The page's gestures, controls, saving and layout, the figures that it shows, and sample pixels of the boat and both charts. The notes to be played are tested, but not how they sound.
 

@@ -36,14 +36,15 @@ test "a race's chart doesn't run ahead of the boat" {
   expect color_at(tab, "#chart", pixel(tab, 18, 1, 10.0)) != colors.late_area
 }
 
-// Cleo's third catch hits Ada's oar at 4,179 ms, and Ben's comes at 4,116.
+// Cleo's third catch hits Ada's oar at 4,179 ms.
 test "the close-up marks no catch or clash before it happens" {
   tab = open_tab("/")
   for button in ["Start the race", "Close-up"] { tab.click(button) }
+  devs_catch = novices.strokes[2].catches[3].time()
   for clock in [4050, 4300] {
     tab.type("Race time", "{clock}")
     wait(50ms)
-    for (time, y, color) in [(4179, 113.0, colors.clash), (4116, 73.0, colors.ink)] {
+    for (time, y, color) in [(4179, 113.0, colors.clash), (devs_catch, 153.0, colors.ink)] {
       x = 72.0 + plot_width(tab) * (0.85 + F64(time - clock) / 7000.0)
       expect (color_at(tab, "#chart", (x, y)) == color) == (time <= clock)
     }

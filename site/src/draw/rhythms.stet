@@ -42,6 +42,7 @@ fn draw_beats(pen: Pen, race: Race, line: Timeline) {
 }
 
 fn draw_lateness(pen: Pen, race: Race, line: Timeline, seated: Seated, known: Int) {
+  if known == 0 { return }
   y = lanes.middle(seated.seat)
   ridge = List.filled_by(known, stroke => line.place(race, Spot { stroke, seat: seated.seat }))
   area = ridge + [point(ridge[known - 1].x, y), point(ridge[0].x, y)]

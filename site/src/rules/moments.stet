@@ -25,13 +25,23 @@ pub fn replay_end(race: Race) -> Int {
 }
 
 // How many catches a rower has made so far.
-pub fn catches_by(race: Race, _seat: Seat, time: Int) -> Int { race.stroke_at(time) + 1 }
-
-pub fn clashes_by(race: Race, time: Int) -> List<Incident> {
-  race.incidents().filter(it => it.stroke <= race.stroke_at(time))
+pub fn catches_by(race: Race, seat: Seat, time: Int) -> Int {
+  race.strokes.count(it => it.catches[seat].time() <= time)
 }
 
-// The position in a trace's path of the catch that has the error now.
+// The clashes so far, in the order that they happened.
+pub fn clashes_by(race: Race, time: Int) -> List<Incident> {
+  race.incidents().filter(it => clash_time(race, it) <= time).sorted_by(it => clash_time(race, it))
+}
+
+// The position in a trace's path of the catch that has the error now. A rower has it from the beat
+// that they miss, or from their catch if they rush.
 pub fn step_at(race: Race, trace: Trace, time: Int) -> Int? {
-  trace.path.find_where(spot => spot.stroke == race.stroke_at(time))
+  clash = trace.incident
+  if race.stroke_at(time) > clash.stroke and time > clash_pause(race, clash) { return none }
+
+  trace.path.find_where(spot => {
+    stroke = race.strokes[spot.stroke]
+    min(stroke.beat(), stroke.catches[spot.seat].time()) <= time
+  })
 }
