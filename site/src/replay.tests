@@ -78,6 +78,16 @@ test "a click on a clash's mark traces it, and rings its first late catch" {
   expect color_at(tab, "#chart", pixel(tab, 1, 1, 6.0)) == colors.late
 }
 
+// Yuki is 681 ms late in the 6th stroke, and hits the oars both in front and behind.
+test "a mark that stands for two clashes gives each in turn" {
+  tab = open_heat("Hares and Tortoises")
+  race_to_finish(tab)
+  for count in ["13/243", "15/243", "13/243"] {
+    click_chart(tab, pixel(tab, 5, 5, 24.0, race: Heat.hares.row(Lineup())))
+    expect tab.texts(css(".count")) == [count]
+  }
+}
+
 // Tomas is 251 ms late in the 2nd stroke, and is never on time again.
 test "the ring is on the first catch of a long run" {
   tab = open_heat("Hares and Tortoises")
