@@ -32,7 +32,8 @@ fn animate(canvas: HTMLCanvasElement) {
 
 fn click(race: Race, event: PointerEvent) {
   line = Timeline(@scope, race, playback.clock, event.width)
-  if playback.has_finished and line.clash_at(race, point(event.x, event.y)) is some(index) {
+  marked = line.clash_at(race, point(event.x, event.y), playback.clash_index)
+  if playback.has_finished and marked is some(index) {
     playback.show_clash(index)
   } else {
     playback.seek(line.time_at(event.x))

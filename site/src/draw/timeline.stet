@@ -43,7 +43,7 @@ pub fn Timeline.place(self, race: Race, spot: Spot) -> Point {
 }
 
 // The position, among the race's incidents, of the clash whose mark is under this pixel.
-pub fn Timeline.clash_at(self, race: Race, pixel: Point) -> Int? {
+pub fn Timeline.clash_at(self, race: Race, pixel: Point, _traced: Int) -> Int? {
   distances = race.incidents()
     .map(it => @place(race, Spot { stroke: it.stroke, seat: it.clash.later }).distance_to(pixel))
   nearest = try distances.min()
