@@ -42,10 +42,13 @@ pub fn Timeline.place(self, race: Race, spot: Spot) -> Point {
   }
 }
 
-// The position, among the race's incidents, of the clash whose mark is under this pixel.
-pub fn Timeline.clash_at(self, race: Race, pixel: Point, _traced: Int) -> Int? {
+// The position, among the race's incidents, of the clash whose mark is under this pixel. An oar
+// that hits both of its neighbors has one mark for the two, which then take turns.
+pub fn Timeline.clash_at(self, race: Race, pixel: Point, traced: Int) -> Int? {
   distances = race.incidents()
     .map(it => @place(race, Spot { stroke: it.stroke, seat: it.clash.later }).distance_to(pixel))
   nearest = try distances.min()
-  if nearest > 14.0 { none } else { distances.find(nearest) }
+  if nearest > 14.0 { return none }
+  first = distances.find(nearest)
+  if first == traced { distances.find_last_where(it => it == nearest) } else { first }
 }
