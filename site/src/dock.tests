@@ -55,6 +55,15 @@ test "a pick is dropped by a second click, or by a change in the list" {
   expect is_idle(tab)
 }
 
+test "a pick isn't carried into another heat" {
+  tab = open_tab("/")
+  click_seat(tab, 5)
+  tab.click("Lopsided")
+  click_seat(tab, 1)
+  expect tab.value("Wren watches") == "4"
+  expect tab.has_text(css(".caption"), "Whom should Tilly watch?")
+}
+
 test "a drag swaps two rowers, and isn't also a click" {
   tab = open_tab("/")
   point_at(tab, 1)
