@@ -64,6 +64,37 @@ test "a pick isn't carried into another heat" {
   expect tab.has_text(css(".caption"), "Whom should Tilly watch?")
 }
 
+type Upheaval = other_heat | undo | other_tab
+
+test "a gesture ends without effect once someone else is in its seat" {
+  set_time_limit(120s)
+  (is_drag, upheaval) = (each(false, true), each(Upheaval.all))
+  tab = open_tab("/")
+  if upheaval == :undo {
+    tab.press_in("Move Finn", "space")
+    for key in ["down", "space"] { tab.press(key) }
+  }
+
+  point_at(tab, 5)
+  tab.pointer_down()
+  if is_drag { point_at(tab, 1) } else { tab.pointer_up() }
+  expect not is_idle(tab)
+
+  match upheaval {
+    :other_heat => tab.press_in("Lopsided", "enter")
+    :undo => tab.press("ctrl+z")
+    :other_tab => {
+      lineup = `{"rowers":[7,6,5,4,3,2,1,0],"watched":[null,0,1,2,3,4,5,6],"rig":"standard"}`
+      tab.store(:local, "logbook", `{"latest":[["caterpillar",` + lineup + `]]}`)
+    }
+  }
+
+  expect is_idle(tab)
+  saved = tab.stored(:local, "logbook")
+  if is_drag { tab.pointer_up() } else { click_seat(tab, 1) }
+  expect tab.stored(:local, "logbook") == saved
+}
+
 test "a drag swaps two rowers, and isn't also a click" {
   tab = open_tab("/")
   point_at(tab, 1)
