@@ -35,11 +35,12 @@ pub view Dock() {
     on.cancel: @carried = none,
   )
 
-  // If the lineup is changed from elsewhere, someone else may be in the picked seat.
-  task forget_pick {
-    restart on regatta.lineup
+  // Once the lineup or the heat changes, someone else may be in the seat where a gesture began.
+  task forget_gesture {
+    restart on regatta.crew
 
     @picked = none
+    @carried = none
   }
 
   fn lift(seat: Seat) {
