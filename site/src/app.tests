@@ -21,6 +21,13 @@ test "the keys run a whole race, and do nothing out of turn" {
   expect tab.is_visible("Start the race")
 }
 
+test "holding R only starts the race" {
+  tab = open_tab("/")
+  tab.key_down("r")
+  tab.key_repeat("r")
+  expect tab.is_visible("Skip to the finish")
+}
+
 test "the page fits a phone, before and after a race" {
   tab = open_tab("/")
   tab.resize(360, 740)
