@@ -28,6 +28,28 @@ test "holding R only starts the race" {
   expect tab.is_visible("Skip to the finish")
 }
 
+test "on every screen, a held key repeats only if it steps through clashes or changes" {
+  set_time_limit(120s)
+  tab = open_tab("/")
+  tab.set_frame_rate(1)
+  for _ in 0..3 {
+    // R comes last, and leads to the next screen.
+    for command in commands.all.sorted_by(it => it.id == :advance) {
+      if command.id == :undo { continue }
+      tab.key_down(command.keys)
+      (before, has_trace) = (tab.screen(), tab.is_visible("Next clash"))
+      tab.key_repeat(command.keys)
+      expect (tab.screen() != before) == (command.id == :next_clash and has_trace)
+      tab.key_up(command.keys)
+    }
+  }
+
+  for rig in ["German", "Italian"] { tab.type("Rig", rig) }
+  for key in ["ctrl", "z"] { tab.key_down(key) }
+  tab.key_repeat("z")
+  expect tab.value("Rig") == "standard"
+}
+
 test "the page fits a phone, before and after a race" {
   tab = open_tab("/")
   tab.resize(360, 740)
