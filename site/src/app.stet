@@ -15,7 +15,11 @@ import ./replay { Replay }
 view Page() {
   var listener = shortcuts.Listener()
 
-  <main on.keydown={if @listener.press(event, commands.all) is some(id) { commands.run(id) }}>
+  <main
+    on.keydown={
+      if @listener.press(event, commands.all) is some(id) { commands.run(id, event.repeat) }
+    }
+  >
     <Masthead/>
     <Coach/>
     if playback.shown is some(race) { <Course race={race}/> } else { <Dock/> }

@@ -13,8 +13,10 @@ pub const all: List<Command<Action>> = [
   Command { id: :undo, label: "Undo a change", keys: "mod+z" },
 ]
 
-pub fn run(chosen: Action) {
+pub fn run(chosen: Action, is_repeat: Bool) {
   match chosen {
+    // These go round in a cycle, so a held key would stop anywhere.
+    :advance | :play if is_repeat => {}
     :advance if playback.shown is none => regatta.start_race()
     :advance if playback.has_finished => playback.stop()
     :advance => playback.skip_to_finish()
