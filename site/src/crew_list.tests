@@ -1,4 +1,4 @@
-import test_tabs { css, open_tab, wait }
+import test_tabs { css, open_tab, role, wait }
 
 import ./helpers { names, shirt_in }
 
@@ -38,4 +38,17 @@ test "another rig moves the oars, and leaves four on each side" {
   tab = open_tab("/")
   tab.type("Rig", "Italian")
   expect tab.texts(css(".place small")).map(side => side[..1]).join("") == "pssppssp"
+}
+
+test "the keyboard can find out what the totals and the cloud mean" {
+  tab = open_tab("/")
+  tab.click("The Final")
+  for (before, tip) in [
+    ("Rig", "The total strength on each side"),
+    ("Move Jonas", "Daydreams, and catches late"),
+  ] {
+    tab.press_in(before, "tab")
+    wait(500ms)
+    expect tab.texts(role(:tooltip)) == [tip]
+  }
 }
