@@ -50,6 +50,15 @@ test "on every screen, a held key repeats only if it steps through clashes or ch
   expect tab.value("Rig") == "standard"
 }
 
+test "on every screen, whatever has a tooltip can take the focus" {
+  tab = open_tab("/")
+  for button in ["The Final", "Start the race", "Skip to the finish", "Change the lineup"] {
+    tab.click(button)
+    expect tab.count(css("[data-tip]")) > 0
+    expect tab.count(css("[data-tip]:not(button, [tabindex='0'])")) == 0
+  }
+}
+
 test "the page fits a phone, before and after a race" {
   tab = open_tab("/")
   tab.resize(360, 740)
