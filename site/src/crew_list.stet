@@ -62,7 +62,7 @@ fn strength_on(side: Side) -> Int {
 }
 
 view Balance() {
-  <p class="balance" data-tip="The total strength on each side">
+  <p class="balance" tabindex="0" data-tip="The total strength on each side">
     <Icon name={icons.scale}/>
     " "
     <span style.color={colors.of_side(:port)}>"port {strength_on(:port)}"</span>
@@ -82,7 +82,7 @@ view SeatRow(seated: Seated) {
       <i style.background-color={colors.shirts[seated.id]}></i>
       <b>{member.name}</b>
       if not member.daydreams.is_empty() {
-        <span role="img" aria-label="Daydreams" data-tip="Daydreams, and catches late">
+        <span role="img" aria-label="Daydreams" tabindex="0" data-tip="Daydreams, and catches late">
           <Icon name={icons.cloud}/>
         </span>
       }
