@@ -52,3 +52,10 @@ test "the keyboard can find out what the totals and the cloud mean" {
     expect tab.texts(role(:tooltip)) == [tip]
   }
 }
+
+test "a name doesn't run into the pace on a small phone" {
+  tab = open_tab("/")
+  tab.resize(320, 600)
+  tab.click("Hares and Tortoises")
+  expect not tab.overflows_horizontally(css(".who"))
+}
