@@ -1,5 +1,7 @@
 import test_tabs { css, open_tab, role }
 
+import ./rules/heats { Heat }
+
 with test_tabs
 
 test "the help opens and closes, and keys don't reach the game behind it" {
@@ -59,12 +61,15 @@ test "on every screen, whatever has a tooltip can take the focus" {
   }
 }
 
-test "the page fits a phone, before and after a race" {
+test "each layout fits its narrowest window, in every heat and before and after a race" {
+  set_time_limit(120s)
   tab = open_tab("/")
-  tab.resize(360, 740)
-  for button in ["The Final", "Start the race", "Skip to the finish"] {
-    tab.click(button)
-    expect not tab.overflows_horizontally(css("html, .panel, .who"))
+  for button in Heat.all.map(it => "{it.title}") + ["Start the race", "Skip to the finish"] {
+    tab.click(role(:button, button))
+    for width in [320, 360, 500, 600, 1000] {
+      tab.resize(width, 740)
+      expect not tab.overflows_horizontally(css("html, .panel, .who"))
+    }
   }
 }
 
