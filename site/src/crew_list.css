@@ -69,3 +69,11 @@
   .balance { order: 1; width: 100% }
   .rig { margin-right: auto }
 }
+
+@media (width < 360px) {
+  .seats > :global(li) { padding-inline: 0 4px }
+  .seat { grid-template-columns: 46px minmax(0, 1fr) 22px 20px 36px 62px }
+  .headings { padding-inline: 36px 4px }
+  .headings span { overflow: hidden; text-overflow: ellipsis }
+  .strength i { display: none }
+}
