@@ -38,6 +38,16 @@ test "a slower race keeps the best time, whose lineup can be brought back after 
   expect tab.value("Hana watches") == "0"
 }
 
+test "a faster race takes the place of the best time" {
+  tab = open_tab("/")
+  race(tab)
+  all_watch_ada(tab)
+  expect tab.texts(css("dd"))[3] == "65.96 s"
+  race(tab)
+  tab.reload()
+  expect tab.texts(css("dd"))[3] == "51.00 s"
+}
+
 test "a race that's left for another heat counts in neither" {
   tab = open_tab("/")
   tab.click("Start the race")
