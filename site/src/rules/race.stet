@@ -38,6 +38,14 @@ pub fn row(rowers: Crew, lineup: Lineup, waves: [Wave]) -> Race {
       and -1500 <= stroke.hull.drift <= 1500
   }
 
+  // The time is when the last stroke's speed carries the bow to 250 m, to the millisecond below.
+  spec last = result.strokes[result.strokes.size - 1]
+  spec run_in = result.time - last.surge()
+  claim last.distance < 250_000
+  claim run_in * last.hull.speed
+    <= (250_000 - last.distance) * 1000
+    < (run_in + 1) * last.hull.speed
+
   // Every stroke gains ground, so no lineup leaves the page rowing forever.
   claim terminates
 

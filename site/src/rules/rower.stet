@@ -42,6 +42,9 @@ const delay_across_the_boat = 15
 const grip_lost_across_the_boat = 15
 
 pub fn sight(rig: Rig, watcher: Seat, target: Seat) -> Sight {
+  // Every order counts for something, however poor the view.
+  claim result.target == target and result.grip > 0
+
   (grip, delay) = grip_and_delay(watcher - target)
   var seen = Sight { target, grip, delay }
   if rig.side(watcher) != rig.side(target) {
