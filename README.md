@@ -8,6 +8,11 @@ A rowing puzzle on a 2D canvas. Seat eight rowers, tell each one whose oar to fo
 
 It's written in Stet, whose pages are experimental. It has only been tried in Chromium.
 
+## Questions for the owner
+
+1. **Should the coach name a crewmate who was only a little off?** He picks among five causes, so he can send a player to mend the wrong thing. In The Daydreamer with the Battleship rig, clash 35/67 says "Otto was slow to react", though nobody aboard is quicker. Of his 66 ms, 12 were his reaction, and 48 came from copying Ines, who was 40 ms late. On random lineups, the watched crewmate pushed further than the named cause in about 6% of traces, and 21% in that heat. The alternative is a sixth cause, such as "copied a crewmate who was a little off", which would change no race or path.
+2. **Should a clash after the line count?** About one random lineup in twenty has one, in its last stroke. It's counted, traced and replayed. Leaving it out would change those races' counts.
+
 ## How to play
 
 1. **Set the lineup.** On the boat, pick a rower and then whom they watch, or drag one onto another to swap seats. The crew list does both jobs too, and works with the keyboard. The warm-up chart shows where each catch would settle if nothing went wrong.
@@ -25,7 +30,7 @@ A *run* is one rower's unbroken series of catches that are each at least 50 ms l
    - If the watched crewmate's last catch was at least 50 ms late, and accounts for a third of the error, the trace passes to them.
    - If the boat's roll pushed the catch furthest, and the rower's last catch had less than two thirds of the error, the trace ends there.
 2. **Otherwise it follows that rower to the first catch of their run,** however much their lateness swings, and past any daydream, roll or late crewmate on the way.
-3. **At the run's first catch** it ends in a daydream or passes to the watched crewmate, as above. Failing those, it ends with whichever of five causes pushed that catch furthest: reaction, view, pace, roll or overcorrection. A tie goes to the one named first. If none of them pushed it that way, which is very rare, the coach says that there's no single reason. A wobble, or a crewmate who was under 50 ms off, is never named, even where it pushed further than the cause that is.
+3. **At the run's first catch** it ends in a daydream or passes to the watched crewmate, as above. Failing those, it ends with whichever of five causes pushed that catch furthest: reaction, view, pace, roll or overcorrection. A tie goes to the one named first. If none of them pushed it that way, which is very rare, the coach says that there's no single reason. A wobble, the boat's surge and a crewmate whom the trace didn't pass to are never named, even where it pushed further than the cause that is.
 
 Shares of an error are rounded down. Early traces follow the same rules with early catches, though a daydream never explains one. The coach's sentence, the list of who passed the error on, the chart's marker and "Replay this clash" all use the catch where the trace ends.
 
@@ -47,31 +52,33 @@ These are proved, for any crew, lineup and water, of calls that don't panic:
 - **Every rig has four oars on each side.** Changing it keeps the seats and the orders.
 - **Nobody watches someone behind their back.** Everyone but Stroke watches one crewmate in front, and an order is accepted exactly when its target is in front. A race is rowed with its lineup's seats, sides and orders.
 - **A rower adjusts only to the chosen crewmate and the boat's motion,** all through a race. Give a rower the same seat, rig and order in two races. In any stroke where they meant to catch at the same moment, and the watched catch and the boat's surge and roll were the same, their next catch is the same, whoever else is aboard.
-  - They do respond to both, by the amounts that rules/timing.stet claims. The surge is the mean of all eight catches.
+  - They do respond to both, by the amounts that rules/timing.stet claims, and every line of sight has some hold. The surge is the mean of all eight catches.
   - Their slips are the same in every race and every seat. After the first stroke, which everyone catches together, a slip is 160 ms in a daydream, and otherwise at most 12 ms either way.
-- Every race ends. Each catch comes after the rower's last one, and no stroke stops the boat, rolls it past 9° or takes it over 1.5 m off course.
+- Every race ends, and its time is when its last stroke's speed carries it to 250 m. Each catch comes after the rower's last one, and no stroke stops the boat, rolls it past 9° or takes it over 1.5 m off course.
 - **Every clash is found, just once, and nothing else is.** That holds for each stroke, and for a race's list, which is in the order of the strokes.
 - A replay is long enough to reach the line and every clash.
 - **A trace starts, passes on, ends and names its cause just as "Where a trace ends" says.** That and these four are proved of `trace_back`, the only function that makes a trace. No other file can build or change one.
   - Each step goes back one stroke, to the same rower or the one they watched. Every catch in a clash's trace was at least 50 ms off, in the same direction.
   - It only passes to a crewmate where it reached a rower, or at the first catch of their run.
   - **The rower whom it blames wasn't already 50 ms off,** in the same direction, one stroke earlier. The only exception is when it names a daydream or a roll at the very catch where it reached them.
-  - **A cause that it names is true of that rower.** A daydreamer did slip by 160 ms in that stroke, and a slower or quicker pace is slower or quicker than Stroke's. A roll threw the catch that way, and whoever overcorrected had aimed for the other side of the beat. A reaction or a view is only blamed for a late catch, and only if it has some delay.
+  - **A cause that it names is true of that rower.** A daydreamer did slip by 160 ms in that stroke, and a slower or quicker pace is slower or quicker than Stroke's. A roll threw the catch that way, and whoever overcorrected had aimed for the other side of the beat. A reaction or a view is only blamed for a late catch, and only if it has some delay, however small.
 - The list of who passed the error on has the trace's earliest catch for each rower in turn, from its origin on.
+- The logbook keeps a finish just when it's that heat's first or fastest, and leaves the other heats alone.
 
-The proofs stop at the values that rules/ returns. None says what the page draws or writes. The claims about a catch's timing, and about how far each cause pushed, restate the game's formulas, so tests check those in other ways too.
+The proofs stop at the values that rules/ returns. None says what the page draws or writes. Nor do they say how the pulls give the boat's roll, speed and distance, beyond the limits above. The claims about a catch's timing, and about how far each cause pushed, restate the game's formulas, so tests check those in other ways too.
 
 These are only tested:
 
-- Races and traces don't panic, on generated lineups. Indexes and sums that the compiler can't prove safe are checked at run time.
+- Races and traces don't panic, on generated lineups, and each clash can be picked by its mark on the chart. Indexes and sums that the compiler can't prove safe are checked at run time.
 - Of the five causes, taking the named one away would have helped its catch the most, to within 2 ms. That leaves out a rower who was correcting as hard as they could.
 - The figures for how well an oar is seen from each seat, and the warm-up.
 - Errors travel one link in each stroke, and uneven pulls rock, turn and slow the boat.
-- Every heat can be won without a clash, and its starting lineup wins no medal.
-- A saved lineup that breaks a rule is refused.
+- Every heat can be won without a clash, and its starting lineup wins no medal. A medal takes a time under the rival's.
+- A saved lineup that breaks a rule is refused. The whole logbook is then set aside, and the game starts afresh.
+- Two tabs don't overwrite each other's lineups, or disturb each other's races.
 - Each catch and clash shows from the moment that it happens, and the boat rings each rower in a trace as they catch.
 - The page races the lineup that it shows, and traces the clash that's picked. Each of the coach's reasons is read back, as are the trace's marks on the chart and on the boat.
-- The page's gestures, controls, saving and layout, the figures that it shows, and sample pixels of the boat and both charts. The notes to be played are tested, but not how they sound.
+- The page's gestures, controls, saving and layout from 320 pixels up, the figures that it shows, and sample pixels of the boat and both charts. The notes to be played are tested, but not how they sound.
 
 ## The code
 

@@ -88,7 +88,8 @@ pub fn trace_back(race: Race, incident: Incident) -> Trace {
   // The cause is that of the catch where it ends.
   claim result.cause == main_cause(race, result.fault, steps[last])
 
-  // The player is never sent to mend a weakness that the rower hasn't got.
+  // The named cause did push the catch that way, though perhaps by little. See README.md's
+  // questions.
   claim is_true_of(race, result.fault, steps[last], result.cause)
   claim if is_rowed(race) and race.has_incident(incident) and result.cause == :daydream {
     race.strokes[steps[last].stroke].catches[steps[last].seat].slip == 160
