@@ -176,3 +176,18 @@ test "a rower with a perfect view isn't told that a poor one made him early" {
   ]
   expect tab.texts(css(".chain li"))[0] == "Jonas −50 ms"
 }
+
+// Of Otto's 66 ms, 12 are his reaction and 48 come from Ines.
+test "a rower who copied a crewmate isn't called slow to react" {
+  set_time_limit(120s)
+  tab = open_heat("The Daydreamer")
+  tab.type("Rig", "Battleship")
+  race_to_clash(tab, 35)
+  expect report(tab)[1..] == [
+    "35/67",
+    "The first late catch was in stroke 16: Otto copied Ines, who was 40 ms late. "
+      + "Ines was thrown by the boat's roll.",
+  ]
+  expect tab.texts(css(".chain li"))[0] == "Otto +66 ms"
+  expect tab.texts(css(".coach h2")) == ["No medal, in 58.79 s"]
+}
