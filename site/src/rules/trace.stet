@@ -3,7 +3,8 @@ import ./boat { Seat }
 import ./race { Incident, Race, is_rowed }
 import ./timing
 import ./trace_rules {
-  arrivals, could_pass, is_arrival, is_true_of, main_cause, next_seat, off_by, was_already_off,
+  arrivals, could_pass, is_arrival, is_outweighed_by_nothing, is_true_of, main_cause, next_seat,
+  off_by, was_already_off,
 }
 
 // A catch counts as late once it's this far off the beat.
@@ -88,8 +89,10 @@ pub fn trace_back(race: Race, incident: Incident) -> Trace {
   // The cause is that of the catch where it ends.
   claim result.cause == main_cause(race, result.fault, steps[last])
 
-  // The named cause did push the catch that way, though perhaps by little. See README.md's
-  // questions.
+  // The player isn't sent to mend a small cause while a larger one goes unnamed.
+  claim is_outweighed_by_nothing(race, result.fault, steps[last], result.cause)
+
+  // The named cause did push the catch that way.
   claim is_true_of(race, result.fault, steps[last], result.cause)
   claim if is_rowed(race) and race.has_incident(incident) and result.cause == :daydream {
     race.strokes[steps[last].stroke].catches[steps[last].seat].slip == 160

@@ -192,7 +192,7 @@ test "every clash has a trace, and all of its catches were off" (
 
 // Times a catch again with one cause taken away. It's none if the rower was correcting as hard as
 // they could, since taking a cause away may then change nothing.
-fn time_without(rowed: Race, spot: Spot, cause: Cause) -> Int? {
+fn time_without(rowed: Race, spot: Spot, cause: Cause, is_watched_on_time: Bool = false) -> Int? {
   before = rowed.strokes[spot.stroke - 1]
   var seated = copy rowed.crew[spot.seat], previous = copy before.catches
   var motion = timing.Motion { surge: before.surge(), roll: before.hull.roll }
@@ -204,6 +204,10 @@ fn time_without(rowed: Race, spot: Spot, cause: Cause) -> Int? {
     :overcorrection if (seated.sight?.grip else 0) + timing.feel > 100 =>
       previous[spot.seat].due = before.beat()
     else => {}
+  }
+
+  if is_watched_on_time and seated.sight is some(sight) {
+    previous[sight.target] = timing.Catch { due: before.beat() }
   }
 
   caught = timing.next_catch(seated, previous, motion, 0)
@@ -232,5 +236,8 @@ test "taking the named cause away would have helped its catch the most" (
       // A correction has two parts, and each is rounded to a millisecond.
       expect (mended - rival) * found.fault.sign <= 2
     }
+
+    uncopied = time_without(rowed, spot, :unexplained, is_watched_on_time: true) else continue
+    expect (mended - uncopied) * found.fault.sign <= 2
   }
 }

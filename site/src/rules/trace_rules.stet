@@ -66,6 +66,20 @@ pub spec fn main_cause(race: Race, fault: Fault, spot: Spot) -> Cause {
   furthest
 }
 
+// Whether it's a daydream, or else nothing that the coach weighs pushed the catch further.
+pub spec fn is_outweighed_by_nothing(race: Race, fault: Fault, spot: Spot, cause: Cause) -> Bool {
+  named = push(race, fault, spot, cause)
+  cause == :daydream
+    or (copied_push(race, fault, spot) <= named
+      and every other: Cause { push(race, fault, spot, other) <= named })
+}
+
+// How many milliseconds the watched crewmate's last catch moved this one. Stroke copies nobody.
+spec fn copied_push(race: Race, fault: Fault, spot: Spot) -> Int {
+  sight = race.crew.get(spot.seat)?.sight else return 0
+  off_by(race, fault, spot.stroke - 1, sight.target) * sight.grip / 100
+}
+
 // How many milliseconds one cause moved a catch, in the direction of the fault.
 spec fn push(race: Race, fault: Fault, spot: Spot, cause: Cause) -> Int {
   seated = race.crew.get(spot.seat) else return 0
