@@ -10,8 +10,7 @@ It's written in Stet, whose pages are experimental. It has only been tried in Ch
 
 ## Questions for the owner
 
-1. **Should the coach name a crewmate who was only a little off?** He picks among five causes, so he can send a player to mend the wrong thing. In The Daydreamer with the Battleship rig, clash 35/67 says "Otto was slow to react", though nobody aboard is quicker. Of his 66 ms, 12 were his reaction, and 48 came from copying Ines, who was 40 ms late. On random lineups, the watched crewmate pushed further than the named cause in about 6% of traces, and 21% in that heat. The alternative is a sixth cause, such as "copied a crewmate who was a little off", which would change no race or path.
-2. **Should a clash after the line count?** About one random lineup in twenty has one, in its last stroke. It's counted, traced and replayed. Leaving it out would change those races' counts.
+1. **Should a clash after the line count?** About one random lineup in twenty has one, in its last stroke. It's counted, traced and replayed. Leaving it out would change those races' counts.
 
 ## How to play
 
@@ -28,11 +27,19 @@ A *run* is one rower's unbroken series of catches that are each at least 50 ms l
 1. **At the catch where it first reaches a rower,** which includes the clash itself, the first of these that applies decides:
    - If the catch is a daydream, the trace ends there.
    - If the watched crewmate's last catch was at least 50 ms late, and accounts for a third of the error, the trace passes to them.
-   - If the boat's roll pushed the catch furthest, and the rower's last catch had less than two thirds of the error, the trace ends there.
+   - If the boat's roll pushed the catch furthest of the six causes below, and the rower's last catch had less than two thirds of the error, the trace ends there.
 2. **Otherwise it follows that rower to the first catch of their run,** however much their lateness swings, and past any daydream, roll or late crewmate on the way.
-3. **At the run's first catch** it ends in a daydream or passes to the watched crewmate, as above. Failing those, it ends with whichever of five causes pushed that catch furthest: reaction, view, pace, roll or overcorrection. A tie goes to the one named first. If none of them pushed it that way, which is very rare, the coach says that there's no single reason. A wobble, the boat's surge and a crewmate whom the trace didn't pass to are never named, even where it pushed further than the cause that is.
+3. **At the run's first catch** it ends in a daydream or passes to the watched crewmate, as above. Failing those, it ends there.
 
-Shares of an error are rounded down. Early traces follow the same rules with early catches, though a daydream never explains one. The coach's sentence, the list of who passed the error on, the chart's marker and "Replay this clash" all use the catch where the trace ends.
+Shares of an error are rounded down. Early traces follow the same rules with early catches, though a daydream never explains one. The stroke that the coach names, the list of who passed the error on, the chart's marker and "Replay this clash" all use the catch where the trace ends.
+
+## The reason that the coach gives
+
+A daydream explains a late catch. Otherwise he names whichever of six causes pushed it furthest: reaction, view, pace, roll, overcorrection or copying. A tie goes to the one named first.
+
+- **Copying** pushes by how far off the beat the watched crewmate's last catch was, in the trace's direction, times the hold of that line of sight. It counts even if they were under 50 ms off. Stroke copies nobody.
+- **When copying wins,** he says who was copied and how far off they were. A second sentence gives the reason for that catch, by the same rules, and he stops there even if it's copying too. Naming a crewmate doesn't pass the trace to them.
+- **A wobble and the boat's surge are never named,** even where one pushed further than the cause that is. If none of the six pushed a catch that way, which is very rare, he says that there's no single reason.
 
 ## Where the brief was silent
 
@@ -57,11 +64,13 @@ These are proved, for any crew, lineup and water, of calls that don't panic:
 - Every race ends, and its time is when its last stroke's speed carries it to 250 m. Each catch comes after the rower's last one, and no stroke stops the boat, rolls it past 9° or takes it over 1.5 m off course.
 - **Every clash is found, just once, and nothing else is.** That holds for each stroke, and for a race's list, which is in the order of the strokes.
 - A replay is long enough to reach the line and every clash.
-- **A trace starts, passes on, ends and names its cause just as "Where a trace ends" says.** That and these four are proved of `trace_back`, the only function that makes a trace. No other file can build or change one.
+- **A trace starts, passes on, ends and picks its reasons just as "Where a trace ends" and "The reason that the coach gives" say.** That and these six are proved of `trace_back`, the only function that makes a trace. No other file can build or change one.
   - Each step goes back one stroke, to the same rower or the one they watched. Every catch in a clash's trace was at least 50 ms off, in the same direction.
   - It only passes to a crewmate where it reached a rower, or at the first catch of their run.
   - **The rower whom it blames wasn't already 50 ms off,** in the same direction, one stroke earlier. The only exception is when it names a daydream or a roll at the very catch where it reached them.
-  - **A cause that it names is true of that rower.** A daydreamer did slip by 160 ms in that stroke, and a slower or quicker pace is slower or quicker than Stroke's. A roll threw the catch that way, and whoever overcorrected had aimed for the other side of the beat. A reaction or a view is only blamed for a late catch, and only if it has some delay, however small.
+  - **Unless it names a daydream, none of the six causes pushed a catch further than the one that it gives.** That goes for a copied crewmate's catch too.
+  - **Whoever it says was copied is the crewmate whom that rower watched,** and one stroke earlier they were off in that direction by just the figure that it gives.
+  - **A cause that it names is true of that rower,** in either sentence. A daydreamer did slip by 160 ms in that stroke, and a slower or quicker pace is slower or quicker than Stroke's. A roll threw the catch that way, and whoever overcorrected had aimed for the other side of the beat. A reaction or a view is only blamed for a late catch, and only if it has some delay, however small.
 - The list of who passed the error on has the trace's earliest catch for each rower in turn, from its origin on.
 - The logbook keeps a finish just when it's that heat's first or fastest, and leaves the other heats alone.
 
@@ -70,7 +79,7 @@ The proofs stop at the values that rules/ returns. None says what the page draws
 These are only tested:
 
 - Races and traces don't panic, on generated lineups, and each clash can be picked by its mark on the chart. Indexes and sums that the compiler can't prove safe are checked at run time.
-- Of the five causes, taking the named one away would have helped its catch the most, to within 2 ms. That leaves out a rower who was correcting as hard as they could.
+- Of the six causes, taking the named one away would have helped its catch the most, to within 2 ms, in either sentence. That leaves out a rower who was correcting as hard as they could.
 - The figures for how well an oar is seen from each seat, and the warm-up.
 - Errors travel one link in each stroke, and uneven pulls rock, turn and slow the boat.
 - Every heat can be won without a clash, and its starting lineup wins no medal. A medal takes a time under the rival's.

@@ -4,10 +4,10 @@ import icons { Icon }
 import ./draw/colors
 import ./playback
 import ./rules/race { Race }
-import ./rules/trace { Cause, Fault, Trace }
+import ./rules/trace { Cause, Fault, Reason, Trace }
 import ./words
 
-table reason(cause: Cause, fault: Fault) -> Str {
+table phrase(cause: Cause, fault: Fault) -> Str {
   :daydream       | _      => "was daydreaming"
   :reaction       | _      => "was slow to react"
   :view           | _      => "had a poor view"
@@ -15,14 +15,21 @@ table reason(cause: Cause, fault: Fault) -> Str {
   :pace           | :early => "has a quicker pace than Stroke"
   :lurch          | _      => "was thrown by the boat's roll"
   :overcorrection | _      => "overcorrected the stroke before"
+  :copying        | _      => "copied"
   :unexplained    | _      => "strayed from the beat, for no single reason"
 }
 
+fn sentence(race: Race, fault: Fault, reason: Reason) -> Text {
+  start = "{race.crew[reason.spot.seat].rower.name} {phrase(reason.cause, fault)}"
+  copied = reason.copied else return "{start}."
+  "{start} {race.crew[copied.spot.seat].rower.name}, who was {copied.off} ms {fault.name}."
+}
+
 fn finding(race: Race, trace: Trace) -> Text {
-  origin = trace.origin()
-  name = race.crew[origin.seat].rower.name
-  "The first {trace.fault.name} catch was in stroke {origin.stroke + 1}: {name} "
-    + "{reason(trace.cause, trace.fault)}."
+  first = "The first {trace.fault.name} catch was in stroke {trace.origin().stroke + 1}: "
+    + sentence(race, trace.fault, trace.reason)
+  second = trace.crewmates_reason else return first
+  "{first} {sentence(race, trace.fault, second)}"
 }
 
 pub view Inquiry(race: Race, trace: Trace) {

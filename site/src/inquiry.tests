@@ -1,6 +1,11 @@
+import json
 import test_tabs { BrowserTab, css, open_tab, wait }
 
 import ./helpers { beside_seat, finished, open_heat, race_to_finish }
+import ./rules/boat { Rig, Seat }
+import ./rules/fixtures { lineup_of }
+import ./rules/heats { Heat }
+import ./rules/lineup { RowerId }
 
 with test_tabs
 
@@ -148,6 +153,7 @@ test "a roll is blamed when it throws a rower who was back on time" {
 
 // Jun copies Otto's daydream and means to catch 237 ms late, and then overshoots the beat.
 test "an overcorrection is blamed, and then a poor view" {
+  set_time_limit(120s)
   tab = open_heat("The Daydreamer")
   tab.type("Rig", "Italian")
   race_to_clash(tab, 3)
@@ -158,21 +164,43 @@ test "an overcorrection is blamed, and then a poor view" {
   ]
   expect tab.texts(css(".chain li")) == ["Jun −73 ms"]
 
-  // Kofi reacts in 10 ms, and takes 15 more to read an oar across the boat.
+  // Kofi and Otto each react in 10 ms, and take 15 more to read an oar across the boat. Copying
+  // pushed Kofi 36 ms, but Otto only 14.
   tab.click("Next clash")
-  expect tab.is_visible("The first late catch was in stroke 3: Kofi had a poor view.")
+  expect tab.is_visible(
+    "The first late catch was in stroke 3: Kofi copied Jun, who was 35 ms late. Jun was slow to react."
+  )
+  for _ in 0..6 { tab.click("Previous clash") }
+  expect report(tab)[1..]
+    == ["40/42", "The first late catch was in stroke 30: Otto had a poor view."]
+}
+
+// `watched` begins with the seat behind Stroke.
+fn open_lineup(
+  heat: Heat,
+  rig: Rig,
+  rowers: [RowerId],
+  watched: [Seat] = [0, 1, 2, 3, 4, 5, 6],
+) -> BrowserTab {
+  tab = open_tab("/")
+  lineup = json.encode(lineup_of(rig, rowers, watched))
+  tab.store(
+    :local,
+    "logbook",
+    `{"open_heat":"` + heat.name + `","latest":[["` + heat.name + `",` + lineup + `]]}`,
+  )
+  tab.reload()
+  tab
 }
 
 test "a rower with a perfect view isn't told that a poor one made him early" {
-  tab = open_tab("/")
-  lineup = `{"rowers":[5,6,2,0,1,4,3,7],"watched":[null,0,0,0,3,4,5,1],"rig":"italian"}`
-  tab.store(:local, "logbook", `{"open_heat":"final","latest":[["final",` + lineup + `]]}`)
-  tab.reload()
+  tab = open_lineup(:final, :italian, [5, 6, 2, 0, 1, 4, 3, 7], watched: [0, 0, 0, 3, 4, 5, 1])
   race_to_clash(tab, 5)
   expect report(tab) == [
     "Rafa and Elke clash in stroke 13",
     "5/12",
-    "The first early catch was in stroke 12: Jonas strayed from the beat, for no single reason.",
+    "The first early catch was in stroke 12: Jonas copied Amara, who was 46 ms early. "
+      + "Amara has a quicker pace than Stroke.",
   ]
   expect tab.texts(css(".chain li"))[0] == "Jonas −50 ms"
 }
@@ -190,4 +218,100 @@ test "a rower who copied a crewmate isn't called slow to react" {
   ]
   expect tab.texts(css(".chain li"))[0] == "Otto +66 ms"
   expect tab.texts(css(".coach h2")) == ["No medal, in 58.79 s"]
+}
+
+test "the coach stops at the second crewmate, and the replay starts with the rower who copied" {
+  tab = open_heat("The Daydreamer")
+  tab.type("Rig", "Italian")
+  race_to_clash(tab, 6)
+  expect report(tab)[1..] == [
+    "6/42",
+    "The first late catch was in stroke 8: Jun copied Otto, who was 33 ms late. "
+      + "Otto copied Ines, who was 18 ms late.",
+  ]
+  expect tab.texts(css(".chain li"))[0].starts_with("Jun +")
+
+  // The eighth stroke's beat comes at 12.64 s.
+  tab.click("Replay this clash")
+  expect tab.texts(css("[role=timer]")) == ["11.74 s"]
+}
+
+// Copying pushed Erik 65 ms of his 217, and the roll 63.
+test "a crewmate who was over 50 ms late is named, though the trace doesn't pass to her" {
+  set_time_limit(120s)
+  tab = open_heat("Rough Water")
+  race_to_clash(tab, 35)
+  expect report(tab)[1..] == [
+    "35/87",
+    "The first late catch was in stroke 18: Erik copied Isla, who was 62 ms late. "
+      + "Isla was thrown by the boat's roll.",
+  ]
+  expect tab.texts(css(".chain li")) == ["Erik +217 ms", "Moana +345 ms"]
+}
+
+test "an early catch can be copied too" {
+  set_time_limit(120s)
+  tab = open_lineup(:wash, :standard, [2, 1, 0, 3, 4, 5, 6, 7])
+  race_to_clash(tab, 31)
+  expect report(tab)[1..] == [
+    "31/48",
+    "The first early catch was in stroke 27: Erik copied Moana, who was 47 ms early. "
+      + "Moana was thrown by the boat's roll.",
+  ]
+  expect tab.texts(css(".chain li")) == ["Erik −51 ms", "Isla −160 ms", "Davy −242 ms"]
+}
+
+// Pace and copying each pushed 48 ms.
+test "copying loses a tie" {
+  tab = open_heat("Rough Water")
+  tab.type("Rig", "Italian")
+  race_to_finish(tab)
+  for _ in 0..10 { tab.click("Previous clash") }
+  expect report(tab)[1..]
+    == ["64/73", "The first late catch was in stroke 35: Erik has a slower pace than Stroke."]
+}
+
+// In stroke 24 the roll pushed Elke 50 ms and copying 66. Her run began in stroke 22.
+test "a run is followed past a roll that copying beats" {
+  set_time_limit(120s)
+  tab = open_lineup(:final, :standard, [0, 4, 2, 3, 1, 5, 6, 7])
+  race_to_clash(tab, 88)
+  expect report(tab)[1..]
+    == ["88/164", "The first late catch was in stroke 21: Amara was thrown by the boat's roll."]
+  expect tab.texts(css(".chain li")) == ["Amara +83 ms", "Elke +202 ms", "Suki +341 ms"]
+}
+
+// Milo is at Stroke in a level boat, so the 12 ms that Otto copies are all wobble.
+fn wobble_copied() -> BrowserTab {
+  tab = open_lineup(:daydreamer, :battleship, [5, 1, 7, 3, 0, 4, 6, 2], watched: [
+    0, 0, 2, 3, 1, 5, 6,
+  ])
+  race_to_clash(tab, 11)
+  tab
+}
+
+test "a crewmate who only wobbled is given no single reason" {
+  tab = wobble_copied()
+  expect report(tab)[1..] == [
+    "11/23",
+    "The first late catch was in stroke 10: Otto copied Milo, who was 12 ms late. "
+      + "Milo strayed from the beat, for no single reason.",
+  ]
+}
+
+test "a finding of two sentences fits each layout's narrowest window" {
+  set_time_limit(120s)
+  tab = wobble_copied()
+  for (width, height) in [
+    (320, 740), (360, 740), (500, 740), (600, 740), (1000, 600), (1000, 900),
+  ] {
+    tab.resize(width, height)
+    expect not tab.overflows_horizontally(css("html, .coach, .finding"))
+
+    // The panel would cut off whatever ran past its foot.
+    boxes = [".finding", ".chain", ".coach footer"].map(it => tab.bounding_box(css(it)))
+    panel = tab.bounding_box(css(".coach"))
+    expect boxes[0].y + boxes[0].height <= boxes[1].y and boxes[1].y + boxes[1].height <= boxes[2].y
+    expect boxes[2].y + boxes[2].height <= panel.y + panel.height
+  }
 }

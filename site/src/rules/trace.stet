@@ -3,8 +3,8 @@ import ./boat { Seat }
 import ./race { Incident, Race, is_rowed }
 import ./timing
 import ./trace_rules {
-  arrivals, could_pass, is_arrival, is_outweighed_by_nothing, is_true_of, main_cause, next_seat,
-  off_by, was_already_off,
+  arrivals, could_pass, has_slip_for, is_arrival, is_outweighed_by_nothing, is_true_of, main_cause,
+  next_seat, off_by, was_already_off,
 }
 
 // A catch counts as late once it's this far off the beat.
@@ -19,15 +19,23 @@ pub table Fault | sign: Int {
 // One rower's catch in one stroke.
 pub data Spot { stroke: Int, seat: Seat }
 
-pub type Cause = daydream | reaction | view | pace | lurch | overcorrection | unexplained
+pub type Cause = daydream | reaction | view | pace | lurch | overcorrection | copying | unexplained
 
-// `path` begins at the clash and goes back a stroke at a time. `cause` explains where it ends.
+// A watched crewmate's catch, and how far off the beat it was in the direction of the fault.
+pub data Copied { spot: Spot, off: Int }
+
+// Why one catch was off. It has a `copied` just when its cause is copying.
+pub data Reason { spot: Spot, cause: Cause, copied: Copied? }
+
+// `path` begins at the clash and goes back a stroke at a time. `reason` explains where it ends. If
+// that's copying, `crewmates_reason` explains the catch that was copied, which isn't in the path.
 // No other file can build or change one, so a trace that the page shows came from trace_back.
 pub type Trace {
   pub readonly incident: Incident,
   pub readonly fault: Fault,
   pub readonly path: List<Spot>,
-  pub readonly cause: Cause,
+  pub readonly reason: Reason,
+  pub readonly crewmates_reason: Reason?,
 }
 
 pub fn Trace.origin(self) -> Spot {
@@ -54,6 +62,8 @@ pub fn Trace.handovers(self) -> List<Spot> {
 pub fn trace_back(race: Race, incident: Incident) -> Trace {
   spec steps = result.path
   spec last = steps.size - 1
+  spec reasons = [result.reason]
+    + if result.crewmates_reason is some(second) { [second] } else { [] }
   spec later = Spot { stroke: incident.stroke, seat: incident.clash.later }
   spec earlier = Spot { stroke: incident.stroke, seat: incident.clash.earlier }
 
@@ -86,22 +96,24 @@ pub fn trace_back(race: Race, incident: Incident) -> Trace {
       or not was_already_off(race, result.fault, steps[i - 1])
   }
 
-  // The cause is that of the catch where it ends.
-  claim result.cause == main_cause(race, result.fault, steps[last])
+  // It explains the catch where it ends, and then the one that was copied, if there is one.
+  claim result.reason.spot == steps[last]
+  claim result.crewmates_reason?.spot == result.reason.copied?.spot
+  claim every reason in reasons { reason.cause == main_cause(race, result.fault, reason.spot) }
 
   // The player isn't sent to mend a small cause while a larger one goes unnamed.
-  claim is_outweighed_by_nothing(race, result.fault, steps[last], result.cause)
+  claim every reason in reasons { is_outweighed_by_nothing(race, result.fault, reason) }
 
-  // The named cause did push the catch that way.
-  claim is_true_of(race, result.fault, steps[last], result.cause)
-  claim if is_rowed(race) and race.has_incident(incident) and result.cause == :daydream {
-    race.strokes[steps[last].stroke].catches[steps[last].seat].slip == 160
+  // A named cause did push the catch that way.
+  claim every reason in reasons { is_true_of(race, result.fault, reason) }
+  claim if is_rowed(race) and race.has_incident(incident) {
+    every reason in reasons { has_slip_for(race, reason) }
   }
 
   // Whoever is blamed wasn't already off one stroke earlier, unless it's for a daydream or a roll
   // at the very catch where the trace reached them.
   claim not was_already_off(race, result.fault, result.origin())
-    or (is_arrival(result.path, result.path.size - 1) and result.cause is :daydream | :lurch)
+    or (is_arrival(result.path, result.path.size - 1) and result.reason.cause is :daydream | :lurch)
 
   claim terminates
 
@@ -112,8 +124,9 @@ pub fn trace_back(race: Race, incident: Incident) -> Trace {
   }
 
   path = path_from(race, fault, start)
-  cause = cause_of(race, fault, path[path.size - 1])
-  Trace { incident, fault, path, cause }
+  reason = reason_for(race, fault, path[path.size - 1])
+  crewmates_reason = reason.copied.map(it => reason_for(race, fault, it.spot))
+  Trace { incident, fault, path, reason, crewmates_reason }
 }
 
 // How far off the beat a catch was, in the direction of the fault.
@@ -145,17 +158,22 @@ fn source_of(race: Race, fault: Fault, spot: Spot, is_lingering: Bool) -> Spot? 
   if is_lingering and own is not none { return own }
 
   if is_daydream(race, fault, spot) { return none }
-  if copied(race, fault, spot) is some(seen) { return seen }
+  if passed_on(race, fault, spot) is some(seen) { return seen }
   if is_thrown(race, fault, spot) { none } else { own }
 }
 
-// The watched catch is to blame if it accounts for a third of the error.
-fn copied(race: Race, fault: Fault, spot: Spot) -> Spot? {
+// The watched crewmate's last catch, and how far copying it pushed this one. Stroke has none.
+fn watched(race: Race, fault: Fault, spot: Spot) -> (Copied, Int)? {
   sight = try race.crew[spot.seat].sight
   source = Spot { stroke: spot.stroke - 1, seat: sight.target }
-  seen = error(race, fault, source)
-  if seen < tolerance or seen * sight.grip / 100 < error(race, fault, spot) / 3 { return none }
-  source
+  off = error(race, fault, source)
+  (Copied { spot: source, off }, off * sight.grip / 100)
+}
+
+// The trace passes to the watched catch if that was off too, and accounts for a third of the error.
+fn passed_on(race: Race, fault: Fault, spot: Spot) -> Spot? {
+  (seen, share) = try watched(race, fault, spot)
+  if seen.off < tolerance or share < error(race, fault, spot) / 3 { none } else { seen.spot }
 }
 
 // The rower's own last catch, if it's in the same run: an unbroken series of catches that are off.
@@ -172,6 +190,17 @@ fn is_thrown(race: Race, fault: Fault, spot: Spot) -> Bool {
 
 fn is_daydream(race: Race, fault: Fault, spot: Spot) -> Bool {
   fault == :late and race.crew[spot.seat].rower.daydreams.has(spot.stroke)
+}
+
+fn reason_for(race: Race, fault: Fault, spot: Spot) -> Reason {
+  claim is_true_of(race, fault, result)
+  claim if is_rowed(race) and off_by(race, fault, spot.stroke, spot.seat) > 0 {
+    has_slip_for(race, result)
+  }
+
+  cause = cause_of(race, fault, spot)
+  copied = if cause == :copying { watched(race, fault, spot)?.0 } else { none }
+  Reason { spot, cause, copied }
 }
 
 // Whatever pushed the catch furthest off the beat. The crew starts together, so a catch that's off
@@ -191,10 +220,11 @@ fn cause_of(race: Race, fault: Fault, spot: Spot) -> Cause {
     (:pace, seated.rower.period() - race.crew[boat.stroke_seat].rower.period()),
     (:lurch, stroke.catches[spot.seat].lurch),
     (:overcorrection, -was_off * max(grip + timing.feel - 100, 0) / 100),
+    (:copying, watched(race, :late, spot)?.1 else 0),
   ]
   (cause, largest) =
-    shares.max_by(((_, share)) => share * fault.sign) else panic("there are five shares")
+    shares.max_by(((_, share)) => share * fault.sign) else panic("there are six shares")
 
-  // A wobble and a crewmate who's nearly on time can put a catch off without any of these.
+  // A wobble and the boat's surge can put a catch off without any of these.
   if largest * fault.sign > 0 { cause } else { :unexplained }
 }

@@ -78,7 +78,7 @@ test "a daydream that begins a run is blamed, and not a crewmate who was late be
     [0, 0, 0, 0, 0, 0, 60, 0],
     [0, 0, 0, 0, 0, 0, 200, 0],
   ]))
-  expect steps(found) == [(3, 6), (2, 6)] and found.cause == :daydream
+  expect steps(found) == [(3, 6), (2, 6)] and found.reason.cause == :daydream
 }
 
 test "a roll at the clash is blamed, unless the rower already had two thirds of the error" {
@@ -89,7 +89,7 @@ test "a roll at the clash is blamed, unless the rower already had two thirds of 
   rowed.strokes[2].catches[6].lurch = 150 * fault.sign
   found = first_trace(rowed)
   expect found.origin() == Spot { stroke: first, seat: 6 }
-  expect (found.cause == :lurch) == (first == 2)
+  expect (found.reason.cause == :lurch) == (first == 2)
 }
 
 test "a roll is blamed at the catch that a run's first catch copied" {
@@ -101,15 +101,16 @@ test "a roll is blamed at the catch that a run's first catch copied" {
   ])
   rowed.strokes[2].catches[4].lurch = 120
   found = first_trace(rowed)
-  expect steps(found) == [(4, 6), (3, 6), (2, 4)] and found.cause == :lurch
+  expect steps(found) == [(4, 6), (3, 6), (2, 4)] and found.reason.cause == :lurch
 }
 
 test "every clash of the uncoached hares goes back to a slower pace in the second stroke" {
   rowed = Heat.hares.row(Lineup())
   traces = rowed.incidents().map(incident => trace_back(rowed, incident))
   expect traces.size == 243
-  expect traces.count(it => it.origin().stroke == 1 and (it.fault, it.cause) == (:late, :pace))
-    == 243
+  expect traces.count(
+    it => it.origin().stroke == 1 and (it.fault, it.reason.cause) == (:late, :pace)
+  ) == 243
 
   blamed = traces.map(it => rowed.crew[it.origin().seat].rower.name)
   expect blamed.count(it => it == "Tomas") == 238 and blamed.count(it => it == "Uma") == 5
@@ -122,7 +123,7 @@ test "every clash in a daydream's wake is traced to the daydream" {
   expect rowed.incidents().any(incident => incident.stroke == 12)
   for incident in rowed.incidents() {
     found = trace_back(rowed, incident)
-    expect found.origin() == Spot { stroke: 10, seat: 2 } and found.cause == :daydream
+    expect found.origin() == Spot { stroke: 10, seat: 2 } and found.reason.cause == :daydream
   }
 }
 
@@ -133,13 +134,13 @@ test "the cause is the rower's own weakness" {
   crew[6].pace = pace
   crew[6].reaction = reaction
   found = first_trace(race.row(crew, own_side, []))
-  expect (found.origin().seat, found.fault, found.cause) == (6, fault, cause)
+  expect (found.origin().seat, found.fault, found.reason.cause) == (6, fault, cause)
 }
 
 test "the cause can be a distant oar, or a wave" {
   distant = lineup_of(:standard, own_side.rowers, [0, 0, 1, 2, 3, 4, 0])
-  expect first_trace(race.row(twins(), distant, [])).cause == :view
-  expect first_trace(race.row(twins(), Lineup(), [race.Wave { stroke: 3, roll: 90 }])).cause
+  expect first_trace(race.row(twins(), distant, [])).reason.cause == :view
+  expect first_trace(race.row(twins(), Lineup(), [race.Wave { stroke: 3, roll: 90 }])).reason.cause
     == :lurch
 }
 
@@ -153,7 +154,7 @@ test "an overcorrection is blamed once it pushes further than the roll" {
   rowed.strokes[2].catches[7].due += 64 * fault.sign
   rowed.strokes[2].catches[7].lurch = lurch * fault.sign
   found = trace_back(rowed, rowed.incidents()[1])
-  expect (found.fault, found.cause) == (fault, cause) and steps(found) == [(2, 7)]
+  expect (found.fault, found.reason.cause) == (fault, cause) and steps(found) == [(2, 7)]
 }
 
 test "a trace starts at the later oar if it's 50 ms late, and at the earlier one if it's 49" {
@@ -164,18 +165,58 @@ test "a trace starts at the later oar if it's 50 ms late, and at the earlier one
 
 // Jonas has a perfect view of an oar that's 46 ms early, and wobbles by 8 ms. The boat is level,
 // and his reaction and his pace can't make him early.
-test "a catch that none of the causes pushed isn't blamed on one of them" {
+test "a crewmate who was only a little off is named, but the trace doesn't pass to them" {
   rowed = Heat.final.row(lineup_of(:italian, [5, 6, 2, 0, 1, 4, 3, 7], [0, 0, 0, 3, 4, 5, 1]))
   found = trace_back(rowed, rowed.incidents()[4])
   expect steps(found) == [(12, 5), (11, 4)]
-  expect (found.fault, found.cause) == (:early, :unexplained)
+  expect (found.fault, found.reason.cause) == (:early, :copying)
+  expect found.reason.copied == Copied { spot: Spot { stroke: 10, seat: 3 }, off: 46 }
+  expect found.crewmates_reason?.cause == :pace
+}
+
+// The watched oar was off to the other side, so copying it only helped.
+test "a catch that none of the causes pushed isn't blamed on one of them" {
+  fault = each(Fault.late, Fault.early)
+  found = first_trace(staged(twins(), own_side, [
+    [0, 0, 0, 0, -40 * fault.sign, 0, 0, 0],
+    [0, 0, 0, 0, 0, 0, 140 * fault.sign, 0],
+  ]))
+  expect (found.fault, found.reason.cause) == (fault, :unexplained)
+  expect found.reason.copied is none and found.crewmates_reason is none
+}
+
+// Three seats back and across the boat, the hold is 70%. So 48 ms push 33, and 49 push 34.
+test "copying is rounded down and loses a tie, and a roll that it beats doesn't end a run" {
+  fault = each(Fault.late, Fault.early)
+  (seen, first) = each((48, 2), (49, 1))
+  lineup = lineup_of(:standard, own_side.rowers, [0, 0, 1, 2, 3, 3, 5])
+  var rowed = staged(twins(), lineup, [
+    [0, 0, 0, seen * fault.sign, 0, 0, 60 * fault.sign, 0],
+    [0, 0, 0, 0, 0, 0, 120 * fault.sign, 0],
+  ])
+  rowed.strokes[2].catches[6].lurch = 33 * fault.sign
+  found = first_trace(rowed)
+  expect found.fault == fault and found.origin() == Spot { stroke: first, seat: 6 }
+  expect (found.reason.cause == :lurch) == (first == 2)
+}
+
+test "a daydream explains a copied catch if that was late, but not if it was early" {
+  (fault, cause) = each((Fault.late, Cause.daydream), (Fault.early, Cause.unexplained))
+  var crew = twins()
+  crew[4].daydreams = [1]
+  found = first_trace(staged(crew, own_side, [
+    [0, 0, 0, 0, 40 * fault.sign, 0, 0, 0],
+    [0, 0, 0, 0, 0, 0, 140 * fault.sign, 0],
+  ]))
+  expect steps(found) == [(2, 6)] and found.reason.cause == :copying
+  expect found.crewmates_reason == Reason { spot: Spot { stroke: 1, seat: 4 }, cause, copied: none }
 }
 
 test "when neither oar was late, the one that rushed is traced" {
   var crew = twins()
   for seat in 0..7 { crew[seat].pace = 35 }
   found = first_trace(race.row(crew, own_side, []))
-  expect (found.fault, found.cause) == (:early, :pace) and steps(found) == [(1, 7)]
+  expect (found.fault, found.reason.cause) == (:early, :pace) and steps(found) == [(1, 7)]
 }
 
 test "every clash has a trace, and all of its catches were off" (
@@ -192,7 +233,7 @@ test "every clash has a trace, and all of its catches were off" (
 
 // Times a catch again with one cause taken away. It's none if the rower was correcting as hard as
 // they could, since taking a cause away may then change nothing.
-fn time_without(rowed: Race, spot: Spot, cause: Cause, is_watched_on_time: Bool = false) -> Int? {
+fn time_without(rowed: Race, spot: Spot, cause: Cause) -> Int? {
   before = rowed.strokes[spot.stroke - 1]
   var seated = copy rowed.crew[spot.seat], previous = copy before.catches
   var motion = timing.Motion { surge: before.surge(), roll: before.hull.roll }
@@ -203,16 +244,31 @@ fn time_without(rowed: Race, spot: Spot, cause: Cause, is_watched_on_time: Bool 
     :lurch => motion.roll = 0
     :overcorrection if (seated.sight?.grip else 0) + timing.feel > 100 =>
       previous[spot.seat].due = before.beat()
+    :copying if seated.sight is some(sight) => previous[sight.target] = timing.Catch {
+      due: before.beat(),
+    }
     else => {}
-  }
-
-  if is_watched_on_time and seated.sight is some(sight) {
-    previous[sight.target] = timing.Catch { due: before.beat() }
   }
 
   caught = timing.next_catch(seated, previous, motion, 0)
   correction = caught.due - previous[spot.seat].due - seated.rower.period()
   if correction.abs() == 300 { none } else { caught.time() }
+}
+
+fn expect_best_help(rowed: Race, fault: Fault, reason: Reason) {
+  spot = reason.spot
+  if reason.cause == :daydream {
+    expect rowed.strokes[spot.stroke].catches[spot.seat].slip == 160
+    return
+  }
+
+  mended = time_without(rowed, spot, reason.cause) else return
+  for other in Cause.all {
+    rival = time_without(rowed, spot, other) else continue
+
+    // A correction has two parts, and each is rounded to a millisecond.
+    expect (mended - rival) * fault.sign <= 2
+  }
 }
 
 test "taking the named cause away would have helped its catch the most" (
@@ -223,21 +279,7 @@ test "taking the named cause away would have helped its catch the most" (
   rowed = heat.row(coached(rig, orders))
   for incident in rowed.incidents() {
     found = trace_back(rowed, incident)
-    spot = found.origin()
-    if found.cause == :daydream {
-      expect rowed.strokes[spot.stroke].catches[spot.seat].slip == 160
-      continue
-    }
-
-    mended = time_without(rowed, spot, found.cause) else continue
-    for other in Cause.all {
-      rival = time_without(rowed, spot, other) else continue
-
-      // A correction has two parts, and each is rounded to a millisecond.
-      expect (mended - rival) * found.fault.sign <= 2
-    }
-
-    uncopied = time_without(rowed, spot, :unexplained, is_watched_on_time: true) else continue
-    expect (mended - uncopied) * found.fault.sign <= 2
+    expect_best_help(rowed, found.fault, found.reason)
+    if found.crewmates_reason is some(second) { expect_best_help(rowed, found.fault, second) }
   }
 }

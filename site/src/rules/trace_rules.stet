@@ -2,7 +2,7 @@
 // so that one slip can't change both.
 import ./boat { Seat }
 import ./race { Race }
-import ./trace { Cause, Fault, Spot }
+import ./trace { Cause, Fault, Reason, Spot }
 
 pub spec fn could_pass(race: Race, from: Spot, to: Spot) -> Bool {
   from.stroke == to.stroke - 1
@@ -59,25 +59,18 @@ pub spec fn main_cause(race: Race, fault: Fault, spot: Spot) -> Cause {
   }
 
   var furthest = Cause.unexplained
-  for cause in [Cause.reaction, :view, :pace, :lurch, :overcorrection] {
+  for cause in [Cause.reaction, :view, :pace, :lurch, :overcorrection, :copying] {
     if push(race, fault, spot, cause) > push(race, fault, spot, furthest) { furthest = cause }
   }
 
   furthest
 }
 
-// Whether it's a daydream, or else nothing that the coach weighs pushed the catch further.
-pub spec fn is_outweighed_by_nothing(race: Race, fault: Fault, spot: Spot, cause: Cause) -> Bool {
-  named = push(race, fault, spot, cause)
-  cause == :daydream
-    or (copied_push(race, fault, spot) <= named
-      and every other: Cause { push(race, fault, spot, other) <= named })
-}
-
-// How many milliseconds the watched crewmate's last catch moved this one. Stroke copies nobody.
-spec fn copied_push(race: Race, fault: Fault, spot: Spot) -> Int {
-  sight = race.crew.get(spot.seat)?.sight else return 0
-  off_by(race, fault, spot.stroke - 1, sight.target) * sight.grip / 100
+// Whether it's a daydream, or else none of the six causes pushed the catch further.
+pub spec fn is_outweighed_by_nothing(race: Race, fault: Fault, reason: Reason) -> Bool {
+  reason.cause == :daydream or every other: Cause {
+    push(race, fault, reason.spot, other) <= push(race, fault, reason.spot, reason.cause)
+  }
 }
 
 // How many milliseconds one cause moved a catch, in the direction of the fault.
@@ -94,6 +87,8 @@ spec fn push(race: Race, fault: Fault, spot: Spot, cause: Cause) -> Int {
     :lurch => caught.lurch
     // With the 12% that comes from the boat, a grip of over 88% makes up more than the whole gap.
     :overcorrection if grip > 88 => (previous[0].due - last.due) * (grip - 88) / 100
+    :copying if seated.sight is some(sight) =>
+      off_by(race, :late, spot.stroke - 1, sight.target) * grip / 100
     else => 0
   }
 
@@ -101,10 +96,13 @@ spec fn push(race: Race, fault: Fault, spot: Spot, cause: Cause) -> Int {
 }
 
 // Whether what the coach says of a rower is so, and could have put the catch off in this direction.
-pub spec fn is_true_of(race: Race, fault: Fault, spot: Spot, cause: Cause) -> Bool {
+pub spec fn is_true_of(race: Race, fault: Fault, reason: Reason) -> Bool {
+  spot = reason.spot
   seated = race.crew.get(spot.seat) else return false
+  if reason.cause != :copying and reason.copied is not none { return false }
+
   is_late = fault == :late
-  match cause {
+  match reason.cause {
     :daydream => is_late and seated.rower.daydreams.has(spot.stroke)
     :reaction => is_late and seated.sight is not none and seated.rower.reaction > 0
     :view => is_late and seated.sight is some(sight) and sight.delay > 0
@@ -115,8 +113,22 @@ pub spec fn is_true_of(race: Race, fault: Fault, spot: Spot, cause: Cause) -> Bo
       previous = race.strokes.get(spot.stroke - 1)?.catches else return false
       previous.get(spot.seat) is some(last) and leans(fault, previous[0].due - last.due)
     }
+    :copying => {
+      // It's the watched crewmate's catch in the stroke before, which was off by just that much.
+      copied = reason.copied else return false
+      seated.sight?.target == copied.spot.seat
+        and copied.spot.stroke == spot.stroke - 1
+        and copied.off == off_by(race, fault, copied.spot.stroke, copied.spot.seat)
+        and copied.off > 0
+    }
     :unexplained => true
   }
+}
+
+// A rower who's said to have daydreamed did slip by a daydream's 160 ms.
+pub spec fn has_slip_for(race: Race, reason: Reason) -> Bool {
+  reason.cause != :daydream
+    or race.strokes.get(reason.spot.stroke)?.catches.get(reason.spot.seat)?.slip == 160
 }
 
 spec fn leans(fault: Fault, toward_late: Int) -> Bool {
