@@ -8,10 +8,6 @@ A rowing puzzle on a 2D canvas. Seat eight rowers, tell each one whose oar to fo
 
 It's written in Stet, whose pages are experimental. It has only been tried in Chromium.
 
-## Questions for the owner
-
-1. **Should a clash after the line count?** About one random lineup in twenty has one, in its last stroke. It's counted, traced and replayed. Leaving it out would change those races' counts.
-
 ## How to play
 
 1. **Set the lineup.** On the boat, pick a rower and then whom they watch, or drag one onto another to swap seats. The crew list does both jobs too, and works with the keyboard. The warm-up chart shows where each catch would settle if nothing went wrong.
@@ -47,7 +43,7 @@ A daydream explains a late catch. Otherwise he names whichever of six causes pus
 - **A clash can come from rushing.** If neither oar was 50 ms late, it's traced from the earlier oar to its first *early* catch.
 - **Only neighboring oars on one side clash:** over 100 ms out in adjacent seats, or over 130 ms two seats apart. Two oars never meet through a third, or from three seats apart.
 - **Errors need a start.** Everyone wobbles by up to 12 ms, a few rowers daydream, and two heats have wash. None of it is left to chance, so a lineup always rows the same race.
-- **The last stroke counts in full.** If a straggler clashes after the bow has crossed the line, the replay runs on to show it, while the watch stays at the finish time.
+- **The last stroke counts in full.** A clash after the bow has crossed the line is counted and traced like any other. The replay runs on to show it, while the watch stays at the finish time.
 - Lines of sight stay with the seats when rowers move. There are four rigs to choose from.
 - Changing the lineup calls off the race that's showing. A dead heat goes to the rival.
 
