@@ -1,5 +1,7 @@
 import test_tabs { BrowserTab, css, open_tab, role, wait }
 
+import ./helpers { finished }
+
 with test_tabs
 
 fn racing() -> BrowserTab {
@@ -50,4 +52,23 @@ test "a race plays on through its first clash with the sound on" {
   tab.click("Sound")
   wait(5s)
   expect tab.attribute("Sound", "aria-pressed") == "true" and clock(tab) > 4400
+}
+
+fn watch_after(tab: BrowserTab, keys: [Str]) -> List<Text> {
+  for key in keys { tab.press_in("Race time", key) }
+  tab.texts(role(:timer))
+}
+
+test "ten presses of Right wind the race on by a second" {
+  tab = finished()
+  tab.type("Race time", "10000")
+  expect watch_after(tab, List.filled(10, "right")) == ["11.00 s"]
+  expect watch_after(tab, ["down"]) == ["10.90 s"]
+
+  for (from, key, to) in [
+    ("4320", "right", "4.42 s"), ("50", "left", "0.00 s"), ("65900", "right", "65.96 s"),
+  ] {
+    tab.type("Race time", from)
+    expect watch_after(tab, [key]) == [to]
+  }
 }
