@@ -1,6 +1,6 @@
 import test_tabs { BrowserTab, css, open_tab, role, wait }
 
-import ./helpers { finished }
+import ./helpers { finished, race_to_finish }
 
 with test_tabs
 
@@ -71,4 +71,49 @@ test "ten presses of Right wind the race on by a second" {
     tab.type("Race time", from)
     expect watch_after(tab, [key]) == [to]
   }
+}
+
+const arrows: List<(Text, Int)> = [("right", 100), ("up", 100), ("left", -100), ("down", -100)]
+
+// This race's replay runs past the line, to 63,368 ms.
+test "every arrow winds by just 100 ms from wherever the race is, as far as either end" {
+  set_time_limit(120s)
+  tab = open_tab("/")
+  tab.type("Rig", "German")
+  race_to_finish(tab)
+  for (key, step) in arrows {
+    for from in [0, 99, 4321, 63_150, 63_269, 63_368] {
+      tab.type("Race time", "{from}")
+      tab.press_in("Race time", key)
+      expect clock(tab) == (from + step).clamp(0, 63_368)
+    }
+  }
+
+  for (key, time) in [("home", 0), ("shift+right", 100), ("end", 63_368)] {
+    tab.press_in("Race time", key)
+    expect clock(tab) == time
+  }
+}
+
+test "every arrow pauses a race that's playing, and goes on winding while it's held" {
+  set_time_limit(120s)
+  tab = racing()
+  for (key, step) in arrows {
+    wait(1s)
+    tab.focus("Race time")
+    from = clock(tab)
+    tab.key_down(key)
+    tab.key_repeat(key)
+    tab.key_up(key)
+    wait(1s)
+    expect clock(tab) == from + 2 * step
+    tab.click("Play")
+  }
+}
+
+test "an arrow that reaches the line finishes the race" {
+  tab = racing()
+  tab.type("Race time", "65900")
+  expect tab.is_visible("Skip to the finish")
+  expect watch_after(tab, ["right"]) == ["65.96 s"] and tab.is_visible("No medal, in 65.96 s")
 }
