@@ -12,7 +12,7 @@ It's written in Stet, whose pages are experimental. It has only been tried in Ch
 
 1. **Set the lineup.** On the boat, pick a rower and then whom they watch, or drag one onto another to swap seats. The crew list does both jobs too, and works with the keyboard. The warm-up chart shows where each catch would settle if nothing went wrong.
 2. **Race** over 250 m. Turn the sound on, and a crew that's together plays a chord.
-3. **Read the replay.** It stacks the eight rhythms, and draws each clash's path back to its first late catch. Mend that, and race again.
+3. **Read the replay.** It stacks the eight rhythms, and draws each clash's path back to its first late catch. Mend that, and race again. On the "Race time" slider, each arrow key pauses the race and winds it by 0.1 s.
 
 The browser keeps your latest and your fastest lineup for each heat. Tabs on the same heat share its lineup, so a change in one shows in the other, and empties that tab's Undo. A tab that's showing a race keeps the lineup that rowed it until the race is closed.
 

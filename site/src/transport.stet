@@ -4,6 +4,19 @@ import icons { Icon }
 import ./playback { Speed }
 import ./words
 
+const arrow_step_ms = 100.0
+
+// The slider's own `step` won't do, since it would also round a drag and the moment of a clash.
+fn wind(event: KeyEvent) {
+  match event.key {
+    "ArrowRight" | "ArrowUp" => playback.seek(playback.clock + arrow_step_ms)
+    "ArrowLeft" | "ArrowDown" => playback.seek(playback.clock - arrow_step_ms)
+    else => return
+  }
+
+  event.prevent_default()
+}
+
 pub view Transport() {
   live time = playback.clock.to_int_clamped()
 
@@ -23,6 +36,7 @@ pub view Transport() {
     max={playback.end}
     value={@time}
     on.input={playback.seek(F64(value))}
+    on.keydown={wind(event)}
   />
   <div class="segmented" role="group" aria-label="Speed">
     for speed in Speed.all {
