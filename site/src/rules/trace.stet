@@ -214,6 +214,8 @@ fn cause_of(race: Race, fault: Fault, spot: Spot) -> Cause {
   (before, stroke) = (race.strokes[spot.stroke - 1], race.strokes[spot.stroke])
   grip = seated.sight?.grip else 0
   was_off = before.catches[spot.seat].due - before.beat()
+
+  // Each share is how much later it made the catch, whichever way the trace goes.
   shares: List<(Cause, Int)> = [
     (:reaction, seated.rower.reaction * grip / 100),
     (:view, (seated.sight?.delay else 0) * grip / 100),
