@@ -13,8 +13,20 @@ It's written in Stet, whose pages are experimental. It has only been tried in Ch
 1. **Set the lineup.** On the boat, pick a rower and then whom they watch, or drag one onto another to swap seats. The crew list does both jobs too, and works with the keyboard. The warm-up chart shows where each catch would settle if nothing went wrong.
 2. **Race** over 250 m. Turn the sound on, and a crew that's together plays a chord.
 3. **Read the replay.** It stacks the eight rhythms, and draws each clash's path back to its first late catch. Mend that, and race again. On the "Race time" slider, each arrow key pauses the race and winds it by 0.1 s.
+4. **Ask the coach** if you're stuck. After any finished race he gives a nudge for free, and in each heat he'll give three answers.
 
 The browser keeps your latest and your fastest lineup for each heat. Tabs on the same heat share its lineup, so a change in one shows in the other, and empties that tab's Undo. A tab that's showing a race keeps the lineup that rowed it until the race is closed.
+
+## Asking the coach
+
+He tries each *single change* to the lineup that raced: one rower watching another crewmate in front, any two rowers swapping seats, or another rig. He picks the fastest, to the millisecond. His trials never earn a best time or a medal.
+
+- **Ties** go to an order, then a swap, then a rig. Among orders, the watcher nearest Stroke wins, then the target. Among swaps, the seat nearest Stroke decides, then the other seat. Rigs go in the menu's order.
+- **The nudge** says where to look and what it saves, which is the difference between the two times as the page shows them. For a swap he names the rower nearer Stroke. If nothing saves 0.01 s, he says so, and offers no answer.
+- **The answer,** from "Tell me", is the change and its time. "Make the change" closes the race and sets that whole lineup, as one step of Undo, even if another tab has changed the lineup since.
+- **Each heat has three answers.** A lineup that he has already answered in that heat is free, and so is every lineup once its gold is won. The browser remembers what's spent, and tabs share it. Undo and "Reset the lineup" refund nothing.
+- **If the browser can't save that an answer was spent, he doesn't give it,** since a reload would refund it. Nudges and free answers still work.
+- **His words and buttons stay up** after "Change the lineup". They go when the heat or the lineup on show changes, or a race starts, and Undo doesn't bring them back.
 
 ## Where a trace ends
 
