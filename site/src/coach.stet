@@ -2,6 +2,7 @@
 import icons { Icon }
 
 import ./briefings
+import ./counsel { Counsel }
 import ./draw/colors
 import ./inquiry { Inquiry }
 import ./playback
@@ -56,6 +57,7 @@ view Briefing() {
     <li>"Seat the crew, and choose whom each of them watches."</li>
     <li>"Race, and trace each clash to its first late catch."</li>
   </ol>
+  <Counsel/>
   <footer>
     <button class="primary" on.click={regatta.start_race()}>
       <Icon name={icons.flag}/>"Start the race"
@@ -126,10 +128,8 @@ view Outcome(race: Race) {
     <Inquiry race={race} trace={trace}/>
   } else {
     <p>"That was a clean row, and no two oars touched."</p>
-    if medal != :gold {
-      <p>"The time that's left is in the spread, the roll and the steering."</p>
-    }
   }
+  <Counsel/>
   <footer>
     <button class="primary" on.click={playback.stop()}>"Change the lineup"</button>
     if playback.traced is not none {

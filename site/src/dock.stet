@@ -7,10 +7,8 @@ import ./draw/camera { Camera }
 import ./draw/geometry { Point, point }
 import ./draw/pen
 import ./draw/river { Carried }
-import ./regatta
+import ./regatta { name_in }
 import ./rules/boat { Seat, can_see, stroke_seat }
-
-fn name_in(seat: Seat) -> Text { regatta.crew[seat].rower.name }
 
 fn seat_under(event: PointerEvent) -> Seat? {
   Camera(event.width, event.height, 0.0).seat_at(point(event.x, event.y))

@@ -1,4 +1,10 @@
+import json
 import test_tabs { BrowserTab, css, open_tab, wait }
+
+import ./rules/boat { Rig, Seat }
+import ./rules/fixtures { lineup_of }
+import ./rules/heats { Heat }
+import ./rules/lineup { RowerId }
 
 pub fn color_at(tab: BrowserTab, canvas: Str, place: (F64, F64)) -> Text {
   color = tab.color_at(css(canvas), place.0, place.1)
@@ -34,5 +40,23 @@ pub fn finished() -> BrowserTab {
 pub fn open_heat(title: Str) -> BrowserTab {
   tab = open_tab("/")
   tab.click(title)
+  tab
+}
+
+// `watched` begins with the seat behind Stroke.
+pub fn open_lineup(
+  heat: Heat,
+  rig: Rig,
+  rowers: [RowerId],
+  watched: [Seat] = [0, 1, 2, 3, 4, 5, 6],
+) -> BrowserTab {
+  tab = open_tab("/")
+  lineup = json.encode(lineup_of(rig, rowers, watched))
+  tab.store(
+    :local,
+    "logbook",
+    `{"open_heat":"` + heat.name + `","latest":[["` + heat.name + `",` + lineup + `]]}`,
+  )
+  tab.reload()
   tab
 }

@@ -1,11 +1,6 @@
-import json
 import test_tabs { BrowserTab, css, open_tab, wait }
 
-import ./helpers { beside_seat, finished, open_heat, race_to_finish }
-import ./rules/boat { Rig, Seat }
-import ./rules/fixtures { lineup_of }
-import ./rules/heats { Heat }
-import ./rules/lineup { RowerId }
+import ./helpers { beside_seat, finished, open_heat, open_lineup, race_to_finish }
 
 with test_tabs
 
@@ -173,24 +168,6 @@ test "an overcorrection is blamed, and then a poor view" {
   for _ in 0..6 { tab.click("Previous clash") }
   expect report(tab)[1..]
     == ["40/42", "The first late catch was in stroke 30: Otto had a poor view."]
-}
-
-// `watched` begins with the seat behind Stroke.
-fn open_lineup(
-  heat: Heat,
-  rig: Rig,
-  rowers: [RowerId],
-  watched: [Seat] = [0, 1, 2, 3, 4, 5, 6],
-) -> BrowserTab {
-  tab = open_tab("/")
-  lineup = json.encode(lineup_of(rig, rowers, watched))
-  tab.store(
-    :local,
-    "logbook",
-    `{"open_heat":"` + heat.name + `","latest":[["` + heat.name + `",` + lineup + `]]}`,
-  )
-  tab.reload()
-  tab
 }
 
 test "a rower with a perfect view isn't told that a poor one made him early" {

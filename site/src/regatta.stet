@@ -24,6 +24,8 @@ pub live crew = seat_crew(@heat.crew(), @lineup)
 pub live can_undo = @history.can_undo()
 pub live best_times = Map.of(Heat.all, it => (it, @saved.value.best_time(it)))
 
+pub fn name_in(seat: Seat) -> Text { @crew[seat].rower.name }
+
 pub fn open(chosen: Heat) {
   if chosen == @heat { return }
   playback.stop()

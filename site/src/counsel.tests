@@ -1,0 +1,96 @@
+import test_tabs { BrowserTab, css, open_tab }
+
+import ./helpers { finished, open_heat, open_lineup, race_to_finish }
+
+with test_tabs
+
+const rig_nudge = "Look at the rig. There's 8.90 s in it."
+const lena_nudge = "Look at whom Lena watches. There's 12.32 s in it."
+
+// His words are only read from where a screen reader would announce them.
+fn said(tab: BrowserTab) -> List<Text> { tab.texts(css(".counsel [role=status] p")) }
+
+fn offered(tab: BrowserTab) -> List<Text> { tab.texts(css(".counsel button")) }
+
+fn race_and_ask(tab: BrowserTab) {
+  race_to_finish(tab)
+  tab.click("Ask the coach")
+}
+
+test "only a finished race offers the coach" {
+  tab = open_tab("/")
+  for (button, is_offered) in [
+    ("Start the race", false), ("Skip to the finish", true), ("Change the lineup", false),
+  ] {
+    tab.click(button)
+    expect tab.is_visible("Ask the coach") == is_offered
+  }
+}
+
+test "he nudges toward a rig, a seat or an order" {
+  (heat, words) = each(
+    ("The Caterpillar", rig_nudge),
+    ("Hares and Tortoises", "Look at where Zara sits. There's 20.94 s in it."),
+    ("The Daydreamer", lena_nudge),
+  )
+  tab = open_heat(heat)
+  race_and_ask(tab)
+  expect said(tab) == [words]
+}
+
+// The race takes 49,075 ms, and swapping Noor and Jun takes 49,073.
+test "he has nothing to offer when the best change would show the same time" {
+  tab = open_lineup(:daydreamer, :standard, [0, 6, 4, 1, 7, 3, 2, 5], watched: [
+    0, 0, 1, 2, 1, 4, 5,
+  ])
+  race_and_ask(tab)
+  expect tab.is_visible("Silver, in 49.07 s")
+  expect said(tab) == ["No single change is faster. Try two at once."] and offered(tab) == []
+  expect not tab.has_text(css(".coach"), "The time that's left")
+}
+
+test "asking leaves the replay, the picked clash and the logbook alone" {
+  tab = finished()
+  for _ in 0..2 { tab.click("Next clash") }
+  logbook = tab.stored(:local, "logbook")
+  tab.click("Ask the coach")
+  expect tab.texts(css(".count")) == ["3/24"] and tab.value("Race time") == "7799"
+  expect tab.stored(:local, "logbook") == logbook
+
+  for button in ["Next clash", "Replay this clash"] { tab.click(button) }
+  expect said(tab) == [rig_nudge] and tab.is_visible("Pause")
+}
+
+test "his words outlast the race, and go for good with a new lineup, heat or race" {
+  set_time_limit(120s)
+  tab = open_heat("The Daydreamer")
+  race_and_ask(tab)
+
+  // The reset changes nothing, since this is the starting lineup.
+  for button in ["Change the lineup", "Reset the lineup"] { tab.click(button) }
+  expect said(tab) == [lena_nudge]
+
+  (away, back) =
+    each(("German", "Undo"), ("Lopsided", "The Daydreamer"), ("Start the race", "Stop"))
+  if away == "German" { tab.type("Rig", away) } else { tab.click(away) }
+  expect tab.count(css(".counsel")) == 0
+  tab.click(back)
+  expect tab.count(css(".counsel")) == 0
+}
+
+test "another tab's change only takes his words away once it's on show" {
+  set_time_limit(120s)
+  (one, other) = (open_tab("/"), open_tab("/"))
+  race_and_ask(one)
+  is_race_closed = each(false, true)
+  if is_race_closed { one.click("Change the lineup") }
+  other.type("Rig", "Italian")
+  if not is_race_closed {
+    expect said(one) == [rig_nudge]
+    one.click("Change the lineup")
+  }
+
+  expect one.value("Rig") == "italian" and said(one) == []
+  other.click("Undo")
+  expect one.value("Rig") == "standard" and said(one) == []
+}
