@@ -17,6 +17,16 @@ fn nudge(advice: Advice) -> Text {
   "Look at {place}. There's {seconds(advice.saving)} in it."
 }
 
+fn answer(advice: Advice) -> Text {
+  deed = match advice.change {
+    :order(watcher, target) => "Have {name_in(watcher)} watch {name_in(target)}"
+    :swap(first, second) => "Swap {name_in(first)} and {name_in(second)}"
+    :rig(rig) => "Use the {rig.label} rig"
+  }
+
+  "{deed}, for {seconds(advice.time)}."
+}
+
 pub view Counsel() {
   if consultation.stage == :unasked and not playback.has_finished { return }
 
@@ -28,12 +38,26 @@ pub view Counsel() {
         :unasked => {}
         :stumped => <p>"No single change is faster. Try two at once."</p>
         :nudged(advice) => <p>{nudge(advice)}</p>
+        :answered(advice) => {
+          <p>{nudge(advice)}</p>
+          <p><b>{answer(advice)}</b></p>
+        }
       }
     </div>
     if consultation.stage == :unasked {
       <button class="small" on.click={consultation.ask()}>
         <Icon name={icons.megaphone}/>"Ask the coach"
       </button>
+    } else if consultation.stage is :nudged(_) {
+      <TellMe/>
     }
   </section>
+}
+
+view TellMe() {
+  (is_free, left) = (consultation.is_free, consultation.answers_left)
+
+  <button class="small" disabled={not is_free and left == 0} on.click={consultation.tell()}>
+    if is_free { "Tell me" } else { "Tell me ({left} left)" }
+  </button>
 }

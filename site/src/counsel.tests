@@ -1,21 +1,11 @@
-import test_tabs { BrowserTab, css, open_tab }
+import test_tabs { css, open_tab }
 
-import ./helpers { finished, open_heat, open_lineup, race_to_finish }
+import ./helpers { finished, offered, open_heat, open_lineup, race_and_ask, said }
 
 with test_tabs
 
 const rig_nudge = "Look at the rig. There's 8.90 s in it."
 const lena_nudge = "Look at whom Lena watches. There's 12.32 s in it."
-
-// His words are only read from where a screen reader would announce them.
-fn said(tab: BrowserTab) -> List<Text> { tab.texts(css(".counsel [role=status] p")) }
-
-fn offered(tab: BrowserTab) -> List<Text> { tab.texts(css(".counsel button")) }
-
-fn race_and_ask(tab: BrowserTab) {
-  race_to_finish(tab)
-  tab.click("Ask the coach")
-}
 
 test "only a finished race offers the coach" {
   tab = open_tab("/")
@@ -27,15 +17,21 @@ test "only a finished race offers the coach" {
   }
 }
 
-test "he nudges toward a rig, a seat or an order" {
-  (heat, words) = each(
-    ("The Caterpillar", rig_nudge),
-    ("Hares and Tortoises", "Look at where Zara sits. There's 20.94 s in it."),
-    ("The Daydreamer", lena_nudge),
+test "he nudges toward a rig, a seat or an order, and then gives the change" {
+  (heat, words, change) = each(
+    ("The Caterpillar", rig_nudge, "Use the Battleship rig, for 57.06 s."),
+    (
+      "Hares and Tortoises",
+      "Look at where Zara sits. There's 20.94 s in it.",
+      "Swap Zara and Uma, for 58.51 s.",
+    ),
+    ("The Daydreamer", lena_nudge, "Have Lena watch Jun, for 55.73 s."),
   )
   tab = open_heat(heat)
   race_and_ask(tab)
   expect said(tab) == [words]
+  tab.click("Tell me (3 left)")
+  expect said(tab) == [words, change]
 }
 
 // The race takes 49,075 ms, and swapping Noor and Jun takes 49,073.
@@ -47,18 +43,19 @@ test "he has nothing to offer when the best change would show the same time" {
   expect tab.is_visible("Silver, in 49.07 s")
   expect said(tab) == ["No single change is faster. Try two at once."] and offered(tab) == []
   expect not tab.has_text(css(".coach"), "The time that's left")
+  expect tab.stored(:local, "answers") is none
 }
 
 test "asking leaves the replay, the picked clash and the logbook alone" {
   tab = finished()
   for _ in 0..2 { tab.click("Next clash") }
   logbook = tab.stored(:local, "logbook")
-  tab.click("Ask the coach")
+  for button in ["Ask the coach", "Tell me (3 left)"] { tab.click(button) }
   expect tab.texts(css(".count")) == ["3/24"] and tab.value("Race time") == "7799"
   expect tab.stored(:local, "logbook") == logbook
 
   for button in ["Next clash", "Replay this clash"] { tab.click(button) }
-  expect said(tab) == [rig_nudge] and tab.is_visible("Pause")
+  expect said(tab).size == 2 and tab.is_visible("Pause")
 }
 
 test "his words outlast the race, and go for good with a new lineup, heat or race" {

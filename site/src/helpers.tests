@@ -60,3 +60,13 @@ pub fn open_lineup(
   tab.reload()
   tab
 }
+
+// His words are only read from where a screen reader would announce them.
+pub fn said(tab: BrowserTab) -> List<Text> { tab.texts(css(".counsel [role=status] p")) }
+
+pub fn offered(tab: BrowserTab) -> List<Text> { tab.texts(css(".counsel button")) }
+
+pub fn race_and_ask(tab: BrowserTab) {
+  race_to_finish(tab)
+  tab.click("Ask the coach")
+}

@@ -3,7 +3,7 @@ import icons { Icon }
 import ./draw/colors
 import ./help { Help }
 import ./regatta
-import ./rules/heats { Heat, Medal }
+import ./rules/heats { Heat }
 import ./sound { SoundSwitch }
 
 pub view Masthead() {
@@ -22,10 +22,8 @@ pub view Masthead() {
   if @shows_help { <Help on.close={@shows_help = false}/> }
 }
 
-fn medal_in(heat: Heat) -> Medal? { heat.medal(try regatta.best_times[heat]) }
-
 view HeatButton(heat: Heat) {
-  medal = medal_in(heat)
+  medal = regatta.medal_in(heat)
 
   <button
     aria-label={if medal is some(won) { "{heat.title}, {won.name}" } else { "{heat.title}" }}

@@ -4,7 +4,7 @@ import extra/undo
 
 import ./playback
 import ./rules/boat { Rig, Seat }
-import ./rules/heats { Heat }
+import ./rules/heats { Heat, Medal }
 import ./rules/lineup { Lineup }
 import ./rules/logbook { Logbook }
 import ./rules/rower { seat_crew }
@@ -24,6 +24,7 @@ pub live crew = seat_crew(@heat.crew(), @lineup)
 pub live can_undo = @history.can_undo()
 pub live best_times = Map.of(Heat.all, it => (it, @saved.value.best_time(it)))
 
+pub fn medal_in(heat: Heat) -> Medal? { heat.medal(try @best_times[heat]) }
 pub fn name_in(seat: Seat) -> Text { @crew[seat].rower.name }
 
 pub fn open(chosen: Heat) {
