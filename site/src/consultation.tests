@@ -1,6 +1,6 @@
 import test_tabs { BrowserTab, css, open_tab }
 
-import ./helpers { offered, race_and_ask, said }
+import ./helpers { names, offered, open_heat, race_and_ask, said }
 
 with test_tabs
 
@@ -68,4 +68,95 @@ test "a double click on Ask spends nothing" {
   tab = helpers.finished()
   tab.double_click("Ask the coach")
   expect offered(tab) == ["Tell me (3 left)"]
+}
+
+test "three answers use up a heat, but not one that he has given, nor another heat" {
+  set_time_limit(180s)
+  tab = open_tab("/")
+  replies = [
+    "Use the Battleship rig, for 57.06 s.",
+    "Have Esme watch Ada, for 51.57 s.",
+    "Have Gus watch Esme, for 50.48 s.",
+  ]
+  for i, answer in replies {
+    race_and_ask(tab)
+    tab.click("Tell me ({3 - i} left)")
+    expect said(tab)[1] == answer
+    tab.click("Make the change")
+  }
+
+  tab.reload()
+  race_and_ask(tab)
+  expect said(tab) == ["Look at where Ben sits. There's 0.19 s in it."]
+  expect tab.is_disabled("Tell me (0 left)")
+
+  tab.click("Reset the lineup")
+  race_and_ask(tab)
+  tab.click("Tell me")
+  expect said(tab)[1] == replies[0]
+
+  tab.click("The Daydreamer")
+  race_and_ask(tab)
+  expect offered(tab) == ["Tell me (3 left)"]
+}
+
+// This is as the game saved it before there were answers.
+const silver_lineup = `{"rowers":[4,6,1,0,7,2,5,3],"watched":[null,0,0,2,2,3,1,6],"rig":"italian"}`
+
+const old_logbook = `{"open_heat":"hares","latest":[["hares",`
+  + silver_lineup
+  + `]],"fastest":[["hares",`
+  + silver_lineup
+  + `]]}`
+
+test "an old logbook has three answers, and they're free once gold has been rowed" {
+  set_time_limit(120s)
+  tab = open_tab("/")
+  tab.store(:local, "logbook", old_logbook)
+  tab.reload()
+  expect names(tab) == "Wim Rosa Tomas Zara Quinn Uma Yuki Vik" and tab.value("Rig") == "italian"
+  expect tab.is_visible("Hares and Tortoises, silver") and tab.texts(css("dd"))[3] == "49.67 s"
+
+  race_and_ask(tab)
+  tab.click("Tell me (3 left)")
+  expect said(tab)
+    == ["Look at whom Uma watches. There's 0.23 s in it.", "Have Uma watch Wim, for 49.44 s."]
+  for button in ["Make the change", "Start the race"] {
+    tab.click(button)
+    expect tab.is_visible("Hares and Tortoises, silver")
+  }
+
+  for button in ["Skip to the finish", "Ask the coach"] { tab.click(button) }
+  expect tab.is_visible("Gold, in 49.44 s") and tab.is_visible("Hares and Tortoises, gold")
+
+  // With the first, that makes four lineups.
+  for rig in ["", "Standard", "German"] {
+    if rig != "" { ask_about(tab, rig) }
+    tab.click("Tell me")
+    expect said(tab).size == 2
+  }
+
+  tab.click("Lopsided")
+  race_and_ask(tab)
+  expect offered(tab) == ["Tell me (3 left)"]
+}
+
+test "his change is made to the lineup that raced, whatever another tab has done since" {
+  set_time_limit(120s)
+  (first, second) = (open_heat("The Daydreamer"), open_tab("/"))
+  race_and_ask(first)
+  first.click("Tell me (3 left)")
+  second.type("Rig", "Italian")
+  expect first.is_visible("No medal, in 68.05 s")
+  expect said(first)[1] == "Have Lena watch Jun, for 55.73 s."
+
+  for (button, rig, watched) in [("Make the change", "standard", "2"), ("Undo", "italian", "3")] {
+    first.click(button)
+    for tab in [first, second] {
+      expect tab.value("Rig") == rig and tab.value("Lena watches") == watched
+    }
+  }
+
+  race_and_ask(second)
+  expect offered(second) == ["Tell me (2 left)"]
 }

@@ -44,12 +44,19 @@ pub view Counsel() {
         }
       }
     </div>
-    if consultation.stage == :unasked {
-      <button class="small" on.click={consultation.ask()}>
-        <Icon name={icons.megaphone}/>"Ask the coach"
-      </button>
-    } else if consultation.stage is :nudged(_) {
-      <TellMe/>
+    match consultation.stage {
+      :unasked => {
+        <button class="small" on.click={consultation.ask()}>
+          <Icon name={icons.megaphone}/>"Ask the coach"
+        </button>
+      }
+      :stumped => {}
+      :nudged(_) => <TellMe/>
+      :answered(advice) => {
+        <button class="small" on.click={regatta.set_lineup(advice.improved)}>
+          "Make the change"
+        </button>
+      }
     }
   </section>
 }

@@ -91,3 +91,47 @@ test "another tab's change only takes his words away once it's on show" {
   other.click("Undo")
   expect one.value("Rig") == "standard" and said(one) == []
 }
+
+test "making the change closes the race, earns nothing, and is one step of Undo" {
+  tab = finished()
+  for button in ["Ask the coach", "Tell me (3 left)"] { tab.click(button) }
+  expect tab.texts(css(".count")) == ["1/24"]
+  tab.click("Make the change")
+  expect tab.is_visible("Start the race") and tab.value("Rig") == "battleship" and said(tab) == []
+  expect tab.texts(css("dd"))[3] == "65.96 s"
+  tab.click("Undo")
+  expect tab.value("Rig") == "standard" and tab.is_disabled("Undo") and said(tab) == []
+}
+
+test "his swap leaves the lines of sight with the seats, and rows the time that he gave" {
+  tab = open_heat("Hares and Tortoises")
+  race_and_ask(tab)
+  for button in ["Tell me (3 left)", "Make the change"] { tab.click(button) }
+  expect helpers.names(tab) == "Uma Tomas Zara Vik Wim Yuki Rosa Quinn"
+  expect ["Tomas", "Zara", "Vik"].map(it => tab.value("{it} watches")) == ["0", "1", "2"]
+  helpers.race_to_finish(tab)
+  expect tab.is_visible("No medal, in 58.51 s")
+}
+
+test "he can be told to answer after the race is closed, until the lineup changes" {
+  tab = open_heat("The Daydreamer")
+  race_and_ask(tab)
+  for button in ["Change the lineup", "Tell me (3 left)"] { tab.click(button) }
+  expect said(tab) == [lena_nudge, "Have Lena watch Jun, for 55.73 s."]
+  expect offered(tab) == ["Make the change"]
+  tab.type("Rig", "German")
+  expect said(tab) == [] and offered(tab) == []
+}
+
+test "it all works by keyboard, and a second Enter spends nothing" {
+  tab = finished()
+  tab.focus("Next clash")
+  expect tab.count(css(".counsel [role=status]")) == 1
+  for button in ["Ask the coach", "Tell me (3 left)", "Make the change"] {
+    tab.press("tab")
+    expect tab.is_focused(button)
+    for _ in 0..2 { tab.press("enter") }
+  }
+
+  expect tab.value("Rig") == "battleship" and tab.is_focused(css(".coach"))
+}

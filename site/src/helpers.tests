@@ -67,6 +67,7 @@ pub fn said(tab: BrowserTab) -> List<Text> { tab.texts(css(".counsel [role=statu
 pub fn offered(tab: BrowserTab) -> List<Text> { tab.texts(css(".counsel button")) }
 
 pub fn race_and_ask(tab: BrowserTab) {
+  tab.set_frame_rate(1)
   race_to_finish(tab)
   tab.click("Ask the coach")
 }

@@ -61,11 +61,12 @@ pub fn watch(watcher: Seat, target: Seat) { revise(it => _ = it.watch(watcher, t
 pub fn swap(first: Seat, second: Seat) { revise(it => it.swap(first, second)) }
 pub fn move(from: Seat, to: Seat) { revise(it => it.move(from, to)) }
 pub fn set_rig(rig: Rig) { revise(it => it.set_rig(rig)) }
-pub fn reset() { revise(it => it = Lineup()) }
+pub fn set_lineup(chosen: Lineup) { revise(it => it = chosen) }
+pub fn reset() { set_lineup(Lineup()) }
 
 pub fn restore_fastest() {
   fastest = @saved.value.fastest.get(@heat) else return
-  revise(it => it = fastest)
+  set_lineup(fastest)
 }
 
 pub fn take_back() {
