@@ -94,6 +94,11 @@ main {
   pointer-events: none;
 }
 
+/* This makes room for the coach's advice under a long finding, so the replay stays where it is. */
+@media (width >= 1000px) and (height < 900px) {
+  main .coach:has(.counsel) { gap: 6px; padding-block: 10px }
+}
+
 @media (width < 1000px) {
   main { grid-template: none / minmax(0, 1fr); padding-inline: 8px }
   main:has(.replay) .crew { order: 1 }

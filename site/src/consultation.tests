@@ -4,6 +4,8 @@ import ./helpers { names, offered, open_heat, race_and_ask, said }
 
 with test_tabs
 
+fn is_answered(tab: BrowserTab) -> Bool { offered(tab) == ["Make the change"] }
+
 fn ask_about(tab: BrowserTab, rig: Str) {
   tab.type("Rig", rig)
   race_and_ask(tab)
@@ -16,10 +18,10 @@ test "four tabs that were each offered an answer get three between them" {
   for tab in tabs { expect offered(tab) == ["Tell me (3 left)"] }
   for i in 0..3 {
     tabs[i].click("Tell me ({3 - i} left)")
-    expect said(tabs[i]).size == 2
+    expect is_answered(tabs[i])
   }
 
-  expect tabs[3].is_disabled("Tell me (0 left)") and said(tabs[3]).size == 1
+  expect tabs[3].is_disabled("Tell me (0 left)") and not is_answered(tabs[3])
 }
 
 test "a tab that hasn't heard that the answers are gone isn't given a fourth" {
@@ -34,7 +36,7 @@ test "a tab that hasn't heard that the answers are gone isn't given a fourth" {
   race_and_ask(tab)
   tab.store(:local, "answers", spender.stored(:local, "answers"), is_heard: false)
   tab.click("Tell me (3 left)")
-  expect tab.is_disabled("Tell me (0 left)") and said(tab).size == 1
+  expect tab.is_disabled("Tell me (0 left)") and not is_answered(tab)
 }
 
 // A tab that still runs the game from before there were answers saves the logbook without them.
@@ -57,11 +59,11 @@ test "an answer that can't be saved is neither given nor spent, but a free one i
   tab.set_storage_full(true)
   ask_about(tab, "German")
   for _ in 0..2 { tab.press_in("Tell me (2 left)", "enter") }
-  expect said(tab).size == 1 and tab.has_text(css(".toasts"), "can't save the count")
+  expect not is_answered(tab) and tab.has_text(css(".toasts"), "can't save the count")
 
   ask_about(tab, "Standard")
   tab.press_in("Tell me", "enter")
-  expect said(tab).size == 2
+  expect is_answered(tab)
 }
 
 test "a double click on Ask spends nothing" {
@@ -81,7 +83,7 @@ test "three answers use up a heat, but not one that he has given, nor another he
   for i, answer in replies {
     race_and_ask(tab)
     tab.click("Tell me ({3 - i} left)")
-    expect said(tab)[1] == answer
+    expect said(tab) == [answer]
     tab.click("Make the change")
   }
 
@@ -93,7 +95,7 @@ test "three answers use up a heat, but not one that he has given, nor another he
   tab.click("Reset the lineup")
   race_and_ask(tab)
   tab.click("Tell me")
-  expect said(tab)[1] == replies[0]
+  expect said(tab) == [replies[0]]
 
   tab.click("The Daydreamer")
   race_and_ask(tab)
@@ -118,9 +120,9 @@ test "an old logbook has three answers, and they're free once gold has been rowe
   expect tab.is_visible("Hares and Tortoises, silver") and tab.texts(css("dd"))[3] == "49.67 s"
 
   race_and_ask(tab)
+  expect said(tab) == ["Look at whom Uma watches. There's 0.23 s in it."]
   tab.click("Tell me (3 left)")
-  expect said(tab)
-    == ["Look at whom Uma watches. There's 0.23 s in it.", "Have Uma watch Wim, for 49.44 s."]
+  expect said(tab) == ["Have Uma watch Wim, for 49.44 s."]
   for button in ["Make the change", "Start the race"] {
     tab.click(button)
     expect tab.is_visible("Hares and Tortoises, silver")
@@ -133,7 +135,7 @@ test "an old logbook has three answers, and they're free once gold has been rowe
   for rig in ["", "Standard", "German"] {
     if rig != "" { ask_about(tab, rig) }
     tab.click("Tell me")
-    expect said(tab).size == 2
+    expect is_answered(tab)
   }
 
   tab.click("Lopsided")
@@ -148,7 +150,7 @@ test "his change is made to the lineup that raced, whatever another tab has done
   first.click("Tell me (3 left)")
   second.type("Rig", "Italian")
   expect first.is_visible("No medal, in 68.05 s")
-  expect said(first)[1] == "Have Lena watch Jun, for 55.73 s."
+  expect said(first) == ["Have Lena watch Jun, for 55.73 s."]
 
   for (button, rig, watched) in [("Make the change", "standard", "2"), ("Undo", "italian", "3")] {
     first.click(button)

@@ -38,10 +38,7 @@ pub view Counsel() {
         :unasked => {}
         :stumped => <p>"No single change is faster. Try two at once."</p>
         :nudged(advice) => <p>{nudge(advice)}</p>
-        :answered(advice) => {
-          <p>{nudge(advice)}</p>
-          <p><b>{answer(advice)}</b></p>
-        }
+        :answered(advice) => <p>{answer(advice)}</p>
       }
     </div>
     match consultation.stage {

@@ -1,4 +1,4 @@
-import test_tabs { css, open_tab }
+import test_tabs { BrowserTab, css, open_tab }
 
 import ./helpers { finished, offered, open_heat, open_lineup, race_and_ask, said }
 
@@ -31,7 +31,7 @@ test "he nudges toward a rig, a seat or an order, and then gives the change" {
   race_and_ask(tab)
   expect said(tab) == [words]
   tab.click("Tell me (3 left)")
-  expect said(tab) == [words, change]
+  expect said(tab) == [change]
 }
 
 // The race takes 49,075 ms, and swapping Noor and Jun takes 49,073.
@@ -55,7 +55,7 @@ test "asking leaves the replay, the picked clash and the logbook alone" {
   expect tab.stored(:local, "logbook") == logbook
 
   for button in ["Next clash", "Replay this clash"] { tab.click(button) }
-  expect said(tab).size == 2 and tab.is_visible("Pause")
+  expect offered(tab) == ["Make the change"] and tab.is_visible("Pause")
 }
 
 test "his words outlast the race, and go for good with a new lineup, heat or race" {
@@ -117,7 +117,7 @@ test "he can be told to answer after the race is closed, until the lineup change
   tab = open_heat("The Daydreamer")
   race_and_ask(tab)
   for button in ["Change the lineup", "Tell me (3 left)"] { tab.click(button) }
-  expect said(tab) == [lena_nudge, "Have Lena watch Jun, for 55.73 s."]
+  expect said(tab) == ["Have Lena watch Jun, for 55.73 s."]
   expect offered(tab) == ["Make the change"]
   tab.type("Rig", "German")
   expect said(tab) == [] and offered(tab) == []
@@ -134,4 +134,47 @@ test "it all works by keyboard, and a second Enter spends nothing" {
   }
 
   expect tab.value("Rig") == "battleship" and tab.is_focused(css(".coach"))
+}
+
+// A search of 30,000 lineups found none longer than this one, of two sentences and seven rowers.
+fn longest_finding() -> BrowserTab {
+  tab = open_lineup(:lopsided, :battleship, [0, 1, 6, 3, 7, 5, 2, 4])
+  tab.set_frame_rate(1)
+  helpers.race_to_finish(tab)
+  for _ in 0..5 { tab.press("n") }
+  expect tab.count(css(".chain li")) == 7 and tab.has_text(css(".finding"), "Tilly copied Bruno")
+  tab
+}
+
+test "his words and buttons fit each layout's narrowest window, even with the longest finding" {
+  set_time_limit(120s)
+  tab = longest_finding()
+  for button in ["Ask the coach", "Tell me (3 left)", "Change the lineup"] {
+    tab.click(button)
+    for (width, height) in [(320, 740), (360, 740), (600, 740), (1000, 600), (1000, 900)] {
+      tab.resize(width, height)
+      expect not tab.overflows_horizontally(css("html, .coach, .counsel"))
+
+      // The panel would cut off whatever ran past its foot.
+      panel = tab.bounding_box(css(".coach"))
+      boxes = tab.bounding_boxes(css(".chain, .steps, .counsel p, .counsel button, .coach footer"))
+      expect boxes.size == 4
+      for i, box in boxes {
+        expect box.y + box.height <= panel.y + panel.height
+        expect not boxes[..i].any(it => it.overlaps(box))
+      }
+    }
+  }
+}
+
+test "on a laptop, neither his words nor the longest finding move the chart" {
+  set_time_limit(120s)
+  tab = longest_finding()
+  (width, height) = each((1280, 720), (1440, 900))
+  tab.resize(width, height)
+  chart = tab.bounding_box(css("#chart"))
+  for button in ["Ask the coach", "Tell me (3 left)", "Next clash", "Change the lineup"] {
+    tab.click(button)
+    expect tab.bounding_box(css("#chart")) == chart
+  }
 }

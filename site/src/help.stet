@@ -39,6 +39,12 @@ pub view Help(on.close) {
         " when they're over 130 ms out and two seats apart, or over "
         "100 ms out in adjacent seats. After a race, pick a clash on the chart to trace it."
       </li>
+      <li>
+        <b>"Stuck? Ask the coach"</b>
+        " after any race, and he'll nudge you toward the fastest single change. Nudges are free, but "
+        "“Tell me” gives only three answers in each heat. A lineup that he has already answered is "
+        "free, and so is every lineup once you've won that heat's gold."
+      </li>
     </ul>
     <shortcuts.Sheet commands={commands.all} class="wide-only"/>
     <footer><button class="primary" on.click={on.close()}>"Got it"</button></footer>
