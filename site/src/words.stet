@@ -14,6 +14,15 @@ pub fn signed(number: Int) -> Text {
 
 expect signed(-4) == "−4" and signed(12) == "+12"
 
+// `meters` is how far a rival is ahead.
+pub fn lead(medal: Medal, meters: F64) -> Text {
+  whole = meters.round().to_int_clamped()
+  if whole == 0 { "{medal.label} level" } else { "{medal.label} {signed(whole)} m" }
+}
+
+expect lead(:gold, each(-0.4, 0.0, 0.4)) == "Gold level"
+expect lead(:silver, 0.6) == "Silver +1 m" and lead(:bronze, -0.6) == "Bronze −1 m"
+
 // `spread` is the time from the first blade in to the last.
 pub table togetherness(spread: Int) -> Str {
   0..=119   => "Locked together"

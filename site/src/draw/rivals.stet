@@ -25,11 +25,11 @@ fn draw_flag(pen: Pen, camera: Camera, medal: Medal, distance: F64) {
   margin = half_flag + 16.0
   x = max(min(camera.to_screen(point(distance, 0.0)).x, pen.width - margin), margin)
   center = point(x, pen.height - 60.0 + 22.0 * F64(Int(medal)))
-  lead = (distance - camera.center - half_boat).round().to_int_clamped()
+  lead = distance - camera.center - half_boat
   pen.line(
     [center.moved(-half_flag, 0.0), center.moved(half_flag, 0.0)],
     19.0,
     colors.of_medal(medal),
   )
-  pen.label("{medal.label} {words.signed(lead)} m", center, colors.night, size: 11.0)
+  pen.label(words.lead(medal, lead), center, colors.night, size: 11.0)
 }
