@@ -97,3 +97,17 @@ test "the ring is on the first catch of a long run" {
   expect color_at(tab, "#chart", pixel(tab, 1, 1, 19.0, race: Heat.hares.row(Lineup())))
     == colors.late
 }
+
+// Wim is over 500 ms late in these strokes, and hits Uma's oar in each.
+test "a crowded chart marks each clash, and shows the rhythm under and between the marks" {
+  strangers = Heat.hares.row(Lineup())
+  tab = open_heat("Hares and Tortoises")
+  tab.resize(1280, 800)
+  race_to_finish(tab)
+  for stroke in 20..24 {
+    (x, y) = pixel(tab, stroke, 4, 23.5, race: strangers)
+    expect color_at(tab, "#chart", (x, y)) == colors.clash
+    expect color_at(tab, "#chart", (x + 4.0, y + 3.0)) == colors.late_area
+    expect color_at(tab, "#chart", (x, y + 12.0)) == colors.late_area
+  }
+}

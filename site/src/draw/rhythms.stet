@@ -79,13 +79,19 @@ fn draw_catches(pen: Pen, race: Race, line: Timeline, seated: Seated, known: Int
 }
 
 fn draw_clashes(pen: Pen, race: Race, line: Timeline, known_until: F64) {
-  // The marks shrink on a narrow chart, where they would run together.
+  // The marks shrink on a narrow chart, where they would run together. With over two to a stroke
+  // they would bury a whole race's rhythms, so they shrink again, and aren't tied to the other oar.
+  is_crowded = line.scope == :whole and race.incidents().size > 2 * race.strokes.size
   size = min(line.pixels_per_ms * 900.0, 7.0)
   for incident in moments.clashes_by(race, known_until.to_int_clamped()) {
     (stroke, clash) = (incident.stroke, incident.clash)
     later = line.place(race, Spot { stroke, seat: clash.later })
-    pen.line([line.place(race, Spot { stroke, seat: clash.earlier }), later], 1.0, "#ff547060")
-    draw_burst(pen, later, size, colors.clash)
+    if is_crowded {
+      draw_burst(pen, later, max(size / 2.0, 2.4), colors.clash)
+    } else {
+      pen.line([line.place(race, Spot { stroke, seat: clash.earlier }), later], 1.0, "#ff547060")
+      draw_burst(pen, later, size, colors.clash)
+    }
   }
 }
 
