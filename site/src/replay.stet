@@ -19,8 +19,7 @@ fn draw(canvas: HTMLCanvasElement) {
 
   // The last stroke's stragglers may catch after the bow has crossed the line.
   known_until = if playback.has_finished { F64(race.time) + 1500.0 } else { playback.clock }
-  rhythms.draw(fresh, race, line, playback.clock, known_until)
-  if playback.traced is some(trace) { rhythms.draw_trace(fresh, race, line, trace) }
+  rhythms.draw(fresh, race, line, playback.clock, known_until, playback.traced)
 }
 
 fn animate(canvas: HTMLCanvasElement) {

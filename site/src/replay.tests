@@ -111,3 +111,24 @@ test "a crowded chart marks each clash, and shows the rhythm under and between t
     expect color_at(tab, "#chart", (x, y + 12.0)) == colors.late_area
   }
 }
+
+// The trace begins with Ben's second catch. The tag used to lie across Ada's lane, just after it.
+test "the first late catch is tagged above the lanes, in either zoom, and hides no rhythm" {
+  tab = finished()
+  tab.click("Next clash")
+  for zoom in ["Whole race", "Close-up"] {
+    tab.click(zoom)
+    wait(50ms)
+    clock = tab.value("Race time").to_int() else panic("it's a number")
+    x = if zoom == "Whole race" {
+      pixel(tab, 1, 1, 0.0).0
+    } else {
+      72.0 + plot_width(tab) * (0.85 + F64(novices.strokes[1].catches[1].time() - clock) / 7000.0)
+    }
+
+    expect color_at(tab, "#chart", (x + 30.0, 4.0)) == colors.late
+    for y in 22..66 by 6 {
+      expect color_at(tab, "#chart", (x + 30.0, F64(y))) != colors.late
+    }
+  }
+}

@@ -11,12 +11,16 @@ import ./pose { oar_at }
 import ./splashes { draw_burst }
 import ./timeline { Timeline, swing }
 
+const half_tag = 57.0
+
 // Nothing is drawn after `known_until`, so that a race doesn't give away its ending.
-pub fn draw(pen: Pen, race: Race, line: Timeline, clock: F64, known_until: F64) {
+pub fn draw(pen: Pen, race: Race, line: Timeline, clock: F64, known_until: F64, trace: Trace?) {
   lanes.draw(pen, race.crew)
   pen.label("stroke", point(12.0, lanes.top / 2.0), colors.soft, size: 11.0, align: :left)
   pen.clipped(point(lanes.left, 0.0), pen.width, pen.height, () => {
-    draw_beats(pen, race, line)
+    tag = tag_for(race, line, trace, pen.width)
+    draw_beats(pen, race, line, tag)
+    if tag is some(shown) { draw_tag(pen, shown) }
     for seated in race.crew {
       known = moments.catches_by(race, seated.seat, known_until.to_int_clamped())
       match line.scope {
@@ -31,13 +35,17 @@ pub fn draw(pen: Pen, race: Race, line: Timeline, clock: F64, known_until: F64) 
     draw_clashes(pen, race, line, known_until)
     now = line.x_of(clock)
     pen.line([point(now, lanes.top), point(now, pen.height)], 1.0, "#eef4f290")
+    if trace is some(found) { draw_trace(pen, race, line, found) }
   })
 }
 
-fn draw_beats(pen: Pen, race: Race, line: Timeline) {
+// A stroke's number makes way for the tag.
+fn draw_beats(pen: Pen, race: Race, line: Timeline, tag: Tag?) {
   for index, stroke in race.strokes {
     (x, number) = (line.x_of(F64(stroke.beat())), index + 1)
-    if line.scope == :close or number % 5 == 0 { lanes.draw_rule(pen, x, "{number}") }
+    if line.scope == :whole and number % 5 != 0 { continue }
+    is_covered = tag is some(shown) and (x - shown.center.x).abs() < half_tag + 9.0
+    lanes.draw_rule(pen, x, if is_covered { "" } else { "{number}" })
   }
 }
 
@@ -96,30 +104,39 @@ fn draw_clashes(pen: Pen, race: Race, line: Timeline, known_until: F64) {
 }
 
 // Draws the error's path from its first catch to the clash.
-pub fn draw_trace(pen: Pen, race: Race, line: Timeline, trace: Trace) {
+fn draw_trace(pen: Pen, race: Race, line: Timeline, trace: Trace) {
   path = trace.path.map(spot => line.place(race, spot))
   origin = line.place(race, trace.origin())
   (stroke, clash) = (trace.incident.stroke, trace.incident.clash)
   oars = [clash.earlier, clash.later].map(seat => line.place(race, Spot { stroke, seat }))
 
-  pen.clipped(point(lanes.left, 0.0), pen.width, pen.height, () => {
-    pen.line(oars, 2.0, colors.clash)
-    pen.line(path, 6.0, colors.night)
-    pen.line(path, 2.5, colors.ink)
-    for step in path { pen.disc(step, 4.0, colors.ink) }
-    for oar in oars { draw_burst(pen, oar, 10.0, colors.clash) }
-    draw_origin(pen, origin, trace.fault)
-  })
+  pen.line(oars, 2.0, colors.clash)
+  pen.line(path, 6.0, colors.night)
+  pen.line(path, 2.5, colors.ink)
+  for step in path { pen.disc(step, 4.0, colors.ink) }
+  for oar in oars { draw_burst(pen, oar, 10.0, colors.clash) }
+  pen.disc(origin, 5.0, color_of(trace.fault))
+  pen.ring(origin, 9.0, 2.0, color_of(trace.fault))
 }
 
-// The trace runs down and to the right, so the tag goes above it.
-fn draw_origin(pen: Pen, origin: Point, fault: Fault) {
-  if origin.x > pen.width { return }
-  color = if fault == :late { colors.late } else { colors.early }
-  tag = point(min(origin.x + 56.0, pen.width - 62.0), max(origin.y - 25.0, 10.0))
-  pen.line([origin, tag], 1.5, color)
-  pen.disc(origin, 5.0, color)
-  pen.ring(origin, 9.0, 2.0, color)
-  pen.line([tag.moved(-48.0, 0.0), tag.moved(48.0, 0.0)], 18.0, color)
-  pen.label("first {fault.name} catch", tag, colors.night, size: 11.0)
+fn color_of(fault: Fault) -> Str { if fault == :late { colors.late } else { colors.early } }
+
+// The label of a trace's first catch, which is at `origin`.
+data Tag { center: Point, origin: Point, fault: Fault }
+
+// It goes above all the lanes, where it hides no rhythm, and only while its catch is in view.
+fn tag_for(race: Race, line: Timeline, trace: Trace?, width: F64) -> Tag? {
+  found = try trace
+  origin = line.place(race, found.origin())
+  if not (lanes.left <= origin.x <= width) { return none }
+  x = min(max(origin.x, lanes.left + half_tag), width - half_tag)
+  Tag { center: point(x, 11.0), origin, fault: found.fault }
+}
+
+// This is drawn before the rhythms, so that the line down to the catch passes behind them.
+fn draw_tag(pen: Pen, tag: Tag) {
+  (color, reach) = (color_of(tag.fault), half_tag - 9.0)
+  pen.line([point(tag.origin.x, tag.center.y), tag.origin], 1.5, color)
+  pen.line([tag.center.moved(-reach, 0.0), tag.center.moved(reach, 0.0)], 18.0, color)
+  pen.label("first {tag.fault.name} catch", tag.center, colors.night, size: 11.0)
 }
