@@ -3,6 +3,7 @@ import test_tabs { BrowserTab, open_tab, wait }
 import ./draw/camera
 import ./draw/colors
 import ./draw/pose { rival_distance }
+import ./draw/shell
 import ./helpers { beside_seat, color_at, finished }
 import ./rules/boat
 import ./rules/heats { Heat }
@@ -69,16 +70,23 @@ test "a crew that's strong to port is drawn veering to starboard" {
   expect color_at(tab, "#river", tip) == colors.ink
 }
 
-test "a burst shows between two oars once they've met" {
+test "once two oars have met, a burst shows on each of their blades, and on no other" {
+  novices = Heat.caterpillar.row(Lineup())
   tab = open_tab("/")
   tab.click("Start the race")
 
   // Cleo's oar hits Ada's at 4,179 ms.
-  for (time, has_burst) in [("4170", false), ("4190", true)] {
-    tab.type("Race time", time)
+  for time in [4170, 4190] {
+    tab.type("Race time", "{time}")
     wait(50ms)
-    between = color_at(tab, "#river", beside_seat(tab, 1, along: 0.85, across: -2.4))
-    expect (between == colors.ink) == has_burst
+    lie = pose_at(novices, F64(time))
+    struck = boat.seats.filter(seat => {
+      blade = shell.along_oar(novices.crew[seat], lie.oars[seat], 1.9)
+      on_boat(tab, lie, seat, blade.x - camera.seat_x(seat), blade.y) == colors.ink
+    })
+
+    expect struck == if time < 4179 { [] } else { [0, 2] }
+    expect color_at(tab, "#river", beside_seat(tab, 1, along: 0.85, across: -2.4)) != colors.ink
   }
 }
 

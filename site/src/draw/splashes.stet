@@ -2,6 +2,7 @@
 import math { tau }
 
 import ../rules/race { Race }
+import ../rules/rower { Seated }
 import ./camera { half_boat }
 import ./colors
 import ./geometry { Point }
@@ -38,12 +39,19 @@ pub fn draw_clashes(pen: Pen, race: Race, lie: Pose, time: F64) {
       age = (time - F64(stroke.catches[clash.later].time())) / burst_ms
       if not (0.0 <= age < 1.0) { continue }
 
-      one = along_oar(race.crew[clash.earlier], lie.oars[clash.earlier], middle_of_blade)
-      other = along_oar(race.crew[clash.later], lie.oars[clash.later], middle_of_blade)
-      size = 1.0 - age * age
-      draw_burst(pen, one.toward(other, 0.5), 0.9 * size, colors.clash)
-      draw_burst(pen, one.toward(other, 0.5), 0.45 * size, colors.ink)
+      draw_hit(pen, [race.crew[clash.earlier], race.crew[clash.later]], lie, 1.0 - age * age)
     }
+  }
+}
+
+// Lights up both oars, with a burst on each blade and a line from one to the other.
+fn draw_hit(pen: Pen, pair: [Seated], lie: Pose, size: F64) {
+  blades = pair.map(it => along_oar(it, lie.oars[it.seat], middle_of_blade))
+  pen.line(blades, 0.1 * size, colors.clash)
+  for i, seated in pair {
+    pen.line([along_oar(seated, lie.oars[seated.seat], 0.0), blades[i]], 0.16 * size, colors.clash)
+    draw_burst(pen, blades[i], 0.58 * size, colors.clash)
+    draw_burst(pen, blades[i], 0.3 * size, colors.ink)
   }
 }
 
