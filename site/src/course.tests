@@ -134,3 +134,17 @@ fn on_boat(tab: BrowserTab, lie: pose.Pose, seat: Int, along: F64, across: F64) 
     beside_seat(tab, seat, along: along - across * turn, across: across + swung),
   )
 }
+
+// The novices have drifted to port by then, and the buoy at 20 m is where Esme's name is.
+test "a buoy gives way to a rower's name, and the others stay" {
+  tab = open_tab("/")
+  tab.resize(1280, 800)
+  tab.click("Start the race")
+  tab.type("Race time", "7799")
+  wait(50ms)
+  bow = pose_at(Heat.caterpillar.row(Lineup()), 7799.0).distance
+  for (meters, across, is_shown) in [(20.0, -4.3, false), (20.0, 4.3, true), (30.0, -4.3, true)] {
+    buoy = beside_seat(tab, 7, along: 3.02 + meters - bow, across: across)
+    expect (color_at(tab, "#river", buoy) == "#ffb347") == is_shown
+  }
+}

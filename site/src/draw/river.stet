@@ -22,7 +22,7 @@ import ./upsets
 pub fn draw_start(pen: Pen, crew: [Seated]) {
   camera = Camera(pen.width, pen.height, 0.0)
   scenery.draw_water(pen)
-  on_river(pen, camera, () => scenery.draw_course(pen, camera))
+  on_river(pen, camera, () => scenery.draw_course(pen, camera, pose.at_rest))
   on_boat(pen, camera, pose.at_rest, () => {
     shell.draw_shell(pen, crew, pose.at_rest)
     for seated in crew {
@@ -39,7 +39,7 @@ pub fn draw_race(pen: Pen, race: Race, heat: Heat, time: F64, trace: Trace?) {
   on_river(pen, camera, () => {
     for wave in heat.waves() { upsets.draw_wash(pen, race, wave) }
     splashes.draw_puddles(pen, race, time)
-    scenery.draw_course(pen, camera)
+    scenery.draw_course(pen, camera, lie)
   })
 
   rivals.draw_rivals(pen, camera, heat, time)

@@ -4,10 +4,13 @@ import random
 
 import ../rules/race { course_meters }
 import ./camera { Camera }
-import ./geometry { point }
+import ./gaze
+import ./geometry { Point, point }
 import ./pen { Pen }
+import ./pose { Pose }
 
 const bank = 4.7
+const buoy_radius = 0.09
 const leaves: List<Literal> = ["#2c6b45", "#3a7d4b", "#245c40", "#4d8c50"]
 
 pub fn draw_water(pen: Pen) {
@@ -20,17 +23,25 @@ pub fn draw_water(pen: Pen) {
 }
 
 // The pen has to be measuring in the river's meters.
-pub fn draw_course(pen: Pen, camera: Camera) {
+pub fn draw_course(pen: Pen, camera: Camera, lie: Pose) {
   for index in camera.in_view(0.3) { draw_ripple(pen, index) }
   for index in camera.in_view(5.0) {
     for side in [-1.0, 1.0] {
-      pen.disc(point(F64(index) * 5.0, side * 4.3), 0.09, "#ffb347")
+      draw_buoy(pen, camera, lie, point(F64(index) * 5.0, side * 4.3))
     }
   }
 
   pen.box(point(0.0, -bank), 0.08, 2.0 * bank, "#ffffff70")
   draw_finish(pen)
   for side in [-1.0, 1.0] { draw_bank(pen, camera, side) }
+}
+
+// A boat that's off course carries its names over the buoys, which fade out as those come near.
+fn draw_buoy(pen: Pen, camera: Camera, lie: Pose, place: Point) {
+  (along, across, turn) = (place.x - camera.center, place.y - lie.drift, lie.heading.to_radians())
+  from_boat = point(along * turn.cos() + across * turn.sin(), across * turn.cos() - along * turn.sin())
+  gap = gaze.gap_to_names(from_boat, camera.scale()) - buoy_radius
+  pen.disc(place, buoy_radius, "rgb(255 179 71 / {(gap / 0.25 - 0.2).clamp(0.0, 1.0)})")
 }
 
 // Scenery is seeded by its place, so it stays put from one frame to the next.
