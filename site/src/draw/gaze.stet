@@ -26,12 +26,7 @@ pub fn draw_name(pen: Pen, seated: Seated, scale: F64) {
   pen.layer(() => {
     pen.context.translate(seat_x(seated.seat) - 0.1, F64(seated.side.sign) * names_across)
     pen.context.scale(1.0 / scale, 1.0 / scale)
-    pen.label(
-      seated.rower.name,
-      point(0.0, 0.0),
-      colors.shirts[seated.id],
-      size: name_size(scale),
-    )
+    pen.label(seated.rower.name, point(0.0, 0.0), colors.shirts[seated.id], size: name_size(scale))
   })
 }
 

@@ -119,7 +119,9 @@ fn draw_trace(pen: Pen, race: Race, line: Timeline, trace: Trace) {
   pen.ring(origin, 9.0, 2.0, color_of(trace.fault))
 }
 
-fn color_of(fault: Fault) -> Str { if fault == :late { colors.late } else { colors.early } }
+fn color_of(fault: Fault) -> Str {
+  if fault == :late { colors.late } else { colors.early }
+}
 
 // The label of a trace's first catch, which is at `origin`.
 data Tag { center: Point, origin: Point, fault: Fault }

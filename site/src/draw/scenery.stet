@@ -39,7 +39,8 @@ pub fn draw_course(pen: Pen, camera: Camera, lie: Pose) {
 // A boat that's off course carries its names over the buoys, which fade out as those come near.
 fn draw_buoy(pen: Pen, camera: Camera, lie: Pose, place: Point) {
   (along, across, turn) = (place.x - camera.center, place.y - lie.drift, lie.heading.to_radians())
-  from_boat = point(along * turn.cos() + across * turn.sin(), across * turn.cos() - along * turn.sin())
+  from_boat =
+    point(along * turn.cos() + across * turn.sin(), across * turn.cos() - along * turn.sin())
   gap = gaze.gap_to_names(from_boat, camera.scale()) - buoy_radius
   pen.disc(place, buoy_radius, "rgb(255 179 71 / {(gap / 0.25 - 0.2).clamp(0.0, 1.0)})")
 }

@@ -17,9 +17,38 @@ pub type Advice {
 
 // Returns none if no single change saves 0.01 s.
 pub fn advise(heat: Heat, lineup: Lineup) -> Advice? {
+  spec before = heat.row(lineup).time
+
+  // The player could make his change, and it rows just the time that he gives.
+  claim if result is some(advice) {
+    is_allowed(advice.change)
+      and advice.improved == after(lineup, advice.change)
+      and advice.time == heat.row(advice.improved).time
+      and advice.saving == (before / 10 - advice.time / 10) * 10
+  }
+
+  // He never sends the player to a lineup that's no faster.
+  claim if result is some(advice) { advice.time < before and advice.saving >= 10 }
+
+  // No other single change beats his, or should have won a tie. If he has none, none saves 0.01 s.
+  claim every other: Change {
+    if is_allowed(other) {
+      is_no_better(other, heat.row(after(lineup, other)).time, result, before)
+    }
+  }
+
   raced = heat.row(lineup).time
   var best: Advice? = none
-  for change in changes() {
+  all = changes()
+  for at, change in all {
+    invariant if best is some(advice) {
+      all[..at].has(advice.change) and as_shown(advice.time) < as_shown(raced)
+    }
+
+    invariant every other in all[..at] {
+      is_no_better(other, heat.row(after(lineup, other)).time, best, before)
+    }
+
     improved = after(lineup, change)
     time = heat.row(improved).time
     saving = as_shown(raced) - as_shown(time)
@@ -31,12 +60,39 @@ pub fn advise(heat: Heat, lineup: Lineup) -> Advice? {
   best
 }
 
+spec fn is_allowed(change: Change) -> Bool {
+  match change {
+    :order(watcher, target) => target < watcher
+    :swap(first, second) => first < second
+    :rig(_) => true
+  }
+}
+
+// The lower rank wins a tie.
+spec fn rank(change: Change) -> Int {
+  match change {
+    :order(watcher, target) => 10 * watcher + target
+    :swap(first, second) => 100 + 10 * first + second
+    :rig(rig) => 200 + Int(rig)
+  }
+}
+
+spec fn is_no_better(other: Change, time: Int, chosen: Advice?, before: Int) -> Bool {
+  advice = chosen else return time / 10 >= before / 10
+  time > advice.time or (time == advice.time and rank(other) >= rank(advice.change))
+}
+
 // The page shows a time in hundredths of a second, rounded down.
 fn as_shown(time: Int) -> Int { time / 10 * 10 }
 
 // The earlier change wins a tie. The orders and the rig that a lineup already has are among these,
 // but they save nothing.
 fn changes() -> List<Change> {
+  claim every change: Change { result.has(change) == is_allowed(change) }
+  claim every i in 0..result.size {
+    every j in 0..i { rank(result[j]) < rank(result[i]) }
+  }
+
   var all = List<Change>()
   for watcher in 0..seat_count {
     for target in 0..watcher { all.push(:order(watcher, target)) }
@@ -51,6 +107,23 @@ fn changes() -> List<Change> {
 }
 
 fn after(take lineup: Lineup, change: Change) -> Lineup {
+  // It makes that change and no other, so lines of sight stay with the seats.
+  claim result.rig == if change is :rig(rig) { rig } else { old lineup.rig }
+  claim every seat in 0..seat_count {
+    result.watched[seat] == match change {
+      :order(watcher, target) if seat == watcher and target < watcher => target
+      else => old lineup.watched[seat]
+    }
+  }
+
+  claim every seat in 0..seat_count {
+    result.rowers[seat] == match change {
+      :swap(first, second) if seat == first => old lineup.rowers[second]
+      :swap(first, second) if seat == second => old lineup.rowers[first]
+      else => old lineup.rowers[seat]
+    }
+  }
+
   match change {
     :order(watcher, target) => _ = lineup.watch(watcher, target)
     :swap(first, second) => lineup.swap(first, second)
