@@ -23,9 +23,9 @@ He tries each *single change* to the lineup that raced: one rower watching anoth
 
 - **Ties** go to an order, then a swap, then a rig. Among orders, the watcher nearest Stroke wins, then the target. Among swaps, the seat nearest Stroke decides, then the other seat. Rigs go in the menu's order.
 - **The nudge** says where to look and what it saves, which is the difference between the two times as the page shows them. For a swap he names the rower nearer Stroke. If nothing saves 0.01 s, he says so, and offers no answer.
-- **The answer,** from "Tell me", is the change and its time. "Make the change" closes the race and sets that whole lineup, as one step of Undo, even if another tab has changed the lineup since.
+- **The answer,** from "Tell me", is the change and its time, and takes the nudge's place. "Make the change" closes the race and sets that whole lineup, as one step of Undo, even if another tab has changed the lineup since.
 - **Each heat has three answers.** A lineup that he has already answered in that heat is free, and so is every lineup once its gold is won. The browser remembers what's spent, and tabs share it. Undo and "Reset the lineup" refund nothing.
-- **If the browser can't save that an answer was spent, he doesn't give it,** since a reload would refund it. Nudges and free answers still work.
+- **If the browser can't save that an answer was spent, he doesn't give it,** since a reload would refund it. Nudges and free answers still work. A browser has no lock on its storage, so two tabs that spend within a few milliseconds of each other could be counted once.
 - **His words and buttons stay up** after "Change the lineup". They go when the heat or the lineup on show changes, or a race starts, and Undo doesn't bring them back.
 
 ## Where a trace ends
@@ -56,6 +56,7 @@ A daydream explains a late catch. Otherwise he names whichever of six causes pus
 - **Only neighboring oars on one side clash:** over 100 ms out in adjacent seats, or over 130 ms two seats apart. Two oars never meet through a third, or from three seats apart.
 - **Errors need a start.** Everyone wobbles by up to 12 ms, a few rowers daydream, and two heats have wash. None of it is left to chance, so a lineup always rows the same race.
 - **The last stroke counts in full.** A clash after the bow has crossed the line is counted and traced like any other. The replay runs on to show it, while the watch stays at the finish time.
+- **A race with over two clashes to a stroke** gets small marks on the whole-race chart, and only the picked one is tied to its other oar.
 - Lines of sight stay with the seats when rowers move. There are four rigs to choose from.
 - Changing the lineup calls off the race that's showing. A dead heat goes to the rival.
 
@@ -81,6 +82,10 @@ These are proved, for any crew, lineup and water, of calls that don't panic:
   - **A cause that it names is true of that rower,** in either sentence. A daydreamer did slip by 160 ms in that stroke, and a slower or quicker pace is slower or quicker than Stroke's. A roll threw the catch that way, and whoever overcorrected had aimed for the other side of the beat. A reaction or a view is only blamed for a late catch, and only if it has some delay, however small.
 - The list of who passed the error on has the trace's earliest catch for each rower in turn, from its origin on.
 - The logbook keeps a finish just when it's that heat's first or fastest, and leaves the other heats alone.
+- **The coach's advice is true of the lineup that he's asked about,** in any of the six heats. That's proved of `advise`, the only function that makes advice.
+  - His change is a single one that the player could make. It rows exactly the time that he gives, and saves just what he says, which is at least 0.01 s.
+  - No other single change is faster, or should have won a tie. He offers none only when none saves 0.01 s.
+- **The record of spent answers never has over three lineups for a heat.** A new lineup takes one and is refused only when three are gone. One that's already there takes none, and the other heats are left alone. Keeping the page to that record is only tested.
 
 The proofs stop at the values that rules/ returns. None says what the page draws or writes. Nor do they say how the pulls give the boat's roll, speed and distance, beyond the limits above. The claims about a catch's timing, and about how far each cause pushed, restate the game's formulas, so tests check those in other ways too.
 
@@ -91,7 +96,9 @@ These are only tested:
 - The figures for how well an oar is seen from each seat, and the warm-up.
 - Errors travel one link in each stroke, and uneven pulls rock, turn and slow the boat.
 - Every heat can be won without a clash, and its starting lineup wins no medal. A medal takes a time under the rival's.
-- A saved lineup that breaks a rule is refused. The whole logbook is then set aside, and the game starts afresh.
+- A saved lineup that breaks a rule is refused. The whole logbook is then set aside, and the game starts afresh. Spent answers are saved apart from it, and stay spent.
+- The coach's words and buttons: that they're about the lineup on show, when they go, and that they work by keyboard and fit. They're in a status region, but no screen reader has been tried.
+- An answer is paid for before it's given, through reloads, other tabs and full storage, until gold makes it free. Asking earns no best time or medal, and logbooks from before there were answers still load.
 - Two tabs don't overwrite each other's lineups, or disturb each other's races.
 - Each catch and clash shows from the moment that it happens, and the boat rings each rower in a trace as they catch.
 - The page races the lineup that it shows, and traces the clash that's picked. Each of the coach's reasons is read back, as are the trace's marks on the chart and on the boat.
@@ -99,7 +106,7 @@ These are only tested:
 
 ## The code
 
-In site/src, rules/ has the lineup, the race and the trace, with no vars or views. rules/trace_rules.stet states the trace's rules for its claims, apart from the code. draw/ has the canvas pictures. regatta.stet and playback.stet hold the state, and the other files are the views and their words. rules/heats.tests gives away the solutions.
+In site/src, rules/ has the lineup, the race, the trace and the coach's advice, with no vars or views. rules/trace_rules.stet states the trace's rules for its claims, apart from the code. draw/ has the canvas pictures. regatta.stet, playback.stet and consultation.stet hold the state, and the other files are the views and their words. rules/heats.tests gives away the solutions.
 
 The page uses Stet's look, icons, dialog, toasts, tooltips and shortcuts, extra/undo, and extra/sortable with its dragging. It leaves two parts that might seem to fit:
 

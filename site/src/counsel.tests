@@ -81,7 +81,10 @@ test "another tab's change only takes his words away once it's on show" {
   race_and_ask(one)
   is_race_closed = each(false, true)
   if is_race_closed { one.click("Change the lineup") }
-  other.type("Rig", "Italian")
+  always(
+    () => said(one) == [] or one.value("Rig") == "standard",
+    () => other.type("Rig", "Italian"),
+  )
   if not is_race_closed {
     expect said(one) == [rig_nudge]
     one.click("Change the lineup")
