@@ -8,5 +8,5 @@
 }
 
 [role=status]:has(p) { flex: 1 1 200px; padding-right: 10px }
-p { margin: 0; color: var(--late); font-size: 13px; line-height: 17px }
+p { margin: 0; color: var(--late); font-size: 13px; line-height: 17px; text-wrap: balance }
 button { flex: none }
