@@ -17,10 +17,20 @@ It's written in Stet, whose pages are experimental. It has only been tried in Ch
 
 The browser keeps your latest and your fastest lineup for each heat. Tabs on the same heat share its lineup, so a change in one shows in the other, and empties that tab's Undo. A tab that's showing a race keeps the lineup that rowed it until the race is closed.
 
+## Orders follow rowers
+
+Lines of sight stay with the seats when rowers move, unless "Orders follow rowers" is ticked. It's beside the Rig menu, and starts clear.
+
+- **While it's ticked, changing seats keeps the orders by name.** A rower who moves goes on watching the same crewmate, and those who watched that rower go on watching them. That goes for a swap on the boat and a move in the crew list, including the rowers who shuffle along. The seats and their orders are one step of Undo.
+- **Nobody watches someone behind their back, even so.** The ticket didn't cover this, so the move is still made, and every order that can be kept is. A rower whose crewmate is now behind them takes the line of sight that goes with their seat, as they would with the box clear. So does a rower who leaves Stroke, and whoever takes Stroke watches nobody. A toast names those who have new orders.
+- **It's one setting for all six heats.** The browser remembers it, tabs share it, and older games load with it clear. Ticking or clearing it changes no lineup, closes no race, and isn't a step of Undo.
+- **Undo, "Reset the lineup", "Your best" and "Make the change" each set a whole lineup,** which is the same with the box ticked or clear. They leave the box alone.
+
 ## Asking the coach
 
 He tries each *single change* to the lineup that raced: one rower watching another crewmate in front, any two rowers swapping seats, or another rig. He picks the fastest, to the millisecond. His trials never earn a best time or a medal.
 
+- **His swaps leave the lines of sight with the seats,** even while "Orders follow rowers" is ticked. He then says so whenever he advises a swap or finds nothing. To row his time, use "Make the change", or clear the box before you swap by hand.
 - **Ties** go to an order, then a swap, then a rig. Among orders, the watcher nearest Stroke wins, then the target. Among swaps, the seat nearest Stroke decides, then the other seat. Rigs go in the menu's order.
 - **The nudge** says where to look and what it saves, which is the difference between the two times as the page shows them. For a swap he names the rower nearer Stroke. If nothing saves 0.01 s, he says so, and offers no answer.
 - **The answer,** from "Tell me", is the change and its time, and takes the nudge's place. "Make the change" closes the race and sets that whole lineup, as one step of Undo, even if another tab has changed the lineup since.
@@ -57,7 +67,8 @@ A daydream explains a late catch. Otherwise he names whichever of six causes pus
 - **Errors need a start.** Everyone wobbles by up to 12 ms, a few rowers daydream, and two heats have wash. None of it is left to chance, so a lineup always rows the same race.
 - **The last stroke counts in full.** A clash after the bow has crossed the line is counted and traced like any other. The replay runs on to show it, while the watch stays at the finish time.
 - **A race with over two clashes to a stroke** gets small marks on the whole-race chart, and only the picked one is tied to its other oar.
-- Lines of sight stay with the seats when rowers move. There are four rigs to choose from.
+- **The rivals' flags** stand in one row at the foot of the river. While the boat is so far to starboard that a name would reach them, they're at the top.
+- There are four rigs to choose from.
 - Changing the lineup calls off the race that's showing. A dead heat goes to the rival.
 
 ## The rules, and how they're kept
