@@ -56,6 +56,24 @@ pub fn Lineup.move(edit self, from: Seat, to: Seat) {
   for seat in reverse to..from { @swap(seat, seat + 1) }
 }
 
+// After a change of seats, gives each rower the crewmate whom they watched `before` it. Whoever
+// can't see that crewmate now, or had none, is left with their seat's line of sight.
+pub fn Lineup.carry_orders(edit self, before: Lineup) {
+  for watcher in 1..seat_count {
+    crewmate = before.crewmate_of(@rowers[watcher]) else continue
+    _ = @watch(watcher, @seat_of(crewmate))
+  }
+}
+
+// The crewmate whom a rower watches, which is none for Stroke.
+pub fn Lineup.crewmate_of(self, rower: RowerId) -> RowerId? {
+  @rowers[try @watched[@seat_of(rower)]]
+}
+
+fn Lineup.seat_of(self, rower: RowerId) -> Seat {
+  @rowers.find(rower) else panic("every rower has a seat")
+}
+
 pub fn Lineup.set_rig(edit self, rig: Rig) {
   claim @rig == rig and @rowers == old @rowers and @watched == old @watched
 
