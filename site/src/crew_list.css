@@ -6,7 +6,10 @@
   select { width: auto }
 }
 
-.balance { margin: 0 auto 0 0; color: var(--soft); font-size: 13px }
+/* Two short lines fit beside the menu, so the toolbar is no taller for them. */
+.beside-rig { display: grid; justify-items: start; margin-right: auto; font-size: 13px; line-height: 15px }
+.balance { margin: 0; color: var(--soft) }
+.follow { display: flex; align-items: center; gap: 6px; min-height: 24px; font: inherit }
 
 .seats {
   gap: 0;
@@ -66,7 +69,7 @@
   .pace small, .who i { display: none }
   .who { gap: 2px }
   .strength { gap: 3px; padding-right: 5px }
-  .balance { order: 1; width: 100% }
+  .beside-rig { order: 1; display: flex; flex-wrap: wrap; align-items: center; gap: 2px 14px; width: 100% }
   .rig { margin-right: auto }
 }
 

@@ -11,7 +11,7 @@ pub view CrewList() {
   <section class="panel crew" aria-label="Crew">
     <header class="toolbar">
       <RigChoice/>
-      <Balance/>
+      <div class="beside-rig"><Balance/><FollowChoice/></div>
       <button
         class="icon ghost"
         aria-label="Undo"
@@ -54,6 +54,17 @@ view RigChoice() {
     <select value={regatta.lineup.rig} on.change={regatta.set_rig(value)}>
       for rig in Rig.all { <option value={rig.name}>{rig.label}</option> }
     </select>
+  </label>
+}
+
+view FollowChoice() {
+  <label class="follow">
+    <input
+      type="checkbox"
+      checked={regatta.orders_follow}
+      on.change={regatta.set_orders_follow(checked)}
+    />
+    "Orders follow rowers"
   </label>
 }
 

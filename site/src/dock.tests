@@ -1,7 +1,7 @@
 import test_tabs { BrowserTab, css, open_tab, wait }
 
 import ./draw/colors
-import ./helpers { beside_seat, color_at, names, shirt_in }
+import ./helpers { beside_seat, color_at, names, point_at, shirt_in }
 
 with test_tabs
 
@@ -13,11 +13,6 @@ test "the boat has eight rowers, whose blades alternate from port" {
     (across, blade) = if seat % 2 == 0 { (-2.75, "#ff7a70") } else { (2.75, "#5fe0a0") }
     expect color_at(tab, "#river", beside_seat(tab, seat, along: -0.14, across: across)) == blade
   }
-}
-
-fn point_at(tab: BrowserTab, seat: Int) {
-  (x, y) = beside_seat(tab, seat)
-  tab.point_at(css("#river"), x, y)
 }
 
 fn click_seat(tab: BrowserTab, seat: Int) {

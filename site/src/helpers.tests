@@ -18,6 +18,18 @@ pub fn beside_seat(tab: BrowserTab, seat: Int, along: F64 = 0.0, across: F64 = 0
   (box.width / 2.0 + ((F64(seat) - 3.4) * 1.55 + along) * scale, box.height / 2.0 + across * scale)
 }
 
+pub fn point_at(tab: BrowserTab, seat: Int) {
+  (x, y) = beside_seat(tab, seat)
+  tab.point_at(css("#river"), x, y)
+}
+
+pub fn swap_on_boat(tab: BrowserTab, from: Int, to: Int) {
+  point_at(tab, from)
+  tab.pointer_down()
+  point_at(tab, to)
+  tab.pointer_up()
+}
+
 pub fn shirt_in(tab: BrowserTab, seat: Int) -> Text {
   color_at(tab, "#river", beside_seat(tab, seat, across: 0.29))
 }

@@ -11,6 +11,10 @@ import ./rules/rower { seat_crew }
 
 live saved = storage.slot("logbook", Logbook {}, on.outside_change: catch_up())
 
+// This is kept apart from the logbook, which a tab that runs an older game would save without it.
+live following = storage.slot("orders_follow", false)
+pub live orders_follow = @following.value
+
 // Each tab has its own heat, and tabs that are on the same one share its latest lineup.
 pub var heat: Heat = @saved.value.open_heat
 var latest: Lineup = @saved.value.lineup_for(@heat)
@@ -57,9 +61,11 @@ task record_finish {
   @saved.change(it => it.record_finish(rowed, seating))
 }
 
+pub fn set_orders_follow(is_on: Bool) { @following.set(is_on) }
+
 pub fn watch(watcher: Seat, target: Seat) { revise(it => _ = it.watch(watcher, target)) }
-pub fn swap(first: Seat, second: Seat) { revise(it => it.swap(first, second)) }
-pub fn move(from: Seat, to: Seat) { revise(it => it.move(from, to)) }
+pub fn swap(first: Seat, second: Seat) { reseat(it => it.swap(first, second)) }
+pub fn move(from: Seat, to: Seat) { reseat(it => it.move(from, to)) }
 pub fn set_rig(rig: Rig) { revise(it => it.set_rig(rig)) }
 pub fn set_lineup(chosen: Lineup) { revise(it => it = chosen) }
 pub fn reset() { set_lineup(Lineup()) }
@@ -71,6 +77,13 @@ pub fn restore_fastest() {
 
 pub fn take_back() {
   if @history.undo(edit @latest) { after_change() }
+}
+
+fn reseat(change: fn(edit Lineup)) {
+  var reseated = copy @latest
+  change(edit reseated)
+  if @orders_follow { reseated.carry_orders(@latest) }
+  set_lineup(reseated)
 }
 
 fn revise(change: fn(edit Lineup)) {

@@ -1,0 +1,182 @@
+// "Orders follow rowers", from the checkbox to the finish line.
+import test_tabs { BrowserTab, css, open_tab, wait }
+
+import ./draw/colors
+import ./helpers { beside_seat, color_at, names, open_heat, race_to_finish, swap_on_boat }
+
+with test_tabs
+
+const follow = "Orders follow rowers"
+const starting_seats = "Ines Otto Jun Kofi Lena Milo Noor Pia"
+const these_orders = "Jun>Ines Kofi>Ines Lena>Jun Milo>Kofi Noor>Lena Otto>Ines Pia>Milo"
+
+// What the "Watches" menus show, in the order of the alphabet.
+fn orders(tab: BrowserTab) -> Text {
+  watchers = tab.texts(css(".who b"))[1..].sorted()
+  watchers.map(it => "{it}>{tab.texts(css("[aria-label='{it} watches'] :checked"))[0]}").join(" ")
+}
+
+fn with_these_orders() -> BrowserTab {
+  tab = open_heat("The Daydreamer")
+  tab.set_frame_rate(4)
+  for (watcher, target) in [
+    ("Jun", "Ines"), ("Kofi", "Ines"), ("Lena", "Jun"), ("Milo", "Kofi"), ("Noor", "Lena"),
+    ("Pia", "Milo"),
+  ] {
+    tab.type("{watcher} watches", target)
+  }
+
+  tab
+}
+
+fn result(tab: BrowserTab) -> Text { tab.texts(css(".coach h2"))[0] }
+
+fn raced(tab: BrowserTab) -> Text {
+  race_to_finish(tab)
+  result(tab)
+}
+
+test "with the box clear, a swap leaves the lines of sight with the seats" {
+  tab = with_these_orders()
+  expect not tab.is_checked(follow)
+  swap_on_boat(tab, 1, 2)
+  expect orders(tab) == these_orders.replace("Lena>Jun", "Lena>Otto")
+  expect raced(tab) == "Bronze, in 50.88 s"
+}
+
+test "with the box ticked, those who watched a rower go on watching them" {
+  tab = with_these_orders()
+  tab.click(follow)
+  swap_on_boat(tab, 1, 2)
+  expect names(tab) == "Ines Jun Otto Kofi Lena Milo Noor Pia" and orders(tab) == these_orders
+  expect raced(tab) == "Silver, in 49.47 s"
+}
+
+test "rowers who swap keep their orders, and one Undo takes it all back with the box clear" {
+  tab = with_these_orders()
+  tab.click(follow)
+  swap_on_boat(tab, 4, 5)
+  expect names(tab) == "Ines Otto Jun Kofi Milo Lena Noor Pia" and orders(tab) == these_orders
+  expect raced(tab) == "Bronze, in 50.11 s"
+  for control in [follow, "Undo"] { tab.click(control) }
+  expect names(tab) == starting_seats and orders(tab) == these_orders
+  expect not tab.is_checked(follow) and raced(tab) == "Silver, in 48.99 s"
+}
+
+test "a move in the list keeps everyone's orders, by keyboard or by pointer" {
+  set_time_limit(120s)
+  tab = with_these_orders()
+  tab.resize(1280, 800)
+  tab.click(follow)
+  if each(true, false) {
+    tab.press_in("Move Otto", "space")
+    for _ in 0..6 { tab.press("down") }
+    tab.press("space")
+  } else {
+    tab.hover("Move Otto")
+    tab.pointer_down()
+    for y in [60.0, 310.0] { tab.point_at(css(".seats"), 40.0, y) }
+    tab.pointer_up()
+  }
+
+  wait(500ms)
+  expect names(tab) == "Ines Jun Kofi Lena Milo Noor Pia Otto" and orders(tab) == these_orders
+  expect raced(tab) == "Bronze, in 50.38 s"
+  tab.click("Undo")
+  expect names(tab) == starting_seats and orders(tab) == these_orders
+}
+
+test "the box closes no race, isn't undone, and is the same in every heat and tab" {
+  set_time_limit(120s)
+  tab = with_these_orders()
+  race_to_finish(tab)
+  logbook = tab.stored(:local, "logbook")
+  tab.click(follow)
+  expect result(tab) == "Silver, in 48.99 s" and tab.stored(:local, "logbook") == logbook
+  tab.click("Undo")
+  expect orders(tab) == these_orders.replace("Pia>Milo", "Pia>Noor") and tab.is_checked(follow)
+
+  tab.click("Lopsided")
+  other = open_tab("/")
+  expect tab.is_checked(follow) and other.is_checked(follow)
+  tab.reload()
+  expect tab.is_checked(follow)
+
+  // Nor does another tab's click close this one's race, or empty its Undo.
+  tab.type("Rig", "German")
+  tab.click("Start the race")
+  other.click(follow)
+  expect not tab.is_checked(follow) and tab.is_visible("Stop") and tab.is_enabled("Undo")
+}
+
+test "a reset and the best lineup come back whole, and leave the box ticked" {
+  set_time_limit(120s)
+  tab = with_these_orders()
+  race_to_finish(tab)
+  for control in [follow, "Change the lineup"] { tab.click(control) }
+  swap_on_boat(tab, 1, 3)
+  expect names(tab) == "Ines Kofi Jun Otto Lena Milo Noor Pia" and orders(tab) == these_orders
+  expect raced(tab) == "Silver, in 49.38 s" and tab.is_checked(follow)
+
+  tab.click("Reset the lineup")
+  expect names(tab) == starting_seats and tab.is_checked(follow)
+  expect orders(tab) == "Jun>Otto Kofi>Jun Lena>Kofi Milo>Lena Noor>Milo Otto>Ines Pia>Noor"
+  tab.click("48.99 s, restore this lineup")
+  expect names(tab) == starting_seats and orders(tab) == these_orders and tab.is_checked(follow)
+}
+
+// The top of an arc over three seats is about 1.65 m out, on the side of the watched oar.
+test "the arrows and the warm-up show the carried orders at once" {
+  tab = with_these_orders()
+  tab.click(follow)
+  top = beside_seat(tab, 2, along: 0.85, across: 1.65)
+  wait(500ms)
+  expect color_at(tab, "#river", top) != colors.shirts[4]
+  swap_on_boat(tab, 1, 2)
+  wait(500ms)
+  expect color_at(tab, "#river", top) == colors.shirts[4]
+
+  warm_up = tab.name_of(css("#chart"))
+  tab.type("Lena watches", "Otto")
+  expect tab.name_of(css("#chart")) != warm_up
+  tab.type("Lena watches", "Jun")
+  expect tab.name_of(css("#chart")) == warm_up
+}
+
+test "a game from before the box loads with it clear, and an old tab's save leaves it ticked" {
+  tab = helpers.open_lineup(:daydreamer, :german, [0, 1, 2, 3, 4, 5, 6, 7], watched: [
+    0, 0, 0, 2, 3, 4, 5,
+  ])
+  expect not tab.is_checked(follow) and orders(tab) == these_orders
+  tab.click(follow)
+  tab.store(:local, "logbook", `{}`)
+  tab.reload()
+  expect tab.is_checked(follow)
+}
+
+test "the box works by keyboard, and so do the shortcuts while it has the focus" {
+  tab = open_tab("/")
+  tab.type("Rig", "German")
+  tab.focus("Rig")
+  for key in ["tab", "tab", "space", "ctrl+z", "r"] { tab.press(key) }
+  expect tab.is_focused(follow) and tab.is_checked(follow)
+  expect tab.value("Rig") == "standard" and tab.is_visible("Stop")
+  tab.press("space")
+  expect not tab.is_checked(follow) and tab.is_visible("Stop")
+}
+
+test "the box fits its toolbar at every size, and makes it no taller on a laptop" {
+  tab = open_heat("Lopsided")
+  for width in [320, 360, 499, 500, 600, 1000, 1280] {
+    tab.resize(width, 800)
+    bar = tab.bounding_box(css(".crew .toolbar"))
+    boxes = tab.bounding_boxes(css(".rig, .balance, .follow, .crew .toolbar button"))
+    expect boxes.size == 5
+    for i, box in boxes {
+      expect box.x + box.width <= bar.x + bar.width and box.y + box.height <= bar.y + bar.height
+      expect not boxes[..i].any(it => it.overlaps(box))
+    }
+
+    if width == 1280 { expect bar.height == 52.0 }
+  }
+}
