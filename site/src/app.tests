@@ -9,6 +9,7 @@ test "the help opens and closes, and keys don't reach the game behind it" {
   tab.click("How to play")
   expect tab.has_text(role(:dialog), "Rowers face the stern.")
   expect tab.has_text(role(:dialog), "only three answers in each heat")
+  expect tab.has_text(role(:dialog), "unless you tick “Orders follow rowers”")
   tab.press("r")
   tab.press("escape")
   expect not tab.is_visible(role(:dialog)) and tab.is_visible("Start the race")

@@ -41,6 +41,7 @@ test "with the box clear, a swap leaves the lines of sight with the seats" {
   expect not tab.is_checked(follow)
   swap_on_boat(tab, 1, 2)
   expect orders(tab) == these_orders.replace("Lena>Jun", "Lena>Otto")
+  expect not tab.has_text(css("body"), "new orders")
   expect raced(tab) == "Bronze, in 50.88 s"
 }
 
@@ -49,6 +50,7 @@ test "with the box ticked, those who watched a rower go on watching them" {
   tab.click(follow)
   swap_on_boat(tab, 1, 2)
   expect names(tab) == "Ines Jun Otto Kofi Lena Milo Noor Pia" and orders(tab) == these_orders
+  expect not tab.has_text(css("body"), "new orders")
   expect raced(tab) == "Silver, in 49.47 s"
 }
 
@@ -123,6 +125,32 @@ test "a reset and the best lineup come back whole, and leave the box ticked" {
   expect orders(tab) == "Jun>Otto Kofi>Jun Lena>Kofi Milo>Lena Noor>Milo Otto>Ines Pia>Noor"
   tab.click("48.99 s, restore this lineup")
   expect names(tab) == starting_seats and orders(tab) == these_orders and tab.is_checked(follow)
+}
+
+test "a rower who can't keep their order takes the seat's line of sight, and the player is told" {
+  set_time_limit(120s)
+  (from, to, expected, who) = each(
+    (2, 4, these_orders.replace("Lena>Jun", "Lena>Ines"), "Lena has"),
+    (
+      0,
+      1,
+      "Ines>Otto Jun>Ines Kofi>Ines Lena>Jun Milo>Kofi Noor>Lena Pia>Milo",
+      "Otto and Ines have",
+    ),
+    (
+      0,
+      7,
+      "Ines>Milo Jun>Pia Kofi>Pia Lena>Jun Milo>Kofi Noor>Lena Otto>Pia",
+      "Pia, Otto, Jun, Kofi and Ines have",
+    ),
+  )
+  tab = with_these_orders()
+  tab.click(follow)
+  swap_on_boat(tab, from, to)
+  expect orders(tab) == expected
+  expect tab.is_visible("Rowers can only watch someone in front, so {who} new orders.")
+  tab.press("ctrl+z")
+  expect names(tab) == starting_seats and orders(tab) == these_orders
 }
 
 // The top of an arc over three seats is about 1.65 m out, on the side of the watched oar.

@@ -14,7 +14,12 @@ pub view Help(on.close) {
     <ul>
       <li>
         <b>"Rowers face the stern."</b> " They can only watch someone in front of them. Stroke has "
-        "no oar to watch, and sets the beat. Everyone also feels the boat. When rowers change seats, the lines of sight stay with the seats."
+        "no oar to watch, and sets the beat. Everyone also feels the boat."
+      </li>
+      <li>
+        <b>"Lines of sight stay with the seats,"</b>
+        " unless you tick “Orders follow rowers”. Then everyone goes on watching the same crewmate "
+        "when seats change. Anyone who can't takes their seat's line of sight."
       </li>
       <li>
         <b>"Delays add up."</b>

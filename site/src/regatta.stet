@@ -1,5 +1,6 @@
 // The heat that's open, the player's lineup for it, and their results so far.
 import storage
+import widgets/toasts
 import extra/undo
 
 import ./playback
@@ -8,6 +9,7 @@ import ./rules/heats { Heat, Medal }
 import ./rules/lineup { Lineup }
 import ./rules/logbook { Logbook }
 import ./rules/rower { seat_crew }
+import ./words
 
 live saved = storage.slot("logbook", Logbook {}, on.outside_change: catch_up())
 
@@ -82,8 +84,19 @@ pub fn take_back() {
 fn reseat(change: fn(edit Lineup)) {
   var reseated = copy @latest
   change(edit reseated)
-  if @orders_follow { reseated.carry_orders(@latest) }
+  if @orders_follow {
+    reseated.carry_orders(@latest)
+    announce_new_orders(@latest, reseated)
+  }
+
   set_lineup(reseated)
+}
+
+// The player expects every order to follow, so they're told of any that couldn't.
+fn announce_new_orders(before: Lineup, after: Lineup) {
+  changed = after.rowers.filter(rower => after.crewmate_of(rower) != before.crewmate_of(rower))
+  if changed.is_empty() { return }
+  toasts.show(words.new_orders(changed.map(rower => @heat.crew()[rower].name)))
 }
 
 fn revise(change: fn(edit Lineup)) {

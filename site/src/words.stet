@@ -34,6 +34,14 @@ pub fn pair(race: Race, clash: Clash) -> Text {
   "{race.crew[clash.later].rower.name} and {race.crew[clash.earlier].rower.name}"
 }
 
+pub fn new_orders(names: [Text]) -> Text {
+  require not names.is_empty()
+
+  (others, last) = (names[..names.size - 1], names[names.size - 1])
+  who = if others.is_empty() { "{last} has" } else { "{others.join(", ")} and {last} have" }
+  "Rowers can only watch someone in front, so {who} new orders."
+}
+
 // How far a time is from the next medal up.
 pub fn shortfall(heat: Heat, time: Int) -> Text {
   missed = Medal.all.last_where(medal => time >= heat.time_to_beat(medal))
