@@ -4,7 +4,7 @@ import icons { Icon }
 import ./consultation
 import ./playback
 import ./regatta { name_in }
-import ./rules/advice { Advice }
+import ./rules/advice { Advice, Change }
 import ./words { seconds }
 
 fn nudge(advice: Advice) -> Text {
@@ -14,7 +14,7 @@ fn nudge(advice: Advice) -> Text {
     :rig(_) => "the rig"
   }
 
-  "Look at {place}. There's {seconds(advice.saving)} in it."
+  "Look at {place}. There's {seconds(advice.saving)} in it.{caveat(advice.change)}"
 }
 
 fn answer(advice: Advice) -> Text {
@@ -24,7 +24,17 @@ fn answer(advice: Advice) -> Text {
     :rig(rig) => "Use the {rig.label} rig"
   }
 
-  "{deed}, for {seconds(advice.time)}."
+  "{deed}, for {seconds(advice.time)}.{caveat(advice.change)}"
+}
+
+// While orders follow rowers, a swap by hand isn't the one that he tried, and may row another time.
+fn caveat(change: Change?) -> Str {
+  is_about_swaps = change is none | some(:swap(_, _))
+  if is_about_swaps and regatta.orders_follow {
+    " My swaps leave orders with the seats."
+  } else {
+    ""
+  }
 }
 
 pub view Counsel() {
@@ -36,7 +46,7 @@ pub view Counsel() {
     <div role="status">
       match consultation.stage {
         :unasked => {}
-        :stumped => <p>"No single change is faster. Try two at once."</p>
+        :stumped => <p>"No single change is faster. Try two at once.{caveat(none)}"</p>
         :nudged(advice) => <p>{nudge(advice)}</p>
         :answered(advice) => <p>{answer(advice)}</p>
       }

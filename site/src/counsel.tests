@@ -116,6 +116,46 @@ test "his swap leaves the lines of sight with the seats, and rows the time that 
   expect tab.is_visible("No medal, in 58.51 s")
 }
 
+const follow = "Orders follow rowers"
+const by_seat = " My swaps leave orders with the seats."
+
+test "while orders follow rowers he says that his swaps don't, and they still row his time" {
+  set_time_limit(120s)
+  tab = open_heat("Hares and Tortoises")
+  tab.click(follow)
+  race_and_ask(tab)
+  expect said(tab) == ["Look at where Zara sits. There's 20.94 s in it." + by_seat]
+
+  // A laptop has room for two lines under the longest finding.
+  tab.resize(1280, 720)
+  expect tab.bounding_box(css(".counsel p")).height == 34.0
+  tab.click("Tell me (3 left)")
+  for ending in ["", by_seat] {
+    tab.click(follow)
+    expect said(tab) == ["Swap Zara and Uma, for 58.51 s." + ending]
+  }
+
+  tab.click("Make the change")
+  expect ["Tomas", "Zara", "Vik"].map(it => tab.value("{it} watches")) == ["0", "1", "2"]
+  helpers.race_to_finish(tab)
+  expect tab.is_visible("No medal, in 58.51 s") and tab.is_checked(follow)
+}
+
+test "he says so when he finds nothing too, but not of an order or a rig" {
+  set_time_limit(120s)
+  tab = open_lineup(:daydreamer, :standard, [0, 6, 4, 1, 7, 3, 2, 5], watched: [
+    0, 0, 1, 2, 1, 4, 5,
+  ])
+  tab.click(follow)
+  race_and_ask(tab)
+  expect said(tab) == ["No single change is faster. Try two at once." + by_seat]
+  for (button, words) in [("Reset the lineup", lena_nudge), ("The Caterpillar", rig_nudge)] {
+    tab.click(button)
+    race_and_ask(tab)
+    expect said(tab) == [words]
+  }
+}
+
 test "he can be told to answer after the race is closed, until the lineup changes" {
   tab = open_heat("The Daydreamer")
   race_and_ask(tab)

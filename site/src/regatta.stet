@@ -1,7 +1,7 @@
 // The heat that's open, the player's lineup for it, and their results so far.
 import storage
-import widgets/toasts
 import extra/undo
+import widgets/toasts
 
 import ./playback
 import ./rules/boat { Rig, Seat }
