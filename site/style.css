@@ -109,5 +109,9 @@ main {
   .masthead h1 { font-size: 24px }
   .masthead nav { order: 1; width: 100% }
   .masthead nav button { flex: 1; padding-inline: 4px }
+}
+
+/* A wider river draws a larger boat, which needs the full height to leave the flags a row. */
+@media (width < 500px) {
   .stage { min-height: 300px }
 }

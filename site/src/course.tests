@@ -1,4 +1,4 @@
-import test_tabs { BrowserTab, open_tab, wait }
+import test_tabs { BrowserTab, css, open_tab, wait }
 
 import ./draw/camera
 import ./draw/colors
@@ -146,5 +146,44 @@ test "a buoy gives way to a rower's name, and the others stay" {
   for (meters, across, is_shown) in [(20.0, -4.3, false), (20.0, 4.3, true), (30.0, -4.3, true)] {
     buoy = beside_seat(tab, 7, along: 3.02 + meters - bow, across: across)
     expect (color_at(tab, "#river", buoy) == "#ffb347") == is_shown
+  }
+}
+
+// How many of eleven pixels along a row of the river, from x - 50 to x + 50, have this color.
+fn count_along(tab: BrowserTab, x: F64, y: F64, color: Str) -> Int {
+  List
+    .filled_by(11, i => x + 10.0 * F64(i - 5))
+    .count(it => color_at(tab, "#river", (it, y)) == color)
+}
+
+// A flag's words leave its top edge plain.
+test "the gold flag is under Hana's name, and not on it" {
+  tab = open_tab("/")
+  tab.resize(1280, 800)
+  tab.click("Start the race")
+  tab.type("Race time", "4230")
+  wait(50ms)
+  (x, y) = beside_seat(tab, 7, along: -0.1, across: 3.3)
+  for down in [-6.0, 0.0, 6.0] {
+    expect count_along(tab, x, y + down, colors.of_medal(:gold)) == 0
+  }
+
+  expect count_along(tab, 703.0, 305.0, colors.of_medal(:gold)) >= 9
+}
+
+// By the sixth stroke the family is 1.4 m to starboard, and gold is out of view ahead.
+test "the flags go to the top when the names need the foot, and keep clear of the watch" {
+  tab = helpers.open_heat("Lopsided")
+  tab.click("Start the race")
+  tab.type("Race time", "9500")
+  for (width, top) in [(547, 28.0), (548, 2.0), (1280, 2.0)] {
+    tab.resize(width, 800)
+    wait(50ms)
+    (river, watch) = (tab.bounding_box(css("#river")), tab.bounding_box(css(".readout")))
+    expect river.height >= 320.0 and watch.x + watch.width <= river.x + 232.0
+    if top > 2.0 { expect watch.y + watch.height <= river.y + top }
+    gold = colors.of_medal(:gold)
+    expect count_along(tab, river.width - 55.0, top + 2.0, gold) >= 9
+    expect count_along(tab, river.width - 55.0, river.height - 19.0, gold) == 0
   }
 }

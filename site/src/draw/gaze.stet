@@ -38,6 +38,12 @@ pub fn gap_to_names(place: Point, scale: F64) -> F64 {
   max(along, across)
 }
 
+// How far to starboard of the boat's middle the names reach, once it has turned by `heading` degrees.
+pub fn reach_of_names(heading: F64, scale: F64) -> F64 {
+  size = name_size(scale) / scale
+  names_across + 0.6 * size + (seat_x(bow_seat) + 2.0 * size) * heading.to_radians().sin().abs()
+}
+
 // Lights up what a rower can see, and darkens what's behind their back.
 pub fn draw_field_of_view(pen: Pen, seat: Seat) {
   eye = point(seat_x(seat), 0.0)

@@ -3,33 +3,64 @@ import ../rules/heats { Heat, Medal }
 import ../words
 import ./camera { Camera, half_boat }
 import ./colors
-import ./geometry { point }
+import ./gaze
+import ./geometry { Point, point }
 import ./pen { Pen }
-import ./pose { rival_distance }
+import ./pose { Pose, rival_distance }
 
-const half_flag = 44.0
+const flag_height = 19.0
+const flag_gap = 2.0
 
-pub fn draw_rivals(pen: Pen, camera: Camera, heat: Heat, time: F64) {
-  for medal in Medal.all {
-    x = camera.to_screen(point(rival_distance(heat.time_to_beat(medal), time), 0.0)).x
-    pen.line([point(x, 0.0), point(x, pen.height)], 2.0, colors.of_medal(medal))
+// A flag and its gap take up this much of a row. The longest words just fit the narrowest.
+const widest_slot = 109.0
+const narrowest_slot = 100.0
+
+// The watch, which course.css lays over the top left corner, ends here when it's one line high.
+const watch_corner = point(232.0, 28.0)
+
+data Flag { center: Point, width: F64 }
+
+pub fn draw_rivals(pen: Pen, camera: Camera, lie: Pose, heat: Heat, time: F64) {
+  distances = Medal.all.map(medal => rival_distance(heat.time_to_beat(medal), time))
+  lines = distances.map(distance => camera.to_screen(point(distance, 0.0)).x)
+  for i, medal in Medal.all {
+    pen.line([point(lines[i], 0.0), point(lines[i], pen.height)], 2.0, colors.of_medal(medal))
   }
 
-  for medal in Medal.all {
-    draw_flag(pen, camera, medal, rival_distance(heat.time_to_beat(medal), time))
+  for i, flag in place_flags(camera, lie, lines) {
+    (medal, half) = (Medal.all[i], (flag.width - flag_height) / 2.0)
+    ends = [flag.center.moved(-half, 0.0), flag.center.moved(half, 0.0)]
+    pen.line(ends, flag_height, colors.of_medal(medal))
+    lead = distances[i] - camera.center - half_boat
+    pen.label(words.lead(medal, lead), flag.center, colors.night, size: 11.0)
   }
 }
 
-// A flag waits at the edge of the picture while its line is out of view.
-fn draw_flag(pen: Pen, camera: Camera, medal: Medal, distance: F64) {
-  margin = half_flag + 16.0
-  x = max(min(camera.to_screen(point(distance, 0.0)).x, pen.width - margin), margin)
-  center = point(x, pen.height - 60.0 + 22.0 * F64(Int(medal)))
-  lead = distance - camera.center - half_boat
-  pen.line(
-    [center.moved(-half_flag, 0.0), center.moved(half_flag, 0.0)],
-    19.0,
-    colors.of_medal(medal),
-  )
-  pen.label(words.lead(medal, lead), center, colors.night, size: 11.0)
+// The flags stand side by side, as near their lines as the picture's edges and each other allow.
+// Both lists begin with gold, whose line is always the furthest right.
+fn place_flags(camera: Camera, lie: Pose, lines: [F64]) -> List<Flag> {
+  start = row_start(camera, lie)
+  slot = min((camera.width - start.x - flag_gap) / 3.0, widest_slot)
+  margin = (slot + flag_gap) / 2.0
+  (left, right) = (start.x + margin, camera.width - margin)
+  silver = max(min(lines[1], right - slot), left + slot)
+  gold = max(min(lines[0], right), silver + slot)
+  bronze = min(max(lines[2], left), silver - slot)
+  [gold, silver, bronze].map(x => Flag { center: point(x, start.y), width: slot - flag_gap })
+}
+
+// The row is at the foot, unless a boat that's far to starboard has brought its names down there.
+// It's then at the top, beside the watch if there's room, and otherwise under it.
+fn row_start(camera: Camera, lie: Pose) -> Point {
+  reach = lie.drift + gaze.reach_of_names(lie.heading, camera.scale())
+  foot = camera.height - flag_gap - flag_height
+  middle = flag_height / 2.0
+  if camera.to_screen(point(0.0, reach)).y <= foot { return point(0.0, foot + middle) }
+
+  is_beside_watch = camera.width - watch_corner.x >= 3.0 * narrowest_slot
+  if is_beside_watch {
+    point(watch_corner.x, flag_gap + middle)
+  } else {
+    point(0.0, watch_corner.y + middle)
+  }
 }

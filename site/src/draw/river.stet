@@ -42,7 +42,7 @@ pub fn draw_race(pen: Pen, race: Race, heat: Heat, time: F64, trace: Trace?) {
     scenery.draw_course(pen, camera, lie)
   })
 
-  rivals.draw_rivals(pen, camera, heat, time)
+  rivals.draw_rivals(pen, camera, lie, heat, time)
   on_boat(pen, camera, lie, () => {
     shell.draw_shell(pen, race.crew, lie)
     if trace is some(found) { draw_culprit(pen, race, found, time) }
