@@ -38,7 +38,8 @@ pub fn gap_to_names(place: Point, scale: F64) -> F64 {
   max(along, across)
 }
 
-// How far to starboard of the boat's middle the names reach, once it has turned by `heading` degrees.
+// How far to starboard of the boat's middle the names reach, once it has turned by `heading`
+// degrees.
 pub fn reach_of_names(heading: F64, scale: F64) -> F64 {
   size = name_size(scale) / scale
   names_across + 0.6 * size + (seat_x(bow_seat) + 2.0 * size) * heading.to_radians().sin().abs()
