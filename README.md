@@ -10,7 +10,7 @@ It's written in Stet, whose pages are experimental. It has only been tried in Ch
 
 ## How to play
 
-1. **Set the lineup.** On the boat, pick a rower and then whom they watch, or drag one onto another to swap seats. The crew list does both jobs too, and works with the keyboard. The warm-up chart shows where each catch would settle if nothing went wrong.
+1. **Set the lineup.** On the boat, pick a rower and then whom they watch, or drag one onto another to swap seats. The crew list does both jobs too, and works with the keyboard. Tick "Orders follow rowers" to keep the orders by name when seats change. The warm-up chart shows where each catch would settle if nothing went wrong.
 2. **Race** over 250 m. Turn the sound on, and a crew that's together plays a chord.
 3. **Read the replay.** It stacks the eight rhythms, and draws each clash's path back to its first late catch. Mend that, and race again. On the "Race time" slider, each arrow key pauses the race and winds it by 0.1 s.
 4. **Ask the coach** if you're stuck. After any finished race he gives a nudge for free, and in each heat he'll give three answers.
@@ -22,7 +22,7 @@ The browser keeps your latest and your fastest lineup for each heat. Tabs on the
 Lines of sight stay with the seats when rowers move, unless "Orders follow rowers" is ticked. It's beside the Rig menu, and starts clear.
 
 - **While it's ticked, changing seats keeps the orders by name.** A rower who moves goes on watching the same crewmate, and those who watched that rower go on watching them. That goes for a swap on the boat and a move in the crew list, including the rowers who shuffle along. The seats and their orders are one step of Undo.
-- **Nobody watches someone behind their back, even so.** The ticket didn't cover this, so the move is still made, and every order that can be kept is. A rower whose crewmate is now behind them takes the line of sight that goes with their seat, as they would with the box clear. So does a rower who leaves Stroke, and whoever takes Stroke watches nobody. A toast names those who have new orders.
+- **Nobody watches someone behind their back, even so.** The move is still made, and every order that can be kept is. A rower whose crewmate is now behind them takes the line of sight that goes with their seat, as they would with the box clear. So does a rower who leaves Stroke, and whoever takes Stroke watches nobody. A toast names those who have new orders.
 - **It's one setting for all six heats.** The browser remembers it, tabs share it, and older games load with it clear. Ticking or clearing it changes no lineup, closes no race, and isn't a step of Undo.
 - **Undo, "Reset the lineup", "Your best" and "Make the change" each set a whole lineup,** which is the same with the box ticked or clear. They leave the box alone.
 
@@ -78,6 +78,7 @@ These are proved, for any crew, lineup and water, of calls that don't panic:
 - **Each seat holds exactly one rower,** and each rower has exactly one seat.
 - **Every rig has four oars on each side.** Changing it keeps the seats and the orders.
 - **Nobody watches someone behind their back.** Everyone but Stroke watches one crewmate in front, and an order is accepted exactly when its target is in front. A race is rowed with its lineup's seats, sides and orders.
+- **When orders follow rowers, every order whose crewmate is still in front is kept.** Everyone else has their seat's line of sight, and the seats and the rig are left alone. That's proved of `carry_orders`, for any change of seats. Without it, a swap or a move leaves every line of sight with its seat. That the page calls it just while the box is ticked is only tested.
 - **A rower adjusts only to the chosen crewmate and the boat's motion,** all through a race. Give a rower the same seat, rig and order in two races. In any stroke where they meant to catch at the same moment, and the watched catch and the boat's surge and roll were the same, their next catch is the same, whoever else is aboard.
   - They do respond to both, by the amounts that rules/timing.stet claims, and every line of sight has some hold. The surge is the mean of all eight catches.
   - Their slips are the same in every race and every seat. After the first stroke, which everyone catches together, a slip is 160 ms in a daydream, and otherwise at most 12 ms either way.
@@ -93,7 +94,7 @@ These are proved, for any crew, lineup and water, of calls that don't panic:
   - **A cause that it names is true of that rower,** in either sentence. A daydreamer did slip by 160 ms in that stroke, and a slower or quicker pace is slower or quicker than Stroke's. A roll threw the catch that way, and whoever overcorrected had aimed for the other side of the beat. A reaction or a view is only blamed for a late catch, and only if it has some delay, however small.
 - The list of who passed the error on has the trace's earliest catch for each rower in turn, from its origin on.
 - The logbook keeps a finish just when it's that heat's first or fastest, and leaves the other heats alone.
-- **The coach's advice is true of the lineup that he's asked about,** in any of the six heats. That's proved of `advise`, the only function that makes advice.
+- **The coach's advice is true of the lineup that he's asked about,** in any of the six heats. That's proved of `advise`, the only function that makes advice. A swap here is one that leaves the lines of sight with the seats.
   - His change is a single one that the player could make. It rows exactly the time that he gives, and saves just what he says, which is at least 0.01 s.
   - No other single change is faster, or should have won a tie. He offers none only when none saves 0.01 s.
 - **The record of spent answers never has over three lineups for a heat.** A new lineup takes one and is refused only when three are gone. One that's already there takes none, and the other heats are left alone. Keeping the page to that record is only tested.
@@ -110,6 +111,8 @@ These are only tested:
 - A saved lineup that breaks a rule is refused. The whole logbook is then set aside, and the game starts afresh. Spent answers are saved apart from it, and stay spent.
 - The coach's words and buttons: that they're about the lineup on show, when they go, and that they work by keyboard and fit. They're in a status region, but no screen reader has been tried.
 - An answer is paid for before it's given, through reloads, other tabs and full storage, until gold makes it free. Asking earns no best time or medal, and logbooks from before there were answers still load.
+- "Orders follow rowers": that it's remembered and shared, that it disturbs no lineup, race or Undo, that a change of seats is one step of Undo with its orders, and whom the toast names.
+- The rivals' flags stay in view, and off the names and each other, on generated lineups at twelve sizes of the river.
 - Two tabs don't overwrite each other's lineups, or disturb each other's races.
 - Each catch and clash shows from the moment that it happens, and the boat rings each rower in a trace as they catch.
 - The page races the lineup that it shows, and traces the clash that's picked. Each of the coach's reasons is read back, as are the trace's marks on the chart and on the boat.

@@ -52,26 +52,73 @@ pub fn Lineup.swap(edit self, first: Seat, second: Seat) {
 
 // Moves one rower, and those in between shuffle along by a seat.
 pub fn Lineup.move(edit self, from: Seat, to: Seat) {
-  for seat in from..to { @swap(seat, seat + 1) }
-  for seat in reverse to..from { @swap(seat, seat + 1) }
+  claim @rowers[to] == old @rowers[from]
+  claim @watched == old @watched and @rig == old @rig
+
+  for seat in from..to {
+    invariant @rowers[seat] == old @rowers[from]
+
+    @swap(seat, seat + 1)
+  }
+
+  for seat in reverse to..from {
+    invariant @rowers[max(seat, to)] == old @rowers[from]
+
+    @swap(seat, seat + 1)
+  }
 }
 
 // After a change of seats, gives each rower the crewmate whom they watched `before` it. Whoever
 // can't see that crewmate now, or had none, is left with their seat's line of sight.
 pub fn Lineup.carry_orders(edit self, before: Lineup) {
+  claim @rowers == old @rowers and @rig == old @rig
+
+  // Every order that can still be obeyed is kept.
+  claim every seat in 1..seat_count {
+    every ahead in 0..seat {
+      if watches(before, @rowers[seat], @rowers[ahead]) { @watched[seat] == ahead }
+    }
+  }
+
+  // Nobody is given a crewmate whom neither they nor their seat had.
+  claim every seat in 1..seat_count {
+    @watched[seat] == old @watched[seat]
+      or (@watched[seat] is some(target) and watches(before, @rowers[seat], @rowers[target]))
+  }
+
   for watcher in 1..seat_count {
     crewmate = before.crewmate_of(@rowers[watcher]) else continue
     _ = @watch(watcher, @seat_of(crewmate))
   }
 }
 
+spec fn watches(lineup: Lineup, watcher: RowerId, crewmate: RowerId) -> Bool {
+  any seat in 0..seat_count {
+    lineup.rowers[seat] == watcher
+      and lineup.watched[seat] is some(target)
+      and lineup.rowers[target] == crewmate
+  }
+}
+
 // The crewmate whom a rower watches, which is none for Stroke.
 pub fn Lineup.crewmate_of(self, rower: RowerId) -> RowerId? {
+  claim every crewmate: RowerId { (result == crewmate) == watches(self, rower, crewmate) }
+
   @rowers[try @watched[@seat_of(rower)]]
 }
 
 fn Lineup.seat_of(self, rower: RowerId) -> Seat {
-  @rowers.find(rower) else panic("every rower has a seat")
+  claim every seat in 0..seat_count { (@rowers[seat] == rower) == (seat == result) }
+
+  found = @rowers.find(rower) else panic("every rower has a seat")
+
+  // With someone else in that seat, the rower would be in none, so they don't have a second.
+  proof count_with(@rowers, found, (rower + 1) % seat_count, seated => seated == rower)
+  proof count_range(
+    @rowers.with_item_at(found, (rower + 1) % seat_count),
+    seated => seated == rower,
+  )
+  found
 }
 
 pub fn Lineup.set_rig(edit self, rig: Rig) {
