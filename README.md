@@ -73,37 +73,39 @@ A daydream explains a late catch. Otherwise he names whichever of six causes pus
 
 ## The rules, and how they're kept
 
-These are proved, for any crew, lineup and water, of calls that don't panic:
+**The proofs cover the game's rules, and not the page.** That the page acts on the rower you picked, shows what the rules work out, and saves it, is only tested. Nor do the proofs rule out an internal error, which Stet calls a panic.
+
+These are proved, for any crew, lineup and water:
 
 - **Each seat holds exactly one rower,** and each rower has exactly one seat.
 - **Every rig has four oars on each side.** Changing it keeps the seats and the orders.
 - **Nobody watches someone behind their back.** Everyone but Stroke watches one crewmate in front, and an order is accepted exactly when its target is in front. A race is rowed with its lineup's seats, sides and orders.
-- **When orders follow rowers, every order whose crewmate is still in front is kept.** Everyone else has their seat's line of sight, and the seats and the rig are left alone. That's proved of `carry_orders`, for any change of seats. Without it, a swap or a move leaves every line of sight with its seat. That the page calls it just while the box is ticked is only tested.
-- **A rower adjusts only to the chosen crewmate and the boat's motion,** all through a race. Give a rower the same seat, rig and order in two races. In any stroke where they meant to catch at the same moment, and the watched catch and the boat's surge and roll were the same, their next catch is the same, whoever else is aboard.
-  - They do respond to both, by the amounts that rules/timing.stet claims, and every line of sight has some hold. The surge is the mean of all eight catches.
+- **When orders follow rowers, every order whose crewmate is still in front is kept,** however the seats change. Everyone else has their seat's line of sight. When orders don't follow, every line of sight stays with its seat.
+- A swap exchanges just those two rowers, and a move puts its rower in the chosen seat. That the others shuffle along in order is only tested.
+- **A rower adjusts only to the chosen crewmate and the boat's motion,** all through a race. The rest of the crew can only reach them through the boat's roll and its surge, which comes at the mean of all eight catches.
+  - They do respond to both, by the amounts in rules/timing.stet, and every line of sight has some hold.
   - Their slips are the same in every race and every seat. After the first stroke, which everyone catches together, a slip is 160 ms in a daydream, and otherwise at most 12 ms either way.
-- Every race ends, and its time is when its last stroke's speed carries it to 250 m. Each catch comes after the rower's last one, and no stroke stops the boat, rolls it past 9° or takes it over 1.5 m off course.
-- **Every clash is found, just once, and nothing else is.** That holds for each stroke, and for a race's list, which is in the order of the strokes.
+- **Every race ends.** Each catch comes after the rower's last one, and no stroke stops the boat, rolls it past 9° or takes it over 1.5 m off course. The time is when the last stroke's speed carries the boat to 250 m. How the pulls and the wash give that speed, and the roll and the distance, is only tested.
+- **Every clash is found, just once, and nothing else is.** A race lists them in the order of its strokes.
 - A replay is long enough to reach the line and every clash.
-- **A trace starts, passes on, ends and picks its reasons just as "Where a trace ends" and "The reason that the coach gives" say.** That and these six are proved of `trace_back`, the only function that makes a trace. No other file can build or change one.
+- **Every trace starts, passes on, ends and picks its reasons as "Where a trace ends" and "The reason that the coach gives" say.** These hold too:
   - Each step goes back one stroke, to the same rower or the one they watched. Every catch in a clash's trace was at least 50 ms off, in the same direction.
-  - It only passes to a crewmate where it reached a rower, or at the first catch of their run.
+  - It only passes to a crewmate at the catch where it reached a rower, or at the first catch of their run.
   - **The rower whom it blames wasn't already 50 ms off,** in the same direction, one stroke earlier. The only exception is when it names a daydream or a roll at the very catch where it reached them.
-  - **Unless it names a daydream, none of the six causes pushed a catch further than the one that it gives.** That goes for a copied crewmate's catch too.
+  - **Unless it names a daydream, it names the largest of the six causes,** for a copied crewmate's catch too. Their sizes are the game's own estimates, and that those match what happened is only tested.
   - **Whoever it says was copied is the crewmate whom that rower watched,** and one stroke earlier they were off in that direction by just the figure that it gives.
   - **A cause that it names is true of that rower,** in either sentence. A daydreamer did slip by 160 ms in that stroke, and a slower or quicker pace is slower or quicker than Stroke's. A roll threw the catch that way, and whoever overcorrected had aimed for the other side of the beat. A reaction or a view is only blamed for a late catch, and only if it has some delay, however small.
-- The list of who passed the error on has the trace's earliest catch for each rower in turn, from its origin on.
-- The logbook keeps a finish just when it's that heat's first or fastest, and leaves the other heats alone.
-- **The coach's advice is true of the lineup that he's asked about,** in any of the six heats. That's proved of `advise`, the only function that makes advice. A swap here is one that leaves the lines of sight with the seats.
-  - His change is a single one that the player could make. It rows exactly the time that he gives, and saves just what he says, which is at least 0.01 s.
-  - No other single change is faster, or should have won a tie. He offers none only when none saves 0.01 s.
-- **The record of spent answers never has over three lineups for a heat.** A new lineup takes one and is refused only when three are gone. One that's already there takes none, and the other heats are left alone. Keeping the page to that record is only tested.
-
-The proofs stop at the values that rules/ returns. None says what the page draws or writes. Nor do they say how the pulls give the boat's roll, speed and distance, beyond the limits above. The claims about a catch's timing, and about how far each cause pushed, restate the game's formulas, so tests check those in other ways too.
+  - The list of who passed the error on has the trace's earliest catch for each rower in turn, from its origin on.
+- A finish becomes "Your best" just when it's that heat's first or fastest, and the other heats are left alone.
+- **The coach picks the fastest single change,** in any of the six heats: one order, one swap or another rig. His swaps leave the lines of sight with the seats. A move in the list, or a swap while orders follow rowers, may be faster or slower than his.
+  - His change rows exactly the time that he gives, which is faster than the lineup that he was asked about. Ties go as "Asking the coach" says.
+  - His saving is the difference between the two times as they're shown, so "0.01 s" can be as little as 1 ms. He offers nothing only when none of his changes would show a faster time.
+- **The record of spent answers never has over three lineups for a heat.** A new lineup takes one, and is refused only when three are gone. One that's already there takes none, and the other heats are left alone.
 
 These are only tested:
 
 - Races and traces don't panic, on generated lineups, and each clash can be picked by its mark on the chart. Indexes and sums that the compiler can't prove safe are checked at run time.
+- The formulas for a catch's timing give the right figures. The proofs only restate them.
 - Of the six causes, taking the named one away would have helped its catch the most, to within 2 ms, in either sentence. That leaves out a rower who was correcting as hard as they could.
 - The figures for how well an oar is seen from each seat, and the warm-up.
 - Errors travel one link in each stroke, and uneven pulls rock, turn and slow the boat.
@@ -111,16 +113,16 @@ These are only tested:
 - A saved lineup that breaks a rule is refused. The whole logbook is then set aside, and the game starts afresh. Spent answers are saved apart from it, and stay spent.
 - The coach's words and buttons: that they're about the lineup on show, when they go, and that they work by keyboard and fit. They're in a status region, but no screen reader has been tried.
 - An answer is paid for before it's given, through reloads, other tabs and full storage, until gold makes it free. Asking earns no best time or medal, and logbooks from before there were answers still load.
-- "Orders follow rowers": that it's remembered and shared, that it disturbs no lineup, race or Undo, that a change of seats is one step of Undo with its orders, and whom the toast names.
+- "Orders follow rowers": that orders follow just while it's ticked, that it's remembered and shared, that it disturbs no lineup, race or Undo, that a change of seats is one step of Undo with its orders, and whom the toast names.
 - The rivals' flags stay in view, and off the names and each other, on generated lineups at twelve sizes of the river.
-- Two tabs don't overwrite each other's lineups, or disturb each other's races.
+- Two tabs don't overwrite each other's lineups, or disturb each other's races. Those tests change no seats, and REVIEWS.md has a bug there: after one tab changes seats, another that's showing a race can give an order or a move to the wrong rower.
 - Each catch and clash shows from the moment that it happens, and the boat rings each rower in a trace as they catch.
 - The page races the lineup that it shows, and traces the clash that's picked. Each of the coach's reasons is read back, as are the trace's marks on the chart and on the boat.
 - The page's gestures, controls, saving and layout from 320 pixels up, the figures that it shows, and sample pixels of the boat and both charts. The notes to be played are tested, but not how they sound.
 
 ## The code
 
-In site/src, rules/ has the lineup, the race, the trace and the coach's advice, with no vars or views. rules/trace_rules.stet states the trace's rules for its claims, apart from the code. draw/ has the canvas pictures. regatta.stet, playback.stet and consultation.stet hold the state, and the other files are the views and their words. rules/heats.tests gives away the solutions.
+In site/src, rules/ has the lineup, the race, the trace and the coach's advice, with no vars or views. The claims about carried orders, traces and advice are on `carry_orders`, `trace_back` and `advise`, and no other file can build or change a trace or advice. rules/trace_rules.stet states the trace's rules for its claims, apart from the code. draw/ has the canvas pictures. regatta.stet, playback.stet and consultation.stet hold the state, and the other files are the views and their words. rules/heats.tests gives away the solutions.
 
 The page uses Stet's look, icons, dialog, toasts, tooltips and shortcuts, extra/undo, and extra/sortable with its dragging. It leaves two parts that might seem to fit:
 
