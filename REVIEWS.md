@@ -36,3 +36,43 @@ All of it was on the built page, in Chromium.
 - Two tabs that spend an answer in the same millisecond are counted once, as README.md warns. That only favors the player.
 
 Sound, screen readers and other browsers weren't tried.
+
+## 2027-01-08, a second review, of 902d1cc
+
+Two more bugs were found. The code hasn't changed since the first review, so its bug is still open.
+
+### Bug: on a touch screen, pinching or scrolling over the boat swaps two rowers
+
+**Input.** Open The Daydreamer's starting lineup on a touch screen of 390 by 800. Then do one of these.
+
+| What the player does | The right answer | What the page did |
+|-|-|-|
+| Puts one finger on Jun and then another on Milo, and spreads them briskly, by 60 pixels each in steps of 6 | The page zooms, and the seats stay | No zoom, and Ines and Jun have swapped seats |
+| Swipes up from the open water between Kofi's blade and Milo's, by 120 pixels, drifting 20 to the right | The page scrolls, and the seats stay | No scroll, and Lena and Milo have swapped seats |
+
+**Why.** The player assigns the seats, and README.md says that a swap is dragging one rower onto another. A pinch isn't that, and this swipe starts and ends on water. Both gestures zoom or scroll when they start on the bank, and a gentler pinch on the same two rowers zooms, unless both fingers land at once. On a phone the names are tiny, and the boat lies where a thumb scrolls down to the crew list. The swap is saved, with no toast. Undo takes it back, but not after a reload or a change of heat.
+
+Both gestures also swap rowers at 768 by 1024. The touches were Chromium's emulated ones, and no real phone was tried.
+
+### Bug, of looks only: the watch covers the names of port rowers near the stern
+
+**Input.** In a window of 768 by 1024, race The Final's starting lineup, and wind it to 10.00 s.
+
+**The right answer.** Amara's name and the watch can both be read. The last ticket asked for just that where a rival's flag covered a name.
+
+**What the page did.** The watch's panel lies over her name, and leaves "ra". It covers her from about 7 s to 14 s, as it does at 1179 by 800 and 667 by 375. In Lopsided, seat Tilly, Bruno, Pip, Greta, Wren, Max, Sam and Olga, with the starting rig and lines of sight. At 560 by 800 and 30.00 s, it hides both Tilly's name and Pip's, just as their oars clash. It wasn't seen at widths of 390, or of 1180 and up.
+
+### For the owner to decide
+
+- **A clash just before the line can go uncounted.** A stroke isn't rowed at all if its mean catch would come after the finish, though README.md says that the last stroke counts in full. Hares and Tortoises' starting lineup finishes in 79.45 s. By the timing rules Zara would catch at 79.10 s, and Uma would clash with her at 79.35 s. The replay has Zara wait with her blade in the air, and counts 243 clashes, not 244. A separate model found this in 439 of 180,000 random lineups, and never in a race that's called clean.
+- **With a light high-contrast theme, every second lane of the replay's chart is pale on white.** Turn on forced colors, and race The Final. Hugo's name and rhythm can hardly be seen, and nor can the crew list's handles. Nothing promises that mode.
+
+### What was tried
+
+All of it was on the built page, in Chromium, apart from the model. Nothing else showed.
+
+- **Sound,** by recording the notes that the page starts. A whole race has each catch and clash once, at 1× and at 4×, and a clash's replay has just its own. At 4× with the processor slowed sixfold, one stroke of 38 was silent. Nobody listened to it.
+- **Leaving the page and coming Back,** with and without the browser's page cache, while another tab changed the orders, the rig, the box and the heat. Also a frozen tab, storage cleared under a result, and storage blocked, where the game plays on and says that it can't save.
+- **The keyboard:** where the focus goes through a race, shortcuts with the help open or after the focused control has gone, Home, End and Page Up on the slider, and Enter held on "Ask the coach". The result screen's controls all have names in the accessibility tree, though no screen reader was tried.
+- **Pointers:** drags with the right and middle buttons, a drop outside the window, a flick, and slow or shaky taps. Also short windows, and the help on a phone that's on its side.
+- **The warm-up,** in the model: on 30,000 random lineups, 400 strokes of settling move no catch by over 2 ms from where the page's 30 leave it.
