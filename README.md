@@ -3,7 +3,7 @@
 A rowing puzzle on a 2D canvas. Seat eight rowers, tell each one whose oar to follow, and see whether their rhythms lock together or ripple into chaos. There are six heats, each with a different crew and three times to beat.
 
     stet run --watch    # serves it at http://127.0.0.1:8080
-    stet test           # needs Node 22.15 or later, and Chromium
+    stet test --scripts # needs Node 22.15 or later, and Chromium
     stet prove
 
 It's written in Stet, whose pages are experimental. It has only been tried in Chromium.
@@ -16,6 +16,13 @@ It's written in Stet, whose pages are experimental. It has only been tried in Ch
 4. **Ask the coach** if you're stuck. After any finished race he gives a nudge for free, and in each heat he'll give three answers.
 
 The browser keeps your latest and your fastest lineup for each heat. Tabs on the same heat share its lineup, so a change in one shows in the other, and empties that tab's Undo. A tab that's showing a race keeps the lineup that rowed it until the race is closed.
+
+## On a touch screen
+
+- **A finger that sets off more up or down than sideways scrolls the page,** wherever on the picture it starts. It has set off once it's 15 pixels from where it landed, and turning after that changes nothing.
+- **One that sets off sideways from a rower drags them.** As with a mouse, that includes their oar, their name and the water beside them. Taps give orders.
+- **Two fingers zoom.** A second finger, anywhere on the page, calls off a drag on the boat or in the crew list.
+- **Scrolling and zooming change no lineup,** and a rower who has been tapped on the boat stays picked through them.
 
 ## Orders follow rowers
 
@@ -118,6 +125,7 @@ These are only tested:
 - Two tabs don't overwrite each other's lineups, or disturb each other's races. Those tests change no seats, and REVIEWS.md has a bug there: after one tab changes seats, another that's showing a race can give an order or a move to the wrong rower.
 - Each catch and clash shows from the moment that it happens, and the boat rings each rower in a trace as they catch.
 - The page races the lineup that it shows, and traces the clash that's picked. Each of the coach's reasons is read back, as are the trace's marks on the chart and on the boat.
+- Swipes in every direction, and pinches on the boat and the crew list. The touches are Chromium's emulated ones, and no real phone has been tried.
 - The page's gestures, controls, saving and layout from 320 pixels up, the figures that it shows, and sample pixels of the boat and both charts. The notes to be played are tested, but not how they sound.
 
 ## The code

@@ -27,6 +27,8 @@
     background: var(--panel);
     box-shadow: none;
   }
+
+  :global(.sortable-handle) { touch-action: pinch-zoom }
 }
 
 .seat {

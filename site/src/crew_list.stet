@@ -3,6 +3,7 @@ import icons { Icon }
 import extra/sortable { Sortable }
 
 import ./draw/colors
+import ./fingers
 import ./regatta
 import ./rules/boat { Rig, Side, can_see, seat_name }
 import ./rules/rower { Seated }
@@ -35,7 +36,9 @@ pub view CrewList() {
         <span>{heading}</span>
       }
     </div>
+    // A new key starts the list afresh, which lets go of any row that a finger was dragging.
     <Sortable
+      key={fingers.pinches}
       items={regatta.crew}
       id={seated => Int(seated.id)}
       name={seated => seated.rower.name}

@@ -7,6 +7,7 @@ import ./draw/camera { Camera }
 import ./draw/geometry { Point, point }
 import ./draw/pen
 import ./draw/river { Carried }
+import ./fingers
 import ./regatta { name_in }
 import ./rules/boat { Seat, can_see, stroke_seat }
 
@@ -21,13 +22,17 @@ fn carry(from: Seat, pointer: dragging.Point) -> Carried? {
   Carried { from, at, over: Camera(box.width, box.height, 0.0).seat_at(at) }
 }
 
+// A press that may become a drag. `at` is measured from the corner of the window.
+data Press { seat: Seat, at: Point, is_finger: Bool }
+
 pub view Dock() {
   var picked: Seat? = none
   var hovered: Seat? = none
+  var unsure: Press? = none
   var carried: Carried? = none
 
-  live drag = dragging.drag<Seat>(
-    on.lift: lift(value),
+  live drag = dragging.drag<Press>(
+    on.lift: stir(value),
     on.follow: follow(),
     on.drop: drop(),
     on.cancel: @carried = none,
@@ -38,11 +43,37 @@ pub view Dock() {
     restart on regatta.crew
 
     @picked = none
+    let_go()
+  }
+
+  task yield_to_pinch {
+    restart on fingers.pinches
+
+    let_go()
+  }
+
+  fn let_go() {
+    @drag.stop()
+    @unsure = none
     @carried = none
+  }
+
+  fn press(event: PointerEvent) {
+    seat = seat_under(event) else return
+    at = point(event.client_x, event.client_y)
+    @drag.begin(Press { seat, at, is_finger: event.touch }, event.handle, on_handle: true)
+  }
+
+  // A mouse lifts a rower as soon as it moves, but a finger may turn out to be scrolling.
+  fn stir(moved: Press) {
+    if not moved.is_finger { return lift(moved.seat) }
+    @unsure = moved
+    follow()
   }
 
   fn lift(seat: Seat) {
     @picked = none
+    @unsure = none
     @carried = carry(seat, @drag.pointer)
 
     // This stops the drop from counting as a click on the canvas.
@@ -53,6 +84,12 @@ pub view Dock() {
 
   fn follow() {
     if @carried is some(carried) { @carried = carry(carried.from, @drag.pointer) }
+    held = @unsure else return
+    match fingers.direction(held.at, point(@drag.pointer.x, @drag.pointer.y)) {
+      :undecided => {}
+      :upright => let_go()
+      :sideways => lift(held.seat)
+    }
   }
 
   fn drop() {
@@ -98,9 +135,7 @@ pub view Dock() {
         role="presentation"
         on.mount={await animate(element)}
         on.click={choose(seat_under(event))}
-        on.pointerdown={
-          if seat_under(event) is some(seat) { @drag.begin(seat, event.handle, on_handle: true) }
-        }
+        on.pointerdown={press(event)}
         on.mousemove={@hovered = seat_under(event)}
         on.pointerleave={@hovered = none}
       ></canvas>
