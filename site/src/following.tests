@@ -2,19 +2,13 @@
 import test_tabs { BrowserTab, css, open_tab, wait }
 
 import ./draw/colors
-import ./helpers { beside_seat, color_at, names, open_heat, race_to_finish, swap_on_boat }
+import ./helpers { beside_seat, color_at, names, open_heat, orders, race_to_finish, raced, result, swap_on_boat }
 
 with test_tabs
 
 const follow = "Orders follow rowers"
 const starting_seats = "Ines Otto Jun Kofi Lena Milo Noor Pia"
 const these_orders = "Jun>Ines Kofi>Ines Lena>Jun Milo>Kofi Noor>Lena Otto>Ines Pia>Milo"
-
-// What the "Watches" menus show, in the order of the alphabet.
-fn orders(tab: BrowserTab) -> Text {
-  watchers = tab.texts(css(".who b"))[1..].sorted()
-  watchers.map(it => "{it}>{tab.texts(css("[aria-label='{it} watches'] :checked"))[0]}").join(" ")
-}
 
 fn with_these_orders() -> BrowserTab {
   tab = open_heat("The Daydreamer")
@@ -27,13 +21,6 @@ fn with_these_orders() -> BrowserTab {
   }
 
   tab
-}
-
-fn result(tab: BrowserTab) -> Text { tab.texts(css(".coach h2"))[0] }
-
-fn raced(tab: BrowserTab) -> Text {
-  race_to_finish(tab)
-  result(tab)
 }
 
 test "with the box clear, a swap leaves the lines of sight with the seats" {

@@ -36,10 +36,31 @@ pub fn shirt_in(tab: BrowserTab, seat: Int) -> Text {
 
 pub fn names(tab: BrowserTab) -> Text { tab.texts(css(".who b")).join(" ") }
 
+// What the "Watches" menus show, in the order of the alphabet.
+pub fn orders(tab: BrowserTab) -> Text {
+  watchers = tab.texts(css(".who b"))[1..].sorted()
+  watchers.map(it => "{it}>{tab.texts(css("[aria-label='{it} watches'] :checked"))[0]}").join(" ")
+}
+
+// Moves a rower in the crew list, by keyboard.
+pub fn move_in_list(tab: BrowserTab, name: Str, to: Int) {
+  from = tab.texts(css(".who b")).find(name) else panic("no such rower")
+  tab.press_in("Move {name}", "space")
+  for _ in 0..(to - from).abs() { tab.press(if to > from { "down" } else { "up" }) }
+  tab.press("space")
+}
+
 pub fn race_to_finish(tab: BrowserTab) {
   tab.click("Start the race")
   tab.click("Skip to the finish")
   wait(50ms)
+}
+
+pub fn result(tab: BrowserTab) -> Text { tab.texts(css(".coach h2"))[0] }
+
+pub fn raced(tab: BrowserTab) -> Text {
+  race_to_finish(tab)
+  result(tab)
 }
 
 // The first heat, rowed with no coaching.

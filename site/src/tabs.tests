@@ -3,6 +3,7 @@ import json
 import random
 import test_tabs { BrowserTab, css, open_tab }
 
+import ./helpers { move_in_list, names, open_heat, orders, race_to_finish, raced, swap_on_boat }
 import ./rules/boat { Rig, Seat }
 import ./rules/heats { Heat }
 import ./rules/lineup { Lineup }
@@ -91,4 +92,46 @@ test "each change in either tab builds on all those before it, and spares a race
       expect player.tab.is_disabled("Undo") == player.undos.is_empty()
     }
   }
+}
+
+// The first tab shows The Daydreamer's starting race, and the second has since swapped two seats.
+fn after_swap(from: Seat, to: Seat) -> (BrowserTab, BrowserTab) {
+  (first, second) = (open_heat("The Daydreamer"), open_tab("/"))
+  for tab in [first, second] { tab.set_frame_rate(4) }
+  race_to_finish(first)
+  swap_on_boat(second, from, to)
+  (first, second)
+}
+
+test "an order from a tab that's showing a race goes to the rowers who were named" {
+  (first, second) = after_swap(1, 2)
+  first.type("Lena watches", "Jun")
+  for tab in [first, second] {
+    expect names(tab) == "Ines Jun Otto Kofi Lena Milo Noor Pia"
+    expect orders(tab) == "Jun>Ines Kofi>Otto Lena>Jun Milo>Lena Noor>Milo Otto>Jun Pia>Noor"
+  }
+
+  expect raced(first) == "No medal, in 65.89 s"
+}
+
+test "so does a move" {
+  (first, second) = after_swap(1, 2)
+  move_in_list(first, "Otto", 7)
+  for tab in [first, second] { expect names(tab) == "Ines Jun Kofi Lena Milo Noor Pia Otto" }
+  expect raced(first) == "No medal, in 63.29 s"
+}
+
+test "an order to watch someone who's now behind is refused with a toast, and closes the race" {
+  set_time_limit(120s)
+  (first, second) = after_swap(1, 4)
+  crewmate = each("Jun", "Ines")
+  first.type("Lena watches", crewmate)
+  expect first.has_text(css("body"), "sits behind") == (crewmate == "Jun")
+  expect first.is_visible("Jun sits behind Lena's back.") == (crewmate == "Jun")
+  for tab in [first, second] {
+    expect names(tab) == "Ines Lena Jun Kofi Otto Milo Noor Pia"
+    expect orders(tab) == "Jun>Lena Kofi>Jun Lena>Ines Milo>Otto Noor>Milo Otto>Kofi Pia>Noor"
+  }
+
+  expect first.is_disabled("Undo") and raced(first) == "No medal, in 69.33 s"
 }
