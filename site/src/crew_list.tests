@@ -59,3 +59,22 @@ test "a name doesn't run into the pace on a small phone" {
   tab.click("Hares and Tortoises")
   expect not tab.overflows_horizontally(css(".who"))
 }
+
+test "a row that's held when the heat changes moves nobody in the new crew" {
+  tab = open_tab("/")
+  is_pointer = each(false, true)
+  if is_pointer {
+    tab.hover("Move Ben")
+    tab.pointer_down()
+    tab.point_at(css(".seats"), 40.0, 180.0)
+  } else {
+    tab.click("Move Ben")
+  }
+
+  tab.press_in("Lopsided", "enter")
+  tab.point_at(css(".seats"), 100.0, 220.0)
+  if not is_pointer { tab.pointer_down() }
+  tab.pointer_up()
+  wait(500ms)
+  expect names(tab) == "Bruno Tilly Greta Pip Max Wren Olga Sam"
+}

@@ -1,10 +1,13 @@
 // Two tabs against a model, in which each heat has just one lineup.
 import json
 import random
-import test_tabs { BrowserTab, css, open_tab }
+import test_tabs { BrowserTab, css, open_tab, wait }
 
-import ./helpers { move_in_list, names, open_heat, orders, race_to_finish, raced, swap_on_boat }
-import ./rules/boat { Rig, Seat }
+import ./helpers {
+  move_in_list, names, open_heat, orders, point_at, race_to_finish, raced, swap_on_boat,
+}
+import ./rules/boat { Rig, Seat, seats }
+import ./rules/fixtures { coached }
 import ./rules/heats { Heat }
 import ./rules/lineup { Lineup }
 import ./rules/logbook { Logbook }
@@ -134,4 +137,71 @@ test "an order to watch someone who's now behind is refused with a toast, and cl
   }
 
   expect first.is_disabled("Undo") and raced(first) == "No medal, in 69.33 s"
+}
+
+type Control = menu | list | clicks | drag
+
+fn name_in(lineup: Lineup, seat: Seat) -> Text { Heat.caterpillar.crew()[lineup.rowers[seat]].name }
+
+// Uses a control on two of the seats that the tab shows, of which `ahead` is nearer Stroke.
+fn use(tab: BrowserTab, control: Control, shown: Lineup, seat: Seat, ahead: Seat) {
+  match control {
+    :menu => tab.type("{name_in(shown, seat)} watches", name_in(shown, ahead))
+    :list => move_in_list(tab, name_in(shown, seat), ahead)
+    :drag => swap_on_boat(tab, seat, ahead)
+    :clicks => {
+      for clicked in [seat, ahead] {
+        point_at(tab, clicked)
+        tab.pointer_down()
+        tab.pointer_up()
+      }
+    }
+  }
+}
+
+// A tab falls behind while it shows a race, or if it hasn't yet heard of another tab's save.
+test "every control acts on the chosen rowers in the newest lineup, however far behind its tab is" {
+  set_time_limit(240s)
+  (is_racing, follows) = (each(true, false), each(false, true))
+  tab = open_tab("/")
+  tab.set_frame_rate(1)
+  if follows { tab.click("Orders follow rowers") }
+  var shown = Lineup(), rng = random.new(2)
+  for turn in 0..16 {
+    newest = coached(
+      Rig.all[rng.below(4)],
+      List.filled_by(12, _ => (Seat(rng.below(8)), Seat(rng.below(8)))),
+    )
+    control = Control.all[turn % if is_racing { 2 } else { 4 }]
+    seat = Seat(2 + rng.below(6))
+    ahead = Seat(((shown.watched[seat] else 0) + 1 + rng.below(seat - 1)) % seat)
+    if is_racing { tab.press_in("Start the race", "enter") }
+    logbook = Logbook { latest: Map.of([newest], it => (Heat.caterpillar, it)) }
+    tab.store(:local, "logbook", json.encode(logbook), is_heard: is_racing)
+    use(tab, control, shown, seat, ahead)
+
+    rower = newest.rowers.find(shown.rowers[seat]) else panic("no such rower")
+    crewmate = newest.rowers.find(shown.rowers[ahead]) else panic("no such rower")
+    var expected = copy newest
+    match control {
+      :menu | :clicks => _ = expected.watch(rower, crewmate)
+      :list => expected.move(rower, ahead)
+      :drag => expected.swap(rower, crewmate)
+    }
+
+    if follows and control is :list | :drag { expected.carry_orders(newest) }
+    saved = json.decode<Logbook>(tab.stored(:local, "logbook") else `{}`)
+    expect saved.lineup_for(:caterpillar) == expected and tab.is_visible("Start the race")
+    expect names(tab) == seats.map(it => name_in(expected, it)).join(" ")
+    for watcher in 1..8 {
+      expect tab.value("{name_in(expected, watcher)} watches").to_int() == expected.watched[watcher]
+    }
+
+    refusal = "{name_in(shown, ahead)} sits behind {name_in(shown, seat)}'s back."
+    expect tab.is_visible(refusal) == (control is :menu | :clicks and rower < crewmate)
+    shown = expected
+
+    // This lets the toasts go.
+    wait(6s)
+  }
 }
