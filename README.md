@@ -17,6 +17,8 @@ It's written in Stet, whose pages are experimental. It has only been tried in Ch
 
 The browser keeps your latest and your fastest lineup for each heat. Tabs on the same heat share its lineup, so a change in one shows in the other, and empties that tab's Undo. A tab that's showing a race keeps the lineup that rowed it until the race is closed.
 
+**An order or a move applies to the rowers whom you named,** in the heat's newest lineup, so it keeps another tab's work. A move puts its rower in the seat that you chose. If the crewmate is now behind the watcher's back, the lineup is left alone, the race closes, and a toast says why.
+
 ## On a touch screen
 
 - **A finger that sets off more up or down than sideways scrolls the page,** wherever on the picture it starts. It has set off once it's 15 pixels from where it landed, and turning after that changes nothing.
@@ -122,7 +124,7 @@ These are only tested:
 - An answer is paid for before it's given, through reloads, other tabs and full storage, until gold makes it free. Asking earns no best time or medal, and logbooks from before there were answers still load.
 - "Orders follow rowers": that orders follow just while it's ticked, that it's remembered and shared, that it disturbs no lineup, race or Undo, that a change of seats is one step of Undo with its orders, and whom the toast names.
 - The rivals' flags stay in view, and off the names and each other, on generated lineups at twelve sizes of the river.
-- Two tabs don't overwrite each other's lineups, or disturb each other's races. Those tests change no seats, and REVIEWS.md has a bug there: after one tab changes seats, another that's showing a race can give an order or a move to the wrong rower.
+- Two tabs don't overwrite each other's lineups, or disturb each other's races. Each control acts on the chosen rowers, even in a tab whose seats are out of date.
 - Each catch and clash shows from the moment that it happens, and the boat rings each rower in a trace as they catch.
 - The page races the lineup that it shows, and traces the clash that's picked. Each of the coach's reasons is read back, as are the trace's marks on the chart and on the boat.
 - Swipes in every direction, and pinches on the boat and the crew list. The touches are Chromium's emulated ones, and no real phone has been tried.

@@ -36,15 +36,15 @@ pub view CrewList() {
         <span>{heading}</span>
       }
     </div>
-    // A new key starts the list afresh, which lets go of any row that a finger was dragging.
+    // A new key starts the list afresh, which lets go of any row that was being moved.
     <Sortable
-      key={fingers.pinches}
+      key={(regatta.heat, fingers.pinches)}
       items={regatta.crew}
       id={seated => Int(seated.id)}
       name={seated => seated.rower.name}
       label="Seats"
       class="seats"
-      on.move={regatta.move(value.from.index, value.to.index)}
+      on.move={regatta.move(value.id, value.to.index)}
     >
       view row(seated) { <SeatRow seated={seated}/> }
     </Sortable>
@@ -112,7 +112,7 @@ view SeatRow(seated: Seated) {
       <select
         aria-label="{member.name} watches"
         value={sight.target}
-        on.change={regatta.watch(seated.seat, value)}
+        on.change={regatta.watch(seated.id, regatta.rower_in(value))}
       >
         for other in regatta.crew.filter(it => can_see(seated.seat, it.seat)) key other.seat {
           <option value="{other.seat}">{other.rower.name}</option>

@@ -8,8 +8,8 @@ import ./draw/geometry { Point, point }
 import ./draw/pen
 import ./draw/river { Carried }
 import ./fingers
-import ./regatta { name_in }
-import ./rules/boat { Seat, can_see, stroke_seat }
+import ./regatta { name_in, rower_in }
+import ./rules/boat { Seat, stroke_seat }
 
 fn seat_under(event: PointerEvent) -> Seat? {
   Camera(event.width, event.height, 0.0).seat_at(point(event.x, event.y))
@@ -93,7 +93,9 @@ pub view Dock() {
   }
 
   fn drop() {
-    if @carried.take() is some(held) and held.over is some(seat) { regatta.swap(held.from, seat) }
+    if @carried.take() is some(held) and held.over is some(seat) {
+      regatta.swap(rower_in(held.from), rower_in(seat))
+    }
   }
 
   fn choose(clicked: Seat?) {
@@ -103,11 +105,7 @@ pub view Dock() {
       (none, _) => @picked = clicked
       (some(watcher), some(target)) if watcher != target => {
         @picked = none
-        if can_see(watcher, target) {
-          regatta.watch(watcher, target)
-        } else {
-          toasts.show("{name_in(target)} sits behind {name_in(watcher)}'s back.", kind: :warning)
-        }
+        regatta.watch(rower_in(watcher), rower_in(target))
       }
       else => @picked = none
     }

@@ -2,7 +2,9 @@
 import test_tabs { BrowserTab, css, open_tab, wait }
 
 import ./draw/colors
-import ./helpers { beside_seat, color_at, names, open_heat, orders, race_to_finish, raced, result, swap_on_boat }
+import ./helpers {
+  beside_seat, color_at, names, open_heat, orders, race_to_finish, raced, result, swap_on_boat,
+}
 
 with test_tabs
 

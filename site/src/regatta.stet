@@ -6,7 +6,7 @@ import widgets/toasts
 import ./playback
 import ./rules/boat { Rig, Seat }
 import ./rules/heats { Heat, Medal }
-import ./rules/lineup { Lineup }
+import ./rules/lineup { Lineup, RowerId }
 import ./rules/logbook { Logbook }
 import ./rules/rower { seat_crew }
 import ./words
@@ -31,7 +31,9 @@ pub live can_undo = @history.can_undo()
 pub live best_times = Map.of(Heat.all, it => (it, @saved.value.best_time(it)))
 
 pub fn medal_in(heat: Heat) -> Medal? { heat.medal(try @best_times[heat]) }
-pub fn name_in(seat: Seat) -> Text { @crew[seat].rower.name }
+pub fn rower_in(seat: Seat) -> RowerId { @lineup.rowers[seat] }
+pub fn name_in(seat: Seat) -> Text { name_of(rower_in(seat)) }
+fn name_of(rower: RowerId) -> Text { @heat.crew()[rower].name }
 
 pub fn open(chosen: Heat) {
   if chosen == @heat { return }
@@ -65,9 +67,21 @@ task record_finish {
 
 pub fn set_orders_follow(is_on: Bool) { @following.set(is_on) }
 
-pub fn watch(watcher: Seat, target: Seat) { revise(it => _ = it.watch(watcher, target)) }
-pub fn swap(first: Seat, second: Seat) { reseat(it => it.swap(first, second)) }
-pub fn move(from: Seat, to: Seat) { reseat(it => it.move(from, to)) }
+// These three take rowers, who may have other seats in the newest lineup than in the one on show.
+pub fn watch(watcher: RowerId, crewmate: RowerId) {
+  revise(it => {
+    if not it.watch(it.seat_of(watcher), it.seat_of(crewmate)) {
+      toasts.show("{name_of(crewmate)} sits behind {name_of(watcher)}'s back.", kind: :warning)
+    }
+  })
+}
+
+pub fn swap(one: RowerId, other: RowerId) {
+  reseat(it => it.swap(it.seat_of(one), it.seat_of(other)))
+}
+
+pub fn move(rower: RowerId, to: Seat) { reseat(it => it.move(it.seat_of(rower), to)) }
+
 pub fn set_rig(rig: Rig) { revise(it => it.set_rig(rig)) }
 pub fn set_lineup(chosen: Lineup) { revise(it => it = chosen) }
 pub fn reset() { set_lineup(Lineup()) }
@@ -82,24 +96,28 @@ pub fn take_back() {
 }
 
 fn reseat(change: fn(edit Lineup)) {
-  var reseated = copy @latest
-  change(edit reseated)
-  if @orders_follow {
-    reseated.carry_orders(@latest)
-    announce_new_orders(@latest, reseated)
-  }
-
-  set_lineup(reseated)
+  revise(it => {
+    before = copy it
+    change(edit it)
+    if @orders_follow {
+      it.carry_orders(before)
+      announce_new_orders(before, it)
+    }
+  })
 }
 
 // The player expects every order to follow, so they're told of any that couldn't.
 fn announce_new_orders(before: Lineup, after: Lineup) {
   changed = after.rowers.filter(rower => after.crewmate_of(rower) != before.crewmate_of(rower))
   if changed.is_empty() { return }
-  toasts.show(words.new_orders(changed.map(rower => @heat.crew()[rower].name)))
+  toasts.show(words.new_orders(changed.map(rower => name_of(rower))))
 }
 
 fn revise(change: fn(edit Lineup)) {
+  // Word of another tab's save may still be on its way.
+  @saved.read_again()
+  catch_up()
+
   var revised = copy @latest
   change(edit revised)
   if revised == @latest and revised == @lineup { return }

@@ -107,7 +107,7 @@ pub fn Lineup.crewmate_of(self, rower: RowerId) -> RowerId? {
   @rowers[try @watched[@seat_of(rower)]]
 }
 
-fn Lineup.seat_of(self, rower: RowerId) -> Seat {
+pub fn Lineup.seat_of(self, rower: RowerId) -> Seat {
   claim every seat in 0..seat_count { (@rowers[seat] == rower) == (seat == result) }
 
   found = @rowers.find(rower) else panic("every rower has a seat")
