@@ -1,6 +1,9 @@
 import test_tabs { BrowserTab, css, open_tab }
 
-import ./helpers { finished, offered, open_heat, open_lineup, race_and_ask, said }
+import ./helpers {
+  finished, offered, open_heat, open_lineup, orders, race_and_ask, raced, result, said,
+  swap_on_boat,
+}
 
 with test_tabs
 
@@ -117,43 +120,63 @@ test "his swap leaves the lines of sight with the seats, and rows the time that 
 }
 
 const follow = "Orders follow rowers"
-const by_seat = " My swaps leave orders with the seats."
 
-test "while orders follow rowers he says that his swaps don't, and they still row his time" {
+test "with the box ticked he finds the swap that wins silver, by his button or by hand" {
   set_time_limit(120s)
-  tab = open_heat("Hares and Tortoises")
-  tab.click(follow)
-  race_and_ask(tab)
-  expect said(tab) == ["Look at where Zara sits. There's 20.94 s in it." + by_seat]
-
-  // A laptop has room for two lines under the longest finding.
-  tab.resize(1280, 720)
-  expect tab.bounding_box(css(".counsel p")).height == 34.0
-  tab.click("Tell me (3 left)")
-  for ending in ["", by_seat] {
-    tab.click(follow)
-    expect said(tab) == ["Swap Zara and Uma, for 58.51 s." + ending]
-  }
-
-  tab.click("Make the change")
-  expect ["Tomas", "Zara", "Vik"].map(it => tab.value("{it} watches")) == ["0", "1", "2"]
-  helpers.race_to_finish(tab)
-  expect tab.is_visible("No medal, in 58.51 s") and tab.is_checked(follow)
-}
-
-test "he says so when he finds nothing too, but not of an order or a rig" {
-  set_time_limit(120s)
-  tab = open_lineup(:daydreamer, :standard, [0, 6, 4, 1, 7, 3, 2, 5], watched: [
-    0, 0, 1, 2, 1, 4, 5,
+  tab = open_lineup(:daydreamer, :battleship, [2, 4, 5, 6, 3, 0, 1, 7], watched: [
+    0, 1, 1, 3, 4, 5, 4,
   ])
   tab.click(follow)
   race_and_ask(tab)
-  expect said(tab) == ["No single change is faster. Try two at once." + by_seat]
-  for (button, words) in [("Reset the lineup", lena_nudge), ("The Caterpillar", rig_nudge)] {
-    tab.click(button)
-    race_and_ask(tab)
-    expect said(tab) == [words]
+  expect result(tab) == "Bronze, in 49.59 s"
+  expect said(tab) == ["Look at where Milo sits. There's 0.10 s in it."]
+  tab.click("Tell me (3 left)")
+  expect said(tab) == ["Swap Milo and Noor, for 49.49 s."]
+  if each(true, false) {
+    tab.click("Make the change")
+  } else {
+    tab.click("Change the lineup")
+    swap_on_boat(tab, 2, 3)
   }
+
+  expect not tab.has_text(css("body"), "new orders") and raced(tab) == "Silver, in 49.49 s"
+}
+
+test "his words go when the box changes in any tab, and he can be asked again" {
+  set_time_limit(120s)
+  tab = open_lineup(:daydreamer, :standard, [0, 1, 2, 3, 4, 5, 6, 7], watched: [
+    0, 0, 0, 2, 3, 4, 5,
+  ])
+  tab.click(follow)
+  race_and_ask(tab)
+  expect said(tab) == ["No single change is faster. Try two at once."] and offered(tab) == []
+  ticker = if each(true, false) { tab } else { open_tab("/") }
+  ticker.click(follow)
+  expect said(tab) == [] and result(tab) == "Silver, in 48.99 s"
+  tab.click("Ask the coach")
+  expect said(tab) == ["Look at where Kofi sits. There's 0.17 s in it."]
+
+  for button in ["Tell me (3 left)", "Change the lineup"] { tab.click(button) }
+  expect offered(tab) == ["Make the change"]
+  ticker.click(follow)
+  expect tab.count(css(".counsel")) == 0
+}
+
+test "an answered lineup is free with the box either way, and his swap names who has new orders" {
+  set_time_limit(120s)
+  tab = open_heat("The Daydreamer")
+  race_and_ask(tab)
+  tab.click("Tell me (3 left)")
+  expect said(tab) == ["Have Lena watch Jun, for 55.73 s."]
+  for control in [follow, "Ask the coach"] { tab.click(control) }
+  expect said(tab) == ["Look at where Otto sits. There's 15.72 s in it."]
+  tab.click("Tell me")
+  expect said(tab) == ["Swap Otto and Lena, for 52.33 s."]
+  tab.click("Make the change")
+  expect tab.is_visible("Rowers can only watch someone in front, so Lena and Jun have new orders.")
+  expect orders(tab) == "Jun>Lena Kofi>Jun Lena>Ines Milo>Lena Noor>Milo Otto>Ines Pia>Noor"
+  race_and_ask(tab)
+  expect result(tab) == "No medal, in 52.33 s" and offered(tab) == ["Tell me (2 left)"]
 }
 
 test "he can be told to answer after the race is closed, until the lineup changes" {
