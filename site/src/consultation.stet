@@ -30,7 +30,7 @@ task forget {
 }
 
 pub fn ask() {
-  @stage = match advise(regatta.heat, regatta.lineup) {
+  @stage = match advise(regatta.heat, regatta.lineup, regatta.orders_follow) {
     some(found) => :nudged(found)
     none => :stumped
   }

@@ -179,6 +179,43 @@ test "an answered lineup is free with the box either way, and his swap names who
   expect result(tab) == "No medal, in 52.33 s" and offered(tab) == ["Tell me (2 left)"]
 }
 
+// Does what his answer says with the page's own controls, and returns whether that was a swap.
+fn make_by_hand(tab: BrowserTab, deed: Str) -> Bool {
+  seated = tab.texts(css(".who b"))
+  match deed.split(' ').list() {
+    ["Have", watcher, "watch", crewmate] => tab.type("{watcher} watches", crewmate)
+    ["Use", "the", rig, "rig"] => tab.type("Rig", rig)
+    ["Swap", one, "and", other] => {
+      seats = [one, other].map(name => seated.find(name) else panic("no such rower"))
+      swap_on_boat(tab, seats[0], seats[1])
+    }
+    else => panic("he said something else")
+  }
+
+  deed.starts_with("Swap")
+}
+
+test "whatever he advises rows exactly his time when it's made by hand, with the box either way" {
+  set_time_limit(240s)
+  tab = open_tab("/")
+  if each(false, true) { tab.click(follow) }
+  var swaps = 0
+  for heat in ["The Daydreamer", "Lopsided", "Hares and Tortoises", "The Final"] {
+    tab.click(heat)
+    race_and_ask(tab)
+    for _ in 0..2 {
+      for button in [css(".counsel button"), "Change the lineup"] { tab.click(button) }
+      answer = copy said(tab)[0]
+      (deed, time) = answer.cut_text(", for ")
+      if make_by_hand(tab, deed) { swaps += 1 }
+      race_and_ask(tab)
+      expect "{result(tab)}.".cut_text(", in ").1 == time
+    }
+  }
+
+  expect swaps > 0
+}
+
 test "he can be told to answer after the race is closed, until the lineup changes" {
   tab = open_heat("The Daydreamer")
   race_and_ask(tab)

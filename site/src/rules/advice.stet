@@ -1,7 +1,7 @@
 // The coach's search for the one change that would help a lineup most.
 import ./boat { Rig, Seat, seat_count }
 import ./heats { Heat }
-import ./lineup { Lineup }
+import ./lineup { Lineup, watches }
 
 // A swap's first seat is the one nearer Stroke.
 pub type Change = order(watcher: Seat, target: Seat) | swap(first: Seat, second: Seat) | rig(Rig)
@@ -15,14 +15,14 @@ pub type Advice {
   pub readonly saving: Int,
 }
 
-// Returns none if no single change saves 0.01 s.
-pub fn advise(heat: Heat, lineup: Lineup) -> Advice? {
+// Returns none if no single change saves 0.01 s. `orders_follow` is the box, as it stands.
+pub fn advise(heat: Heat, lineup: Lineup, orders_follow: Bool) -> Advice? {
   spec before = heat.row(lineup).time
 
   // The player could make his change, and it rows just the time that he gives.
   claim if result is some(advice) {
     is_allowed(advice.change)
-      and advice.improved == after(lineup, advice.change)
+      and advice.improved == after(lineup, advice.change, orders_follow)
       and advice.time == heat.row(advice.improved).time
       and advice.saving == (before / 10 - advice.time / 10) * 10
   }
@@ -33,7 +33,7 @@ pub fn advise(heat: Heat, lineup: Lineup) -> Advice? {
   // No other single change beats his, or should have won a tie. If he has none, none saves 0.01 s.
   claim every other: Change {
     if is_allowed(other) {
-      is_no_better(other, heat.row(after(lineup, other)).time, result, before)
+      is_no_better(other, heat.row(after(lineup, other, orders_follow)).time, result, before)
     }
   }
 
@@ -46,10 +46,10 @@ pub fn advise(heat: Heat, lineup: Lineup) -> Advice? {
     }
 
     invariant every other in all[..at] {
-      is_no_better(other, heat.row(after(lineup, other)).time, best, before)
+      is_no_better(other, heat.row(after(lineup, other, orders_follow)).time, best, before)
     }
 
-    improved = after(lineup, change)
+    improved = after(lineup, change, orders_follow)
     time = heat.row(improved).time
     saving = as_shown(raced) - as_shown(time)
     if saving > 0 and time < (best?.time else raced) {
@@ -106,14 +106,28 @@ fn changes() -> List<Change> {
   all
 }
 
-fn after(take lineup: Lineup, change: Change) -> Lineup {
-  // It makes that change and no other, so lines of sight stay with the seats.
+fn after(take lineup: Lineup, change: Change, orders_follow: Bool) -> Lineup {
+  // A swap that's made while orders follow rowers keeps each one whose crewmate is still in front.
+  spec carries = orders_follow and change is :swap(_, _)
+  claim every seat in 1..seat_count {
+    every ahead in 0..seat {
+      if carries and watches(old lineup, result.rowers[seat], result.rowers[ahead]) {
+        result.watched[seat] == ahead
+      }
+    }
+  }
+
+  // Apart from that, it makes the change and no other, so lines of sight stay with the seats.
   claim result.rig == if change is :rig(rig) { rig } else { old lineup.rig }
   claim every seat in 0..seat_count {
-    result.watched[seat] == match change {
-      :order(watcher, target) if seat == watcher and target < watcher => target
-      else => old lineup.watched[seat]
-    }
+    is_carried = carries
+      and result.watched[seat] is some(seen)
+      and watches(old lineup, result.rowers[seat], result.rowers[seen])
+    is_carried
+      or result.watched[seat] == match change {
+        :order(watcher, target) if seat == watcher and target < watcher => target
+        else => old lineup.watched[seat]
+      }
   }
 
   claim every seat in 0..seat_count {

@@ -2,7 +2,11 @@ import ./boat { seats }
 import ./fixtures { coached, lineup_of }
 
 // A plain model, which ranks every lineup that's one change away by its time and then the ties.
-fn ranked(heat: Heat, lineup: Lineup) -> List<((Int, Int, Int, Int), Change, Lineup)> {
+fn ranked(
+  heat: Heat,
+  lineup: Lineup,
+  is_ticked: Bool,
+) -> List<((Int, Int, Int, Int), Change, Lineup)> {
   var trials = List<((Int, Int, Int, Int), Change, Lineup)>()
   for one in seats.reversed() {
     for other in seats.reversed() {
@@ -13,6 +17,7 @@ fn ranked(heat: Heat, lineup: Lineup) -> List<((Int, Int, Int, Int), Change, Lin
 
       if one < other {
         swapped.swap(one, other)
+        if is_ticked { swapped.carry_orders(lineup) }
         trials.push(((heat.row(swapped).time, 1, one, other), :swap(one, other), swapped))
       }
     }
@@ -28,12 +33,12 @@ fn ranked(heat: Heat, lineup: Lineup) -> List<((Int, Int, Int, Int), Change, Lin
 }
 
 // Returns the lineup that he advises.
-fn check_against_model(heat: Heat, lineup: Lineup) -> Lineup? {
-  trials = ranked(heat, lineup)
+fn check_against_model(heat: Heat, lineup: Lineup, is_ticked: Bool) -> Lineup? {
+  trials = ranked(heat, lineup, is_ticked)
   expect trials.size == 21 + 28 + 3
   (rank, change, improved) = trials[0]
   hundredths = heat.row(lineup).time / 10 - rank.0 / 10
-  advice = advise(heat, lineup)
+  advice = advise(heat, lineup, is_ticked)
   if hundredths < 1 {
     expect advice is none
   } else {
@@ -49,15 +54,17 @@ test "he picks what a plain ranking of every single change does" (
   orders: List<(Seat, Seat)>,
 ) {
   set_time_limit(120s)
-  _ = check_against_model(heat, coached(rig, orders))
+  for is_ticked in [false, true] {
+    _ = check_against_model(heat, coached(rig, orders), is_ticked)
+  }
 }
 
 // Savings get small and ties get likely toward the end, which generated lineups seldom reach.
 test "he agrees with that ranking all the way down, until no change helps" {
   set_time_limit(120s)
-  heat = Heat.all[each(0..6)]
+  (heat, is_ticked) = (Heat.all[each(0..6)], each(false, true))
   var lineup = Lineup()
-  while check_against_model(heat, lineup) is some(improved) { lineup = improved }
+  while check_against_model(heat, lineup, is_ticked) is some(improved) { lineup = improved }
 }
 
 test "the best change can be a rig, a swap or an order" {
@@ -66,20 +73,20 @@ test "the best change can be a rig, a swap or an order" {
     (Heat.hares, Change.swap(0, 2), 5851, 20_940),
     (Heat.daydreamer, Change.order(4, 2), 5573, 12_320),
   )
-  advice = advise(heat, Lineup()) else panic("a starting lineup can be bettered")
+  advice = advise(heat, Lineup(), false) else panic("a starting lineup can be bettered")
   expect (advice.change, advice.time / 10, advice.saving) == (change, time, saving)
 }
 
 test "an order wins a tie with a swap" {
   lineup = lineup_of(:italian, [4, 6, 1, 0, 7, 2, 5, 3], [0, 0, 2, 2, 3, 1, 6])
-  expect Heat.hares.row(after(lineup, :swap(0, 1))).time == 49_443
-  advice = advise(:hares, lineup) else panic("there's 0.23 s in it")
+  expect Heat.hares.row(after(lineup, :swap(0, 1), false)).time == 49_443
+  advice = advise(:hares, lineup, false) else panic("there's 0.23 s in it")
   expect (advice.change, advice.time, advice.saving) == (:order(5, 0), 49_443, 230)
 }
 
 test "a saving that the page wouldn't show isn't offered" {
   lineup = lineup_of(:standard, [0, 6, 4, 1, 7, 3, 2, 5], [0, 0, 1, 2, 1, 4, 5])
   expect Heat.daydreamer.row(lineup).time == 49_075
-  expect Heat.daydreamer.row(after(lineup, :swap(1, 6))).time == 49_073
-  expect advise(:daydreamer, lineup) is none
+  expect Heat.daydreamer.row(after(lineup, :swap(1, 6), false)).time == 49_073
+  expect advise(:daydreamer, lineup, false) is none
 }

@@ -92,7 +92,7 @@ pub fn Lineup.carry_orders(edit self, before: Lineup) {
   }
 }
 
-spec fn watches(lineup: Lineup, watcher: RowerId, crewmate: RowerId) -> Bool {
+pub spec fn watches(lineup: Lineup, watcher: RowerId, crewmate: RowerId) -> Bool {
   any seat in 0..seat_count {
     lineup.rowers[seat] == watcher
       and lineup.watched[seat] is some(target)
