@@ -33,19 +33,19 @@ Lines of sight stay with the seats when rowers move, unless "Orders follow rower
 - **While it's ticked, changing seats keeps the orders by name.** A rower who moves goes on watching the same crewmate, and those who watched that rower go on watching them. That goes for a swap on the boat and a move in the crew list, including the rowers who shuffle along. The seats and their orders are one step of Undo.
 - **Nobody watches someone behind their back, even so.** The move is still made, and every order that can be kept is. A rower whose crewmate is now behind them takes the line of sight that goes with their seat, as they would with the box clear. So does a rower who leaves Stroke, and whoever takes Stroke watches nobody. A toast names those who have new orders.
 - **It's one setting for all six heats.** The browser remembers it, tabs share it, and older games load with it clear. Ticking or clearing it changes no lineup, closes no race, and isn't a step of Undo.
-- **Undo, "Reset the lineup", "Your best" and "Make the change" each set a whole lineup,** which is the same with the box ticked or clear. They leave the box alone.
+- **Undo, "Reset the lineup" and "Your best" each set a whole lineup,** which is the same with the box ticked or clear. They leave the box alone, and so does "Make the change".
 
 ## Asking the coach
 
 He tries each *single change* to the lineup that raced: one rower watching another crewmate in front, any two rowers swapping seats, or another rig. He picks the fastest, to the millisecond. His trials never earn a best time or a medal.
 
-- **His swaps leave the lines of sight with the seats,** even while "Orders follow rowers" is ticked. He then says so whenever he advises a swap or finds nothing. To row his time, use "Make the change", or clear the box before you swap by hand.
+- **He tries each swap as the boat would make it,** with orders following just while "Orders follow rowers" is ticked. So making his change by hand rows his time.
 - **Ties** go to an order, then a swap, then a rig. Among orders, the watcher nearest Stroke wins, then the target. Among swaps, the seat nearest Stroke decides, then the other seat. Rigs go in the menu's order.
 - **The nudge** says where to look and what it saves, which is the difference between the two times as the page shows them. For a swap he names the rower nearer Stroke. If nothing saves 0.01 s, he says so, and offers no answer.
-- **The answer,** from "Tell me", is the change and its time, and takes the nudge's place. "Make the change" closes the race and sets that whole lineup, as one step of Undo, even if another tab has changed the lineup since.
-- **Each heat has three answers.** A lineup that he has already answered in that heat is free, and so is every lineup once its gold is won. The browser remembers what's spent, and tabs share it. Undo and "Reset the lineup" refund nothing.
+- **The answer,** from "Tell me", is the change and its time, and takes the nudge's place. "Make the change" closes the race and sets that whole lineup, as one step of Undo, even if another tab has changed the lineup since. The usual toast names anyone whose order couldn't follow.
+- **Each heat has three answers.** A lineup that he has already answered in that heat is free, with the box either way, and so is every lineup once its gold is won. The browser remembers what's spent, and tabs share it. Undo and "Reset the lineup" refund nothing.
 - **If the browser can't save that an answer was spent, he doesn't give it,** since a reload would refund it. Nudges and free answers still work. A browser has no lock on its storage, so two tabs that spend within a few milliseconds of each other could be counted once.
-- **His words and buttons stay up** after "Change the lineup". They go when the heat or the lineup on show changes, or a race starts, and Undo doesn't bring them back.
+- **His words and buttons stay up** after "Change the lineup". They go when the heat or the lineup on show changes, when the box changes in any tab, or when a race starts, and Undo doesn't bring them back. He can be asked again while a result is up.
 
 ## Where a trace ends
 
@@ -106,7 +106,7 @@ These are proved, for any crew, lineup and water:
   - **A cause that it names is true of that rower,** in either sentence. A daydreamer did slip by 160 ms in that stroke, and a slower or quicker pace is slower or quicker than Stroke's. A roll threw the catch that way, and whoever overcorrected had aimed for the other side of the beat. A reaction or a view is only blamed for a late catch, and only if it has some delay, however small.
   - The list of who passed the error on has the trace's earliest catch for each rower in turn, from its origin on.
 - A finish becomes "Your best" just when it's that heat's first or fastest, and the other heats are left alone.
-- **The coach picks the fastest single change,** in any of the six heats: one order, one swap or another rig. His swaps leave the lines of sight with the seats. A move in the list, or a swap while orders follow rowers, may be faster or slower than his.
+- **The coach picks the fastest single change,** in any of the six heats: one order, one swap or another rig, with the box either way. His swaps carry the orders, by the rule above, just when he's told that it's ticked. A move of several seats in the list isn't a single change, and may be faster than his.
   - His change rows exactly the time that he gives, which is faster than the lineup that he was asked about. Ties go as "Asking the coach" says.
   - His saving is the difference between the two times as they're shown, so "0.01 s" can be as little as 1 ms. He offers nothing only when none of his changes would show a faster time.
 - **The record of spent answers never has over three lineups for a heat.** A new lineup takes one, and is refused only when three are gone. One that's already there takes none, and the other heats are left alone.
@@ -120,7 +120,7 @@ These are only tested:
 - Errors travel one link in each stroke, and uneven pulls rock, turn and slow the boat.
 - Every heat can be won without a clash, and its starting lineup wins no medal. A medal takes a time under the rival's.
 - A saved lineup that breaks a rule is refused. The whole logbook is then set aside, and the game starts afresh. Spent answers are saved apart from it, and stay spent.
-- The coach's words and buttons: that they're about the lineup on show, when they go, and that they work by keyboard and fit. They're in a status region, but no screen reader has been tried.
+- The coach's words and buttons: that they're about the lineup on show and the box as it stands, that his change rows his time when it's made by hand, when they go, and that they work by keyboard and fit. They're in a status region, but no screen reader has been tried.
 - An answer is paid for before it's given, through reloads, other tabs and full storage, until gold makes it free. Asking earns no best time or medal, and logbooks from before there were answers still load.
 - "Orders follow rowers": that orders follow just while it's ticked, that it's remembered and shared, that it disturbs no lineup, race or Undo, that a change of seats is one step of Undo with its orders, and whom the toast names.
 - The rivals' flags stay in view, and off the names and each other, on generated lineups at twelve sizes of the river.

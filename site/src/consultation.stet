@@ -1,4 +1,4 @@
-// What the coach has said about the lineup on show.
+// What the coach has said about the lineup on show, with the box as it stands.
 import json
 import storage
 import widgets/toasts
@@ -24,7 +24,7 @@ pub live answers_left = @answers.value.left(regatta.heat)
 live is_racing = playback.shown is not none and not playback.has_finished
 
 task forget {
-  restart on regatta.heat, regatta.lineup, @is_racing
+  restart on regatta.heat, regatta.lineup, regatta.orders_follow, @is_racing
 
   @stage = :unasked
 }

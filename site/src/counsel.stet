@@ -4,7 +4,7 @@ import icons { Icon }
 import ./consultation
 import ./playback
 import ./regatta { name_in }
-import ./rules/advice { Advice, Change }
+import ./rules/advice { Advice }
 import ./words { seconds }
 
 fn nudge(advice: Advice) -> Text {
@@ -14,7 +14,7 @@ fn nudge(advice: Advice) -> Text {
     :rig(_) => "the rig"
   }
 
-  "Look at {place}. There's {seconds(advice.saving)} in it.{caveat(advice.change)}"
+  "Look at {place}. There's {seconds(advice.saving)} in it."
 }
 
 fn answer(advice: Advice) -> Text {
@@ -24,17 +24,7 @@ fn answer(advice: Advice) -> Text {
     :rig(rig) => "Use the {rig.label} rig"
   }
 
-  "{deed}, for {seconds(advice.time)}.{caveat(advice.change)}"
-}
-
-// While orders follow rowers, a swap by hand isn't the one that he tried, and may row another time.
-fn caveat(change: Change?) -> Str {
-  is_about_swaps = change is none | some(:swap(_, _))
-  if is_about_swaps and regatta.orders_follow {
-    " My swaps leave orders with the seats."
-  } else {
-    ""
-  }
+  "{deed}, for {seconds(advice.time)}."
 }
 
 pub view Counsel() {
@@ -46,7 +36,7 @@ pub view Counsel() {
     <div role="status">
       match consultation.stage {
         :unasked => {}
-        :stumped => <p>"No single change is faster. Try two at once.{caveat(none)}"</p>
+        :stumped => <p>"No single change is faster. Try two at once."</p>
         :nudged(advice) => <p>{nudge(advice)}</p>
         :answered(advice) => <p>{answer(advice)}</p>
       }
@@ -60,9 +50,7 @@ pub view Counsel() {
       :stumped => {}
       :nudged(_) => <TellMe/>
       :answered(advice) => {
-        <button class="small" on.click={regatta.set_lineup(advice.improved)}>
-          "Make the change"
-        </button>
+        <button class="small" on.click={regatta.take_advice(advice)}>"Make the change"</button>
       }
     }
   </section>

@@ -4,6 +4,7 @@ import extra/undo
 import widgets/toasts
 
 import ./playback
+import ./rules/advice { Advice }
 import ./rules/boat { Rig, Seat }
 import ./rules/heats { Heat, Medal }
 import ./rules/lineup { Lineup, RowerId }
@@ -83,8 +84,17 @@ pub fn swap(one: RowerId, other: RowerId) {
 pub fn move(rower: RowerId, to: Seat) { reseat(it => it.move(it.seat_of(rower), to)) }
 
 pub fn set_rig(rig: Rig) { revise(it => it.set_rig(rig)) }
-pub fn set_lineup(chosen: Lineup) { revise(it => it = chosen) }
+fn set_lineup(chosen: Lineup) { revise(it => it = chosen) }
 pub fn reset() { set_lineup(Lineup()) }
+
+// His advice is always about the lineup on show.
+pub fn take_advice(advice: Advice) {
+  if @orders_follow and advice.change is :swap(_, _) {
+    announce_new_orders(@lineup, advice.improved)
+  }
+
+  set_lineup(advice.improved)
+}
 
 pub fn restore_fastest() {
   fastest = @saved.value.fastest.get(@heat) else return

@@ -140,7 +140,11 @@ fn after(take lineup: Lineup, change: Change, orders_follow: Bool) -> Lineup {
 
   match change {
     :order(watcher, target) => _ = lineup.watch(watcher, target)
-    :swap(first, second) => lineup.swap(first, second)
+    :swap(first, second) => {
+      before = copy lineup
+      lineup.swap(first, second)
+      if orders_follow { lineup.carry_orders(before) }
+    }
     :rig(rig) => lineup.set_rig(rig)
   }
 
