@@ -1,0 +1,82 @@
+#!/usr/bin/env node
+// The watch, the names and the flags are all in view and clear of each other. This measures the
+// words as they're really drawn, which a page test can't.
+import assert from "node:assert/strict"
+
+import { withChromium } from "./support/chromium.mjs"
+
+// This runs in the page, and returns what's wrong at each of those times.
+async function findFaults(times) {
+  const river = document.querySelector("#river")
+  const context = river.getContext("2d")
+  let drawn = new Map()
+  context.fillText = (text, x, y, widest = Infinity) => {
+    const size = context.measureText(text)
+    const half = Math.min(size.width, widest) / 2
+    const { left, top } = river.getBoundingClientRect()
+    const corners = [-half, half].flatMap(along =>
+      [-size.actualBoundingBoxAscent, size.actualBoundingBoxDescent].map(down =>
+        context.getTransform().transformPoint({ x: x + along, y: y + down })))
+    const [xs, ys] = [corners.map(it => left + it.x), corners.map(it => top + it.y)]
+    drawn.set(text.split(" ")[0], {
+      left: Math.min(...xs), right: Math.max(...xs), top: Math.min(...ys), bottom: Math.max(...ys),
+    })
+  }
+
+  const faults = []
+  for (const time of times) {
+    const slider = document.querySelector(".scrubber")
+    slider.value = time
+    slider.dispatchEvent(new Event("input", { bubbles: true }))
+    drawn = new Map()
+    while (drawn.size === 0) await new Promise(requestAnimationFrame)
+
+    const frame = river.getBoundingClientRect()
+    const labels = [...drawn, ["the watch", document.querySelector(".readout").getBoundingClientRect()]]
+    if (labels.length !== 8 + 3 + 1) faults.push(`${labels.length} labels at ${time} ms`)
+    for (const [i, [name, box]] of labels.entries()) {
+      if (box.left < frame.left || box.right > frame.right || box.top < frame.top || box.bottom > frame.bottom) {
+        faults.push(`${name} is cut off at ${time} ms`)
+      }
+
+      for (const [other, it] of labels.slice(0, i)) {
+        if (box.left < it.right && it.left < box.right && box.top < it.bottom && it.top < box.bottom) {
+          faults.push(`${name} covers ${other} at ${time} ms`)
+        }
+      }
+    }
+  }
+
+  return faults
+}
+
+const inOrder = [0, 1, 2, 3, 4, 5, 6, 7]
+
+// Each race has a heat, a rig, the seats, the windows to try, and the times to wind it to.
+const races = [
+  ["final", "standard", inOrder, [[768, 1024], [1179, 800], [667, 375]], [10_000]],
+  ["lopsided", "standard", [1, 0, 3, 2, 5, 4, 7, 6], [[560, 800]], [30_000]],
+]
+
+await withChromium(async open => {
+  const faults = []
+  for (const [heat, rig, rowers, windows, times] of races) {
+    const lineup = { rowers, watched: [null, 0, 1, 2, 3, 4, 5, 6], rig }
+    const logbook = JSON.stringify({ open_heat: heat, latest: [[heat, lineup]] })
+    const tab = await open({
+      "Page.enable": {},
+      "Page.addScriptToEvaluateOnNewDocument": { source: `localStorage.logbook = '${logbook}'` },
+    })
+    await tab.click("Start the race")
+    for (const [width, height] of windows) {
+      const screen = { width, height, deviceScaleFactor: 1, mobile: false }
+      await tab.send("Emulation.setDeviceMetricsOverride", screen)
+      const found = await tab.run(findFaults, times)
+      faults.push(...found.slice(0, 2).map(it => `${heat}, ${width} by ${height}: ${it}`))
+    }
+
+    await tab.close()
+  }
+
+  assert.ok(faults.length === 0, faults.join("\n"))
+})
