@@ -52,10 +52,22 @@ async function findFaults(times) {
 
 const inOrder = [0, 1, 2, 3, 4, 5, 6, 7]
 
+// These are the ends of each layout, and of the room for the flags beside the watch.
+const everyWindow = [
+  [320, 600], [390, 800], [499, 800], [500, 800], [547, 800], [548, 800], [600, 800], [999, 800],
+  [1000, 600], [1179, 1000], [1180, 600], [1180, 850], [1500, 1000],
+]
+const everyStroke = Array.from({ length: 14 }, (_, stroke) => 2000 + 1700 * stroke)
+
 // Each race has a heat, a rig, the seats, the windows to try, and the times to wind it to.
 const races = [
   ["final", "standard", inOrder, [[768, 1024], [1179, 800], [667, 375]], [10_000]],
   ["lopsided", "standard", [1, 0, 3, 2, 5, 4, 7, 6], [[560, 800]], [30_000]],
+
+  // These drift far to port and to starboard, and the last has long names side by side.
+  ["lopsided", "standard", [1, 0, 3, 2, 5, 4, 7, 6], everyWindow, everyStroke],
+  ["lopsided", "standard", inOrder, everyWindow, everyStroke],
+  ["final", "battleship", inOrder, everyWindow, everyStroke],
 ]
 
 await withChromium(async open => {
