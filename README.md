@@ -77,6 +77,7 @@ A daydream explains a late catch. Otherwise he names whichever of six causes pus
 - **The last stroke counts in full.** A clash after the bow has crossed the line is counted and traced like any other. The replay runs on to show it, while the watch stays at the finish time.
 - **A race with over two clashes to a stroke** gets small marks on the whole-race chart, and only the picked one is tied to its other oar.
 - **The rivals' flags** stand in one row at the foot of the river. While the boat is so far to starboard that a name would reach them, they're at the top.
+- **The watch, the names and the flags never cover each other.** The picture follows a boat that's off course just far enough to keep every name in view, and below the watch. On a small screen, a long name is narrowed to keep it off its neighbor.
 - There are four rigs to choose from.
 - Changing the lineup calls off the race that's showing. A dead heat goes to the rival.
 
@@ -123,7 +124,7 @@ These are only tested:
 - The coach's words and buttons: that they're about the lineup on show and the box as it stands, that his change rows his time when it's made by hand, when they go, and that they work by keyboard and fit. They're in a status region, but no screen reader has been tried.
 - An answer is paid for before it's given, through reloads, other tabs and full storage, until gold makes it free. Asking earns no best time or medal, and logbooks from before there were answers still load.
 - "Orders follow rowers": that orders follow just while it's ticked, that it's remembered and shared, that it disturbs no lineup, race or Undo, that a change of seats is one step of Undo with its orders, and whom the toast names.
-- The rivals' flags stay in view, and off the names and each other, on generated lineups at twelve sizes of the river.
+- The watch, the names and the flags stay in view and off each other, at fourteen sizes of the river. That's tried on generated lineups, and on a boat that drifts by up to 1.5 m and turns by up to 8°, which is more than any race was found to.
 - Two tabs don't overwrite each other's lineups, or disturb each other's races. Each control acts on the chosen rowers, even in a tab whose seats are out of date.
 - Each catch and clash shows from the moment that it happens, and the boat rings each rower in a trace as they catch.
 - The page races the lineup that it shows, and traces the clash that's picked. Each of the coach's reasons is read back, as are the trace's marks on the chart and on the boat.

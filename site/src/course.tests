@@ -2,6 +2,7 @@ import test_tabs { BrowserTab, css, open_tab, wait }
 
 import ./draw/camera
 import ./draw/colors
+import ./draw/framing
 import ./draw/pose { rival_distance }
 import ./draw/shell
 import ./helpers { beside_seat, color_at, finished }
@@ -124,10 +125,16 @@ test "the boat rings the rower who rushed, at a clash that comes before its beat
   expect boat.seats.filter(seat => on_boat(tab, lie, seat, 0.0, 0.68) == colors.ink) == [4]
 }
 
+// How far to starboard the camera has followed the boat.
+fn followed(tab: BrowserTab, lie: pose.Pose) -> F64 {
+  river = tab.bounding_box(css("#river"))
+  framing.follow(river.width, river.height, lie).across
+}
+
 // The color beside a seat, in a boat that has drifted and turned.
 fn on_boat(tab: BrowserTab, lie: pose.Pose, seat: Int, along: F64, across: F64) -> Text {
   turn = lie.heading.to_radians().sin()
-  swung = lie.drift + (camera.seat_x(seat) + along) * turn
+  swung = lie.drift + (camera.seat_x(seat) + along) * turn - followed(tab, lie)
   color_at(
     tab,
     "#river",
@@ -142,9 +149,10 @@ test "a buoy gives way to a rower's name, and the others stay" {
   tab.click("Start the race")
   tab.type("Race time", "7799")
   wait(50ms)
-  bow = pose_at(Heat.caterpillar.row(Lineup()), 7799.0).distance
+  lie = pose_at(Heat.caterpillar.row(Lineup()), 7799.0)
   for (meters, across, is_shown) in [(20.0, -4.3, false), (20.0, 4.3, true), (30.0, -4.3, true)] {
-    buoy = beside_seat(tab, 7, along: 3.02 + meters - bow, across: across)
+    buoy =
+      beside_seat(tab, 7, along: 3.02 + meters - lie.distance, across: across - followed(tab, lie))
     expect (color_at(tab, "#river", buoy) == "#ffb347") == is_shown
   }
 }

@@ -6,8 +6,9 @@ import ./geometry { Point, point }
 pub const half_boat = 8.6
 pub const seat_spacing = 1.55
 
-// The camera keeps the middle of the boat, which is at `center`, in the middle of the picture.
-pub data Camera { width: F64, height: F64, center: F64 }
+// The middle of the picture is level with the middle of the boat, which is at `center`, and is
+// `across` meters to starboard of the middle of the lane.
+pub data Camera { width: F64, height: F64, center: F64, across: F64 = 0.0 }
 
 // `distance` is how far the bow is past the start.
 pub fn Camera.new(width: F64, height: F64, distance: F64) -> Camera {
@@ -17,7 +18,7 @@ pub fn Camera.new(width: F64, height: F64, distance: F64) -> Camera {
 pub fn Camera.scale(self) -> F64 { min(@width / 18.5, @height / 10.4) }
 
 pub fn Camera.to_screen(self, place: Point) -> Point {
-  point(@width / 2.0 + (place.x - @center) * @scale(), @height / 2.0 + place.y * @scale())
+  point(@width / 2.0 + (place.x - @center) * @scale(), @height / 2.0 + (place.y - @across) * @scale())
 }
 
 // The numbers of the things that are in view, of a row that has one every `spacing` meters.

@@ -22,11 +22,14 @@ const names_across = 3.5
 // `scale` is in pixels to a meter, so that a name stays readable on a small screen.
 fn name_size(scale: F64) -> F64 { (0.38 * scale).clamp(9.5, 15.0) }
 
-pub fn draw_name(pen: Pen, seated: Seated, scale: F64) {
+// On a small screen, a long name is narrowed so that it doesn't run into the next on its side.
+pub fn draw_name(pen: Pen, seated: Seated, crew: [Seated], scale: F64) {
+  has_neighbor = crew.any(it => it.side == seated.side and (it.seat - seated.seat).abs() == 1)
+  room = seat_spacing * scale * (if has_neighbor { 1.0 } else { 2.0 }) - 2.0
   pen.layer(() => {
     pen.context.translate(seat_x(seated.seat) - 0.1, F64(seated.side.sign) * names_across)
     pen.context.scale(1.0 / scale, 1.0 / scale)
-    pen.label(seated.rower.name, point(0.0, 0.0), colors.shirts[seated.id], size: name_size(scale))
+    pen.label(seated.rower.name, point(0.0, 0.0), colors.shirts[seated.id], size: name_size(scale), widest: room)
   })
 }
 
@@ -38,7 +41,7 @@ pub fn gap_to_names(place: Point, scale: F64) -> F64 {
   max(along, across)
 }
 
-// How far to starboard of the boat's middle the names reach, once it has turned by `heading`
+// How far to either side of the boat's middle the names reach, once it has turned by `heading`
 // degrees.
 pub fn reach_of_names(heading: F64, scale: F64) -> F64 {
   size = name_size(scale) / scale

@@ -94,11 +94,12 @@ pub fn Pen.label(
   color: Str,
   size: F64 = 12.0,
   align: CanvasTextAlign = :center,
+  widest: F64? = none,
 ) {
   @context.font = "600 {size}px system-ui, sans-serif"
   @context.text_align = align
   @context.fill_style = color
-  @context.fill_text(text, at.x, at.y)
+  @context.fill_text(text, at.x, at.y, widest else @width)
 }
 
 fn Pen.path(self, points: [Point]) {

@@ -50,17 +50,24 @@ fn place_flags(camera: Camera, lie: Pose, lines: [F64]) -> List<Flag> {
 }
 
 // The row is at the foot, unless a boat that's far to starboard has brought its names down there.
-// It's then at the top, beside the watch if there's room, and otherwise under it.
 fn row_start(camera: Camera, lie: Pose) -> Point {
   reach = lie.drift + gaze.reach_of_names(lie.heading, camera.scale())
   foot = camera.height - flag_gap - flag_height
-  middle = flag_height / 2.0
-  if camera.to_screen(point(0.0, reach)).y <= foot { return point(0.0, foot + middle) }
+  if camera.to_screen(point(0.0, reach)).y <= foot { return point(0.0, foot + flag_height / 2.0) }
+  top_row_start(camera.width)
+}
 
-  is_beside_watch = camera.width - watch_corner.x >= 3.0 * narrowest_slot
-  if is_beside_watch {
+// It's beside the watch if there's room, and otherwise under it.
+fn top_row_start(width: F64) -> Point {
+  middle = flag_height / 2.0
+  if width - watch_corner.x >= 3.0 * narrowest_slot {
     point(watch_corner.x, flag_gap + middle)
   } else {
     point(0.0, watch_corner.y + middle)
   }
+}
+
+// How far down the picture the watch and a row of flags at the top reach.
+pub fn headroom(width: F64) -> F64 {
+  max(watch_corner.y, top_row_start(width).y + flag_height / 2.0)
 }

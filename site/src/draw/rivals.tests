@@ -2,6 +2,7 @@ import ../rules/boat { Rig, Seat, seats }
 import ../rules/fixtures { coached, lineup_of }
 import ../rules/lineup { Lineup }
 import ./camera { seat_x }
+import ./framing
 import ./pose { pose_at }
 
 // The river's sizes in pixels, from a small phone to a large screen.
@@ -41,7 +42,7 @@ const watch_column = Patch { center: point(46.0, 42.0), width: 92.0, height: 84.
 // `distances` has how far each rival has come.
 fn check_picture(lie: Pose, distances: [F64]) {
   for (width, height) in canvases {
-    view = Camera(width, height, lie.distance)
+    view = framing.follow(width, height, lie)
     flags = place_flags(view, lie, distances.map(it => view.to_screen(point(it, 0.0)).x))
     for i, flag in flags {
       expect flag.width >= 97.0 and flag.width / 2.0 <= flag.center.x <= width - flag.width / 2.0

@@ -9,6 +9,7 @@ import ../rules/rower { Seated }
 import ../rules/trace { Trace }
 import ./camera { Camera }
 import ./colors
+import ./framing
 import ./gaze
 import ./geometry { Point, point }
 import ./pen { Pen }
@@ -26,7 +27,7 @@ pub fn draw_start(pen: Pen, crew: [Seated]) {
   on_boat(pen, camera, pose.at_rest, () => {
     shell.draw_shell(pen, crew, pose.at_rest)
     for seated in crew {
-      gaze.draw_name(pen, seated, camera.scale())
+      gaze.draw_name(pen, seated, crew, camera.scale())
       if seated.sight is some(sight) { gaze.draw_gaze(pen, seated, crew[sight.target]) }
     }
   })
@@ -34,7 +35,7 @@ pub fn draw_start(pen: Pen, crew: [Seated]) {
 
 pub fn draw_race(pen: Pen, race: Race, heat: Heat, time: F64, trace: Trace?) {
   lie = pose.pose_at(race, time)
-  camera = Camera(pen.width, pen.height, lie.distance)
+  camera = framing.follow(pen.width, pen.height, lie)
   scenery.draw_water(pen)
   on_river(pen, camera, () => {
     for wave in heat.waves() { upsets.draw_wash(pen, race, wave) }
@@ -48,7 +49,7 @@ pub fn draw_race(pen: Pen, race: Race, heat: Heat, time: F64, trace: Trace?) {
     if trace is some(found) { draw_culprit(pen, race, found, time) }
     upsets.draw_daydreams(pen, race, time)
     splashes.draw_clashes(pen, race, lie, time)
-    for seated in race.crew { gaze.draw_name(pen, seated, camera.scale()) }
+    for seated in race.crew { gaze.draw_name(pen, seated, race.crew, camera.scale()) }
   })
 }
 
