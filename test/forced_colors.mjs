@@ -26,14 +26,24 @@ async function contrasts(screenshot, boxes) {
   })
 }
 
-// The parts of the page to compare, by name.
+// The parts to compare, by name: each patch of the chart, and whatever else is drawn, not written.
 async function parts(tab) {
   const [chart] = await tab.boxes("#chart")
-  const [handle] = await tab.boxes(".seats li button")
-  return [
-    ["Hugo's name", { x: chart.x, y: chart.y + 306, width: 72, height: 40 }],
-    ["the top handle", handle],
-  ]
+  const found = []
+  for (let lane = -1; lane < 8; lane++) {
+    const [top, height] = lane < 0 ? [0, 26] : [26 + 40 * lane, 40]
+    for (let left = 0; left + 72 <= chart.width; left += 72) {
+      const patch = { x: chart.x + left, y: chart.y + top, width: 72, height }
+      found.push([`the chart at ${left}, ${top}`, patch])
+    }
+  }
+
+  for (const selector of [".seats li button", "svg:not(:disabled *)"]) {
+    const boxes = (await tab.boxes(selector)).filter(it => it.width > 0)
+    found.push(...boxes.map((box, i) => [`${selector} number ${i + 1}`, box]))
+  }
+
+  return found
 }
 
 // Returns the contrast of each part on each screen. `theme` is null for the page's own colors.
@@ -45,7 +55,7 @@ async function measure(open, theme) {
   ]
   const tab = await open({
     "Emulation.setDeviceMetricsOverride":
-      { width: 1280, height: 800, deviceScaleFactor: 1, mobile: false },
+      { width: 1280, height: 830, deviceScaleFactor: 1, mobile: false },
     "Emulation.setEmulatedMedia": { features },
   })
 
