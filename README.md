@@ -78,6 +78,7 @@ A daydream explains a late catch. Otherwise he names whichever of six causes pus
 - **A race with over two clashes to a stroke** gets small marks on the whole-race chart, and only the picked one is tied to its other oar.
 - **The rivals' flags** stand in one row at the foot of the river. While the boat is so far to starboard that a name would reach them, they're at the top.
 - **The watch, the names and the flags never cover each other.** The picture follows a boat that's off course just far enough to keep every name in view, and below the watch. On a small screen, a long name is narrowed to keep it off its neighbor.
+- **With forced colors,** light or dark, both charts keep their own colors on their own dark ground, and the crew list's handles take the theme's color for text.
 - There are four rigs to choose from.
 - Changing the lineup calls off the race that's showing. A dead heat goes to the rival.
 
@@ -128,6 +129,7 @@ These are only tested:
 - Two tabs don't overwrite each other's lineups, or disturb each other's races. Each control acts on the chosen rowers, even in a tab whose seats are out of date.
 - Each catch and clash shows from the moment that it happens, and the boat rings each rower in a trace as they catch.
 - The page races the lineup that it shows, and traces the clash that's picked. Each of the coach's reasons is read back, as are the trace's marks on the chart and on the boat.
+- With forced colors, the charts, the handles and the icons keep their contrast.
 - Swipes in every direction, and pinches on the boat and the crew list. The touches are Chromium's emulated ones, and no real phone has been tried.
 - The page's gestures, controls, saving and layout from 320 pixels up, the figures that it shows, and sample pixels of the boat and both charts. The notes to be played are tested, but not how they sound.
 

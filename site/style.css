@@ -94,6 +94,12 @@ main {
   pointer-events: none;
 }
 
+/* A forced theme can't recolor a drawing, so each keeps its dark ground, as does the chart's key. */
+@media (forced-colors: active) {
+  #chart, .legend, .stage svg { forced-color-adjust: none; background: var(--panel) }
+  .legend { padding: 2px 8px; border-radius: 8px }
+}
+
 /* This makes room for the coach's advice under a long finding, so the replay stays where it is. */
 @media (width >= 1000px) and (height < 900px) {
   main .coach:has(.counsel) { gap: 6px; padding-block: 10px }

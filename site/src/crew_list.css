@@ -63,6 +63,14 @@
 .who i { flex: none; width: 12px; height: 12px; border-radius: 50% }
 .strength i { height: 5px; border-radius: 3px; background: var(--soft) }
 
+/* The list draws a handle's dots in the page's own pale color, whatever the theme. */
+@media (forced-colors: active) {
+  .seats :global(.sortable-handle) {
+    background-image: radial-gradient(circle, CanvasText 1.2px, transparent 1.7px);
+    outline-color: Highlight;
+  }
+}
+
 @media (width < 500px) {
   .seat { grid-template-columns: 46px minmax(0, 1fr) 24px 42px 36px 64px; gap: 3px; font-size: 12px }
   .seat small { font-size: 9px }
