@@ -2,8 +2,8 @@
 
 A rowing puzzle on a 2D canvas. Seat eight rowers, tell each one whose oar to follow, and see whether their rhythms lock together or ripple into chaos. There are six heats, each with a different crew and three times to beat.
 
-    stet run --watch    # serves it at http://127.0.0.1:8080
-    stet test --scripts # needs Node 22.15 or later, and Chromium
+    stet run --watch       # serves it at http://127.0.0.1:8080
+    stet test --scripts    # needs Node 22.15 or later, and Chromium
     stet prove
 
 It's written in Stet, whose pages are experimental. It has only been tried in Chromium.
@@ -74,7 +74,8 @@ A daydream explains a late catch. Otherwise he names whichever of six causes pus
 - **A clash can come from rushing.** If neither oar was 50 ms late, it's traced from the earlier oar to its first *early* catch.
 - **Only neighboring oars on one side clash:** over 100 ms out in adjacent seats, or over 130 ms two seats apart. Two oars never meet through a third, or from three seats apart.
 - **Errors need a start.** Everyone wobbles by up to 12 ms, a few rowers daydream, and two heats have wash. None of it is left to chance, so a lineup always rows the same race.
-- **The last stroke counts in full.** A clash after the bow has crossed the line is counted and traced like any other. The replay runs on to show it, while the watch stays at the finish time.
+- **A stroke isn't rowed if its mean catch would come after the finish,** so its clashes don't count, even one that would have come before the line.
+- **The last stroke that's rowed counts in full.** A clash in it after the bow has crossed the line is counted and traced like any other. The replay runs on to show it, while the watch stays at the finish time.
 - **A race with over two clashes to a stroke** gets small marks on the whole-race chart, and only the picked one is tied to its other oar.
 - **The rivals' flags** stand in one row at the foot of the river. While the boat is so far to starboard that a name would reach them, they're at the top.
 - **The watch, the names and the flags never cover each other.** The picture follows a boat that's off course just far enough to keep every name in view, and below the watch. On a small screen, a long name is narrowed to keep it off its neighbor.
@@ -135,7 +136,7 @@ These are only tested:
 
 ## The code
 
-In site/src, rules/ has the lineup, the race, the trace and the coach's advice, with no vars or views. The claims about carried orders, traces and advice are on `carry_orders`, `trace_back` and `advise`, and no other file can build or change a trace or advice. rules/trace_rules.stet states the trace's rules for its claims, apart from the code. draw/ has the canvas pictures. regatta.stet, playback.stet and consultation.stet hold the state, and the other files are the views and their words. rules/heats.tests gives away the solutions.
+In site/src, rules/ has the lineup, the race, the trace and the coach's advice, with no vars or views. The claims about carried orders, traces and advice are on `carry_orders`, `trace_back` and `advise`, and no other file can build or change a trace or advice. rules/trace_rules.stet states the trace's rules for its claims, apart from the code. draw/ has the canvas pictures. regatta.stet, playback.stet and consultation.stet hold the state, and the other files are the views and their words. rules/heats.tests gives away the solutions. The scripts in test/ drive the built site in Chromium, for what a page test can't set or see: a zoom, forced colors and the size of drawn words.
 
 The page uses Stet's look, icons, dialog, toasts, tooltips and shortcuts, extra/undo, and extra/sortable with its dragging. It leaves two parts that might seem to fit:
 

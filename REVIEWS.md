@@ -1,5 +1,7 @@
 # Reviews
 
+The bugs in these two reviews have been mended, and their questions settled. README.md says what holds today.
+
 ## 2027-01-08, of e62e0bc
 
 One bug was found.
