@@ -80,8 +80,9 @@ await withChromium(async open => {
     const forced = await measure(open, theme)
     for (const [part, contrast] of usual) {
       // More than 7 to 1 is more than anyone needs.
-      if (!(forced.get(part) >= Math.min(contrast, 7) - 0.05)) {
-        faults.push(`${theme}: ${part} has ${forced.get(part)?.toFixed(1)}, not ${contrast.toFixed(1)}`)
+      const left = forced.get(part) ?? 1
+      if (left < Math.min(contrast, 7) - 0.05) {
+        faults.push(`${theme}: ${part} has ${left.toFixed(1)}, not ${contrast.toFixed(1)}`)
       }
     }
   }

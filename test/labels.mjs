@@ -7,6 +7,11 @@ import { withChromium } from "./support/chromium.mjs"
 
 // This runs in the page, and returns what's wrong at each of those times.
 async function findFaults(times) {
+  const holds = (a, b) =>
+    a.left <= b.left && b.right <= a.right && a.top <= b.top && b.bottom <= a.bottom
+  const overlap = (a, b) =>
+    a.left < b.right && b.left < a.right && a.top < b.bottom && b.top < a.bottom
+
   const river = document.querySelector("#river")
   const context = river.getContext("2d")
   let drawn = new Map()
@@ -32,17 +37,13 @@ async function findFaults(times) {
     while (drawn.size === 0) await new Promise(requestAnimationFrame)
 
     const frame = river.getBoundingClientRect()
-    const labels = [...drawn, ["the watch", document.querySelector(".readout").getBoundingClientRect()]]
+    const watch = document.querySelector(".readout").getBoundingClientRect()
+    const labels = [...drawn, ["the watch", watch]]
     if (labels.length !== 8 + 3 + 1) faults.push(`${labels.length} labels at ${time} ms`)
     for (const [i, [name, box]] of labels.entries()) {
-      if (box.left < frame.left || box.right > frame.right || box.top < frame.top || box.bottom > frame.bottom) {
-        faults.push(`${name} is cut off at ${time} ms`)
-      }
-
+      if (!holds(frame, box)) faults.push(`${name} is cut off at ${time} ms`)
       for (const [other, it] of labels.slice(0, i)) {
-        if (box.left < it.right && it.left < box.right && box.top < it.bottom && it.top < box.bottom) {
-          faults.push(`${name} covers ${other} at ${time} ms`)
-        }
+        if (overlap(box, it)) faults.push(`${name} covers ${other} at ${time} ms`)
       }
     }
   }

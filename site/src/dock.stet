@@ -28,8 +28,10 @@ data Press { seat: Seat, at: Point, is_finger: Bool }
 pub view Dock() {
   var picked: Seat? = none
   var hovered: Seat? = none
-  var unsure: Press? = none
   var carried: Carried? = none
+
+  // A finger that has moved, but not yet far enough to tell a drag from a scroll.
+  var unsure: Press? = none
 
   live drag = dragging.drag<Press>(
     on.lift: stir(value),

@@ -46,7 +46,10 @@ pub fn orders(tab: BrowserTab) -> Text {
 pub fn move_in_list(tab: BrowserTab, name: Str, to: Int) {
   from = tab.texts(css(".who b")).find(name) else panic("no such rower")
   tab.press_in("Move {name}", "space")
-  for _ in 0..(to - from).abs() { tab.press(if to > from { "down" } else { "up" }) }
+  for _ in 0..(to - from).abs() {
+    tab.press(if to > from { "down" } else { "up" })
+  }
+
   tab.press("space")
 }
 

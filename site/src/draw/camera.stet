@@ -18,7 +18,10 @@ pub fn Camera.new(width: F64, height: F64, distance: F64) -> Camera {
 pub fn Camera.scale(self) -> F64 { min(@width / 18.5, @height / 10.4) }
 
 pub fn Camera.to_screen(self, place: Point) -> Point {
-  point(@width / 2.0 + (place.x - @center) * @scale(), @height / 2.0 + (place.y - @across) * @scale())
+  point(
+    @width / 2.0 + (place.x - @center) * @scale(),
+    @height / 2.0 + (place.y - @across) * @scale(),
+  )
 }
 
 // The numbers of the things that are in view, of a row that has one every `spacing` meters.

@@ -29,7 +29,13 @@ pub fn draw_name(pen: Pen, seated: Seated, crew: [Seated], scale: F64) {
   pen.layer(() => {
     pen.context.translate(seat_x(seated.seat) - 0.1, F64(seated.side.sign) * names_across)
     pen.context.scale(1.0 / scale, 1.0 / scale)
-    pen.label(seated.rower.name, point(0.0, 0.0), colors.shirts[seated.id], size: name_size(scale), widest: room)
+    pen.label(
+      seated.rower.name,
+      point(0.0, 0.0),
+      colors.shirts[seated.id],
+      size: name_size(scale),
+      widest: room,
+    )
   })
 }
 
