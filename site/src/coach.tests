@@ -1,5 +1,7 @@
 import test_tabs { css, open_tab }
 
+import ./helpers { finished }
+
 with test_tabs
 
 test "the briefing has the times to beat, and a hint for whoever asks" {
@@ -42,9 +44,7 @@ test "a clash isn't called until the blades meet" {
 }
 
 test "the result has the race's figures, and stays up through a replay" {
-  tab = open_tab("/")
-  tab.click("Start the race")
-  tab.click("Skip to the finish")
+  tab = finished()
   tab.type("Race time", "1000")
   expect tab.texts(css(".coach hgroup")) == ["13.96 s behind bronze No medal, in 65.96 s"]
   expect tab.texts(css("dd")) == ["415 ms", "8.2°", "91 cm", "24"]

@@ -1,8 +1,8 @@
 import test_tabs { BrowserTab, css, open_tab }
 
 import ./helpers {
-  finished, offered, open_heat, open_lineup, orders, race_and_ask, raced, result, said,
-  swap_on_boat,
+  expect_to_fit, finished, follow_box, offered, open_heat, open_lineup, orders, race_and_ask, raced,
+  result, said, swap_on_boat,
 }
 
 with test_tabs
@@ -119,14 +119,12 @@ test "his swap leaves the lines of sight with the seats, and rows the time that 
   expect tab.is_visible("No medal, in 58.51 s")
 }
 
-const follow = "Orders follow rowers"
-
 test "with the box ticked he finds the swap that wins silver, by his button or by hand" {
   set_time_limit(120s)
   tab = open_lineup(:daydreamer, :battleship, [2, 4, 5, 6, 3, 0, 1, 7], watched: [
     0, 1, 1, 3, 4, 5, 4,
   ])
-  tab.click(follow)
+  tab.click(follow_box)
   race_and_ask(tab)
   expect result(tab) == "Bronze, in 49.59 s"
   expect said(tab) == ["Look at where Milo sits. There's 0.10 s in it."]
@@ -147,18 +145,18 @@ test "his words go when the box changes in any tab, and he can be asked again" {
   tab = open_lineup(:daydreamer, :standard, [0, 1, 2, 3, 4, 5, 6, 7], watched: [
     0, 0, 0, 2, 3, 4, 5,
   ])
-  tab.click(follow)
+  tab.click(follow_box)
   race_and_ask(tab)
   expect said(tab) == ["No single change is faster. Try two at once."] and offered(tab) == []
   ticker = if each(true, false) { tab } else { open_tab("/") }
-  ticker.click(follow)
+  ticker.click(follow_box)
   expect said(tab) == [] and result(tab) == "Silver, in 48.99 s"
   tab.click("Ask the coach")
   expect said(tab) == ["Look at where Kofi sits. There's 0.17 s in it."]
 
   for button in ["Tell me (3 left)", "Change the lineup"] { tab.click(button) }
   expect offered(tab) == ["Make the change"]
-  ticker.click(follow)
+  ticker.click(follow_box)
   expect tab.count(css(".counsel")) == 0
 }
 
@@ -168,7 +166,7 @@ test "an answered lineup is free with the box either way, and his swap names who
   race_and_ask(tab)
   tab.click("Tell me (3 left)")
   expect said(tab) == ["Have Lena watch Jun, for 55.73 s."]
-  for control in [follow, "Ask the coach"] { tab.click(control) }
+  for control in [follow_box, "Ask the coach"] { tab.click(control) }
   expect said(tab) == ["Look at where Otto sits. There's 15.72 s in it."]
   tab.click("Tell me")
   expect said(tab) == ["Swap Otto and Lena, for 52.33 s."]
@@ -198,7 +196,7 @@ fn make_by_hand(tab: BrowserTab, deed: Str) -> Bool {
 test "whatever he advises rows exactly his time when it's made by hand, with the box either way" {
   set_time_limit(240s)
   tab = open_tab("/")
-  if each(false, true) { tab.click(follow) }
+  if each(false, true) { tab.click(follow_box) }
   var swaps = 0
   for heat in ["The Daydreamer", "Lopsided", "Hares and Tortoises", "The Final"] {
     tab.click(heat)
@@ -259,13 +257,8 @@ test "his words and buttons fit each layout's narrowest window, even with the lo
       expect not tab.overflows_horizontally(css("html, .coach, .counsel"))
 
       // The panel would cut off whatever ran past its foot.
-      panel = tab.bounding_box(css(".coach"))
-      boxes = tab.bounding_boxes(css(".chain, .steps, .counsel p, .counsel button, .coach footer"))
-      expect boxes.size == 4
-      for i, box in boxes {
-        expect box.y + box.height <= panel.y + panel.height
-        expect not boxes[..i].any(it => it.overlaps(box))
-      }
+      parts = ".chain, .steps, .counsel p, .counsel button, .coach footer"
+      _ = expect_to_fit(tab, ".coach", parts, 4)
     }
   }
 }

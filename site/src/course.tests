@@ -112,8 +112,7 @@ test "the boat rings whoever has the traced error, and points to whom they got i
 // With Tomas at Stroke, Wim rushes into Uma's oar 169 ms before the fifth beat.
 test "the boat rings the rower who rushed, at a clash that comes before its beat" {
   tab = helpers.open_heat("Hares and Tortoises")
-  tab.press_in("Move Zara", "space")
-  for key in ["down", "space"] { tab.press(key) }
+  helpers.move_in_list(tab, "Zara", 1)
   helpers.race_to_finish(tab)
   for _ in 0..4 { tab.press("n") }
   wait(50ms)

@@ -1,6 +1,6 @@
 import test_tabs { css, open_tab, role, wait }
 
-import ./helpers { names, shirt_in }
+import ./helpers { move_in_list, names, shirt_in }
 
 with test_tabs
 
@@ -26,8 +26,7 @@ test "a rower is offered only the crewmates in front of them" {
 test "a rower can be moved with the keys, and takes over the seat's line of sight" {
   tab = open_tab("/")
   tab.type("Cleo watches", "Ada")
-  tab.press_in(css(".seats li:first-child button"), "space")
-  for key in ["down", "down", "space"] { tab.press(key) }
+  move_in_list(tab, "Ada", 2)
   wait(500ms)
   expect names(tab) == "Ben Cleo Ada Dev Esme Finn Gus Hana"
   expect tab.value("Ada watches") == "0" and not tab.is_visible("Ben watches")

@@ -1,7 +1,10 @@
 import test_tabs { BrowserTab, css, open_tab, wait }
 
 import ./draw/colors
-import ./helpers { beside_seat, color_at, names, point_at, shirt_in }
+import ./helpers {
+  beside_seat, click_seat, color_at, move_in_list, names, point_at, shirt_in, store_lineup,
+}
+import ./rules/fixtures { lineup_of }
 
 with test_tabs
 
@@ -13,12 +16,6 @@ test "the boat has eight rowers, whose blades alternate from port" {
     (across, blade) = if seat % 2 == 0 { (-2.75, "#ff7a70") } else { (2.75, "#5fe0a0") }
     expect color_at(tab, "#river", beside_seat(tab, seat, along: -0.14, across: across)) == blade
   }
-}
-
-fn click_seat(tab: BrowserTab, seat: Int) {
-  point_at(tab, seat)
-  tab.pointer_down()
-  tab.pointer_up()
 }
 
 fn is_idle(tab: BrowserTab) -> Bool { tab.has_text(css(".caption"), "Pick a rower") }
@@ -65,10 +62,7 @@ test "a gesture ends without effect once someone else is in its seat" {
   set_time_limit(120s)
   (is_drag, upheaval) = (each(false, true), each(Upheaval.all))
   tab = open_tab("/")
-  if upheaval == :undo {
-    tab.press_in("Move Finn", "space")
-    for key in ["down", "space"] { tab.press(key) }
-  }
+  if upheaval == :undo { move_in_list(tab, "Finn", 6) }
 
   point_at(tab, 5)
   tab.pointer_down()
@@ -79,8 +73,8 @@ test "a gesture ends without effect once someone else is in its seat" {
     :other_heat => tab.press_in("Lopsided", "enter")
     :undo => tab.press("ctrl+z")
     :other_tab => {
-      lineup = `{"rowers":[7,6,5,4,3,2,1,0],"watched":[null,0,1,2,3,4,5,6],"rig":"standard"}`
-      tab.store(:local, "logbook", `{"latest":[["caterpillar",` + lineup + `]]}`)
+      reversed = lineup_of(:standard, [7, 6, 5, 4, 3, 2, 1, 0], [0, 1, 2, 3, 4, 5, 6])
+      store_lineup(tab, :caterpillar, reversed)
     }
   }
 

@@ -3,13 +3,12 @@ import test_tabs { BrowserTab, css, open_tab, wait }
 
 import ./draw/colors
 import ./helpers {
-  beside_seat, color_at, names, open_heat, orders, race_to_finish, raced, result, swap_on_boat,
+  beside_seat, color_at, daydreamer_seats, expect_to_fit, follow_box, move_in_list, names,
+  open_heat, orders, race_to_finish, raced, result, swap_on_boat,
 }
 
 with test_tabs
 
-const follow = "Orders follow rowers"
-const starting_seats = "Ines Otto Jun Kofi Lena Milo Noor Pia"
 const these_orders = "Jun>Ines Kofi>Ines Lena>Jun Milo>Kofi Noor>Lena Otto>Ines Pia>Milo"
 
 fn with_these_orders() -> BrowserTab {
@@ -27,7 +26,7 @@ fn with_these_orders() -> BrowserTab {
 
 test "with the box clear, a swap leaves the lines of sight with the seats" {
   tab = with_these_orders()
-  expect not tab.is_checked(follow)
+  expect not tab.is_checked(follow_box)
   swap_on_boat(tab, 1, 2)
   expect orders(tab) == these_orders.replace("Lena>Jun", "Lena>Otto")
   expect not tab.has_text(css("body"), "new orders")
@@ -36,7 +35,7 @@ test "with the box clear, a swap leaves the lines of sight with the seats" {
 
 test "with the box ticked, those who watched a rower go on watching them" {
   tab = with_these_orders()
-  tab.click(follow)
+  tab.click(follow_box)
   swap_on_boat(tab, 1, 2)
   expect names(tab) == "Ines Jun Otto Kofi Lena Milo Noor Pia" and orders(tab) == these_orders
   expect not tab.has_text(css("body"), "new orders")
@@ -45,24 +44,22 @@ test "with the box ticked, those who watched a rower go on watching them" {
 
 test "rowers who swap keep their orders, and one Undo takes it all back with the box clear" {
   tab = with_these_orders()
-  tab.click(follow)
+  tab.click(follow_box)
   swap_on_boat(tab, 4, 5)
   expect names(tab) == "Ines Otto Jun Kofi Milo Lena Noor Pia" and orders(tab) == these_orders
   expect raced(tab) == "Bronze, in 50.11 s"
-  for control in [follow, "Undo"] { tab.click(control) }
-  expect names(tab) == starting_seats and orders(tab) == these_orders
-  expect not tab.is_checked(follow) and raced(tab) == "Silver, in 48.99 s"
+  for control in [follow_box, "Undo"] { tab.click(control) }
+  expect names(tab) == daydreamer_seats and orders(tab) == these_orders
+  expect not tab.is_checked(follow_box) and raced(tab) == "Silver, in 48.99 s"
 }
 
 test "a move in the list keeps everyone's orders, by keyboard or by pointer" {
   set_time_limit(120s)
   tab = with_these_orders()
   tab.resize(1280, 800)
-  tab.click(follow)
+  tab.click(follow_box)
   if each(true, false) {
-    tab.press_in("Move Otto", "space")
-    for _ in 0..6 { tab.press("down") }
-    tab.press("space")
+    move_in_list(tab, "Otto", 7)
   } else {
     tab.hover("Move Otto")
     tab.pointer_down()
@@ -74,7 +71,7 @@ test "a move in the list keeps everyone's orders, by keyboard or by pointer" {
   expect names(tab) == "Ines Jun Kofi Lena Milo Noor Pia Otto" and orders(tab) == these_orders
   expect raced(tab) == "Bronze, in 50.38 s"
   tab.click("Undo")
-  expect names(tab) == starting_seats and orders(tab) == these_orders
+  expect names(tab) == daydreamer_seats and orders(tab) == these_orders
 }
 
 test "the box closes no race, isn't undone, and is the same in every heat and tab" {
@@ -82,38 +79,40 @@ test "the box closes no race, isn't undone, and is the same in every heat and ta
   tab = with_these_orders()
   race_to_finish(tab)
   logbook = tab.stored(:local, "logbook")
-  tab.click(follow)
+  tab.click(follow_box)
   expect result(tab) == "Silver, in 48.99 s" and tab.stored(:local, "logbook") == logbook
   tab.click("Undo")
-  expect orders(tab) == these_orders.replace("Pia>Milo", "Pia>Noor") and tab.is_checked(follow)
+  expect orders(tab) == these_orders.replace("Pia>Milo", "Pia>Noor") and tab.is_checked(follow_box)
 
   tab.click("Lopsided")
   other = open_tab("/")
-  expect tab.is_checked(follow) and other.is_checked(follow)
+  expect tab.is_checked(follow_box) and other.is_checked(follow_box)
   tab.reload()
-  expect tab.is_checked(follow)
+  expect tab.is_checked(follow_box)
 
   // Nor does another tab's click close this one's race, or empty its Undo.
   tab.type("Rig", "German")
   tab.click("Start the race")
-  other.click(follow)
-  expect not tab.is_checked(follow) and tab.is_visible("Stop") and tab.is_enabled("Undo")
+  other.click(follow_box)
+  expect not tab.is_checked(follow_box) and tab.is_visible("Stop") and tab.is_enabled("Undo")
 }
 
 test "a reset and the best lineup come back whole, and leave the box ticked" {
   set_time_limit(120s)
   tab = with_these_orders()
   race_to_finish(tab)
-  for control in [follow, "Change the lineup"] { tab.click(control) }
+  for control in [follow_box, "Change the lineup"] { tab.click(control) }
   swap_on_boat(tab, 1, 3)
   expect names(tab) == "Ines Kofi Jun Otto Lena Milo Noor Pia" and orders(tab) == these_orders
-  expect raced(tab) == "Silver, in 49.38 s" and tab.is_checked(follow)
+  expect raced(tab) == "Silver, in 49.38 s" and tab.is_checked(follow_box)
 
   tab.click("Reset the lineup")
-  expect names(tab) == starting_seats and tab.is_checked(follow)
+  expect names(tab) == daydreamer_seats and tab.is_checked(follow_box)
   expect orders(tab) == "Jun>Otto Kofi>Jun Lena>Kofi Milo>Lena Noor>Milo Otto>Ines Pia>Noor"
   tab.click("48.99 s, restore this lineup")
-  expect names(tab) == starting_seats and orders(tab) == these_orders and tab.is_checked(follow)
+  expect names(tab) == daydreamer_seats
+    and orders(tab) == these_orders
+    and tab.is_checked(follow_box)
 }
 
 test "a rower who can't keep their order takes the seat's line of sight, and the player is told" {
@@ -134,18 +133,18 @@ test "a rower who can't keep their order takes the seat's line of sight, and the
     ),
   )
   tab = with_these_orders()
-  tab.click(follow)
+  tab.click(follow_box)
   swap_on_boat(tab, from, to)
   expect orders(tab) == expected
   expect tab.is_visible("Rowers can only watch someone in front, so {who} new orders.")
   tab.press("ctrl+z")
-  expect names(tab) == starting_seats and orders(tab) == these_orders
+  expect names(tab) == daydreamer_seats and orders(tab) == these_orders
 }
 
 // The top of an arc over three seats is about 1.65 m out, on the side of the watched oar.
 test "the arrows and the warm-up show the carried orders at once" {
   tab = with_these_orders()
-  tab.click(follow)
+  tab.click(follow_box)
   top = beside_seat(tab, 2, along: 0.85, across: 1.65)
   wait(500ms)
   expect color_at(tab, "#river", top) != colors.shirts[4]
@@ -164,11 +163,11 @@ test "a game from before the box loads with it clear, and an old tab's save leav
   tab = helpers.open_lineup(:daydreamer, :german, [0, 1, 2, 3, 4, 5, 6, 7], watched: [
     0, 0, 0, 2, 3, 4, 5,
   ])
-  expect not tab.is_checked(follow) and orders(tab) == these_orders
-  tab.click(follow)
+  expect not tab.is_checked(follow_box) and orders(tab) == these_orders
+  tab.click(follow_box)
   tab.store(:local, "logbook", `{}`)
   tab.reload()
-  expect tab.is_checked(follow)
+  expect tab.is_checked(follow_box)
 }
 
 test "the box works by keyboard, and so do the shortcuts while it has the focus" {
@@ -176,24 +175,19 @@ test "the box works by keyboard, and so do the shortcuts while it has the focus"
   tab.type("Rig", "German")
   tab.focus("Rig")
   for key in ["tab", "tab", "space", "ctrl+z", "r"] { tab.press(key) }
-  expect tab.is_focused(follow) and tab.is_checked(follow)
+  expect tab.is_focused(follow_box) and tab.is_checked(follow_box)
   expect tab.value("Rig") == "standard" and tab.is_visible("Stop")
   tab.press("space")
-  expect not tab.is_checked(follow) and tab.is_visible("Stop")
+  expect not tab.is_checked(follow_box) and tab.is_visible("Stop")
 }
 
 test "the box fits its toolbar at every size, and makes it no taller on a laptop" {
   tab = open_heat("Lopsided")
   for width in [320, 360, 499, 500, 600, 1000, 1280] {
     tab.resize(width, 800)
-    bar = tab.bounding_box(css(".crew .toolbar"))
-    boxes = tab.bounding_boxes(css(".rig, .balance, .follow, .crew .toolbar button"))
-    expect boxes.size == 5
-    for i, box in boxes {
-      expect box.x + box.width <= bar.x + bar.width and box.y + box.height <= bar.y + bar.height
-      expect not boxes[..i].any(it => it.overlaps(box))
+    _ = expect_to_fit(tab, ".crew .toolbar", ".rig, .balance, .follow, .crew .toolbar button", 5)
+    if width == 1280 {
+      expect tab.bounding_box(css(".crew .toolbar")).height == 52.0
     }
-
-    if width == 1280 { expect bar.height == 52.0 }
   }
 }

@@ -1,14 +1,40 @@
+// The steps and questions that the page tests share.
 import json
-import test_tabs { BrowserTab, css, open_tab, wait }
+import test_tabs { BoundingBox, BrowserTab, css, open_tab, wait }
 
 import ./rules/boat { Rig, Seat }
 import ./rules/fixtures { lineup_of }
 import ./rules/heats { Heat }
-import ./rules/lineup { RowerId }
+import ./rules/lineup { Lineup, RowerId }
+import ./rules/logbook { Logbook }
+
+pub const follow_box = "Orders follow rowers"
+
+// The Daydreamer's starting lineup, as `names` gives it.
+pub const daydreamer_seats = "Ines Otto Jun Kofi Lena Milo Noor Pia"
 
 pub fn color_at(tab: BrowserTab, canvas: Str, place: (F64, F64)) -> Text {
   color = tab.color_at(css(canvas), place.0, place.1)
   "#{color.r.hex(2)}{color.g.hex(2)}{color.b.hex(2)}"
+}
+
+pub fn click_at(tab: BrowserTab, canvas: Str, place: (F64, F64)) {
+  tab.point_at(css(canvas), place.0, place.1)
+  tab.pointer_down()
+  tab.pointer_up()
+}
+
+// Expects that many parts, all inside the frame and off each other, and returns where they are.
+pub fn expect_to_fit(tab: BrowserTab, frame: Str, parts: Str, count: Int) -> List<BoundingBox> {
+  (outer, boxes) = (tab.bounding_box(css(frame)), tab.bounding_boxes(css(parts)))
+  expect boxes.size == count
+  for i, box in boxes {
+    expect outer.x <= box.x and box.x + box.width <= outer.x + outer.width
+    expect outer.y <= box.y and box.y + box.height <= outer.y + outer.height
+    expect not boxes[..i].any(it => it.overlaps(box))
+  }
+
+  boxes
 }
 
 // The pixel of the river that's this many meters from a seat, toward the bow and to starboard.
@@ -22,6 +48,8 @@ pub fn point_at(tab: BrowserTab, seat: Int) {
   (x, y) = beside_seat(tab, seat)
   tab.point_at(css("#river"), x, y)
 }
+
+pub fn click_seat(tab: BrowserTab, seat: Int) { click_at(tab, "#river", beside_seat(tab, seat)) }
 
 pub fn swap_on_boat(tab: BrowserTab, from: Int, to: Int) {
   point_at(tab, from)
@@ -59,6 +87,8 @@ pub fn race_to_finish(tab: BrowserTab) {
   wait(50ms)
 }
 
+pub fn clock(tab: BrowserTab) -> Int { tab.value("Race time").to_int() else panic("it's a number") }
+
 pub fn result(tab: BrowserTab) -> Text { tab.texts(css(".coach h2"))[0] }
 
 pub fn raced(tab: BrowserTab) -> Text {
@@ -79,6 +109,13 @@ pub fn open_heat(title: Str) -> BrowserTab {
   tab
 }
 
+// Saves a logbook that's open at this heat and has just this lineup, as another tab might.
+pub fn store_lineup(tab: BrowserTab, heat: Heat, lineup: Lineup, is_heard: Bool = true) {
+  var logbook = Logbook { open_heat: heat }
+  logbook.latest[heat] = lineup
+  tab.store(:local, "logbook", json.encode(logbook), is_heard: is_heard)
+}
+
 // `watched` begins with the seat behind Stroke.
 pub fn open_lineup(
   heat: Heat,
@@ -87,12 +124,7 @@ pub fn open_lineup(
   watched: [Seat] = [0, 1, 2, 3, 4, 5, 6],
 ) -> BrowserTab {
   tab = open_tab("/")
-  lineup = json.encode(lineup_of(rig, rowers, watched))
-  tab.store(
-    :local,
-    "logbook",
-    `{"open_heat":"` + heat.name + `","latest":[["` + heat.name + `",` + lineup + `]]}`,
-  )
+  store_lineup(tab, heat, lineup_of(rig, rowers, watched))
   tab.reload()
   tab
 }

@@ -1,6 +1,6 @@
 import test_tabs { BrowserTab, css, open_tab, wait }
 
-import ./helpers { beside_seat, finished, open_heat, open_lineup, race_to_finish }
+import ./helpers { beside_seat, expect_to_fit, finished, open_heat, open_lineup, race_to_finish }
 
 with test_tabs
 
@@ -286,9 +286,7 @@ test "a finding of two sentences fits each layout's narrowest window" {
     expect not tab.overflows_horizontally(css("html, .coach, .finding"))
 
     // The panel would cut off whatever ran past its foot.
-    boxes = [".finding", ".chain", ".coach footer"].map(it => tab.bounding_box(css(it)))
-    panel = tab.bounding_box(css(".coach"))
-    expect boxes[0].y + boxes[0].height <= boxes[1].y and boxes[1].y + boxes[1].height <= boxes[2].y
-    expect boxes[2].y + boxes[2].height <= panel.y + panel.height
+    boxes = expect_to_fit(tab, ".coach", ".finding, .chain, .coach footer", 3)
+    for i in 1..3 { expect boxes[i - 1].y + boxes[i - 1].height <= boxes[i].y }
   }
 }

@@ -1,13 +1,8 @@
 import test_tabs { BrowserTab, css, open_tab, role }
 
-import ./helpers { names }
+import ./helpers { names, race_to_finish }
 
 with test_tabs
-
-fn race(tab: BrowserTab) {
-  tab.click("Start the race")
-  tab.click("Skip to the finish")
-}
 
 // This is good for bronze, in 51.00 s.
 fn all_watch_ada(tab: BrowserTab) {
@@ -17,7 +12,7 @@ fn all_watch_ada(tab: BrowserTab) {
 test "a medal is shown on its heat, and leads on to the next" {
   tab = open_tab("/")
   all_watch_ada(tab)
-  race(tab)
+  race_to_finish(tab)
   expect tab.is_visible("Bronze, in 51.00 s") and tab.is_visible("The Caterpillar, bronze")
   expect tab.is_visible("That was a clean row, and no two oars touched.")
   tab.click("Next heat")
@@ -28,9 +23,9 @@ test "a medal is shown on its heat, and leads on to the next" {
 test "a slower race keeps the best time, whose lineup can be brought back after a reload" {
   tab = open_tab("/")
   all_watch_ada(tab)
-  race(tab)
+  race_to_finish(tab)
   tab.click("Reset the lineup")
-  race(tab)
+  race_to_finish(tab)
   expect not tab.is_visible("Next heat")
   tab.reload()
   expect tab.value("Hana watches") == "6" and tab.texts(css("dd"))[3] == "51.00 s"
@@ -40,10 +35,10 @@ test "a slower race keeps the best time, whose lineup can be brought back after 
 
 test "a faster race takes the place of the best time" {
   tab = open_tab("/")
-  race(tab)
+  race_to_finish(tab)
   all_watch_ada(tab)
   expect tab.texts(css("dd"))[3] == "65.96 s"
-  race(tab)
+  race_to_finish(tab)
   tab.reload()
   expect tab.texts(css("dd"))[3] == "51.00 s"
 }
@@ -105,6 +100,6 @@ test "the game can be played when its storage is damaged or full" {
   tab.reload()
   tab.set_storage_full(true)
   all_watch_ada(tab)
-  race(tab)
+  race_to_finish(tab)
   expect tab.is_visible("Bronze, in 51.00 s")
 }

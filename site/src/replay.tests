@@ -1,6 +1,6 @@
 import test_tabs { BrowserTab, css, open_tab, wait }
 
-import ./helpers { color_at, finished, open_heat, race_to_finish }
+import ./helpers { click_at, clock, color_at, finished, open_heat, race_to_finish }
 import ./rules/heats { Heat }
 import ./rules/lineup { Lineup }
 
@@ -16,10 +16,9 @@ fn pixel(tab: BrowserTab, stroke: Int, seat: Int, rise: F64, race: Race = novice
   (72.0 + share * plot_width(tab), 46.0 + 40.0 * F64(seat) - rise)
 }
 
-fn click_chart(tab: BrowserTab, place: (F64, F64)) {
-  tab.point_at(css("#chart"), place.0, place.1)
-  tab.pointer_down()
-  tab.pointer_up()
+// Where a moment falls in the close-up, while the race is wound to `now`.
+fn close_up_x(tab: BrowserTab, time: Int, now: Int) -> F64 {
+  72.0 + plot_width(tab) * (0.85 + F64(time - now) / 7000.0)
 }
 
 // Ben is 248 ms late in the 19th stroke, and Dev is 122 ms early in the next.
@@ -41,27 +40,26 @@ test "the close-up marks no catch or clash before it happens" {
   tab = open_tab("/")
   for button in ["Start the race", "Close-up"] { tab.click(button) }
   devs_catch = novices.strokes[2].catches[3].time()
-  for clock in [4050, 4300] {
-    tab.type("Race time", "{clock}")
+  for now in [4050, 4300] {
+    tab.type("Race time", "{now}")
     wait(50ms)
     for (time, y, color) in [(4179, 113.0, colors.clash), (devs_catch, 153.0, colors.ink)] {
-      x = 72.0 + plot_width(tab) * (0.85 + F64(time - clock) / 7000.0)
-      expect (color_at(tab, "#chart", (x, y)) == color) == (time <= clock)
+      x = close_up_x(tab, time, now)
+      expect (color_at(tab, "#chart", (x, y)) == color) == (time <= now)
     }
   }
 }
 
 test "a click winds the race to that moment, and the close-up shows how late each catch was" {
   tab = finished()
-  click_chart(tab, pixel(tab, 18, 0, 32.0))
+  click_at(tab, "#chart", pixel(tab, 18, 0, 32.0))
   tab.click("Close-up")
   wait(50ms)
-  clock = tab.value("Race time").to_int() else panic("it's a number")
   beat = novices.strokes[18].beat()
-  expect (clock - beat).abs() < 120
+  expect (clock(tab) - beat).abs() < 120
 
   for (ms, color) in [(120, colors.late), (248, colors.ink)] {
-    x = 72.0 + plot_width(tab) * (0.85 + F64(beat + ms - clock) / 7000.0)
+    x = close_up_x(tab, beat + ms, clock(tab))
     expect color_at(tab, "#chart", (x, 73.0)) == color
   }
 }
@@ -70,7 +68,7 @@ test "a click on a clash's mark traces it, and rings its first late catch" {
   tab = finished()
 
   // Finn is 270 ms late in the 7th stroke, and Ben is 82 ms late in the 3rd.
-  click_chart(tab, pixel(tab, 6, 5, 19.0))
+  click_at(tab, "#chart", pixel(tab, 6, 5, 19.0))
   wait(50ms)
   expect tab.is_visible("Finn and Dev clash in stroke 7")
   expect color_at(tab, "#chart", pixel(tab, 6, 5, 19.0)) == colors.clash
@@ -83,7 +81,7 @@ test "a mark that stands for two clashes gives each in turn" {
   tab = open_heat("Hares and Tortoises")
   race_to_finish(tab)
   for count in ["13/243", "15/243", "13/243"] {
-    click_chart(tab, pixel(tab, 5, 5, 24.0, race: Heat.hares.row(Lineup())))
+    click_at(tab, "#chart", pixel(tab, 5, 5, 24.0, race: Heat.hares.row(Lineup())))
     expect tab.texts(css(".count")) == [count]
   }
 }
@@ -119,11 +117,10 @@ test "the first late catch is tagged above the lanes, in either zoom, and hides 
   for zoom in ["Whole race", "Close-up"] {
     tab.click(zoom)
     wait(50ms)
-    clock = tab.value("Race time").to_int() else panic("it's a number")
     x = if zoom == "Whole race" {
       pixel(tab, 1, 1, 0.0).0
     } else {
-      72.0 + plot_width(tab) * (0.85 + F64(novices.strokes[1].catches[1].time() - clock) / 7000.0)
+      close_up_x(tab, novices.strokes[1].catches[1].time(), clock(tab))
     }
 
     expect color_at(tab, "#chart", (x + 30.0, 4.0)) == colors.late

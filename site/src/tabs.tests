@@ -4,7 +4,8 @@ import random
 import test_tabs { BrowserTab, css, open_tab, wait }
 
 import ./helpers {
-  move_in_list, names, open_heat, orders, point_at, race_to_finish, raced, swap_on_boat,
+  click_seat, follow_box, move_in_list, names, open_heat, orders, race_to_finish, raced,
+  store_lineup, swap_on_boat,
 }
 import ./rules/boat { Rig, Seat, seats }
 import ./rules/fixtures { coached }
@@ -149,13 +150,7 @@ fn use(tab: BrowserTab, control: Control, shown: Lineup, seat: Seat, ahead: Seat
     :menu => tab.type("{name_in(shown, seat)} watches", name_in(shown, ahead))
     :list => move_in_list(tab, name_in(shown, seat), ahead)
     :drag => swap_on_boat(tab, seat, ahead)
-    :clicks => {
-      for clicked in [seat, ahead] {
-        point_at(tab, clicked)
-        tab.pointer_down()
-        tab.pointer_up()
-      }
-    }
+    :clicks => for clicked in [seat, ahead] { click_seat(tab, clicked) }
   }
 }
 
@@ -165,7 +160,7 @@ test "every control acts on the chosen rowers in the newest lineup, however far 
   (is_racing, follows) = (each(true, false), each(false, true))
   tab = open_tab("/")
   tab.set_frame_rate(1)
-  if follows { tab.click("Orders follow rowers") }
+  if follows { tab.click(follow_box) }
   var shown = Lineup(), rng = random.new(2)
   for turn in 0..16 {
     newest = coached(
@@ -176,8 +171,7 @@ test "every control acts on the chosen rowers in the newest lineup, however far 
     seat = Seat(2 + rng.below(6))
     ahead = Seat(((shown.watched[seat] else 0) + 1 + rng.below(seat - 1)) % seat)
     if is_racing { tab.press_in("Start the race", "enter") }
-    logbook = Logbook { latest: Map.of([newest], it => (Heat.caterpillar, it)) }
-    tab.store(:local, "logbook", json.encode(logbook), is_heard: is_racing)
+    store_lineup(tab, :caterpillar, newest, is_heard: is_racing)
     use(tab, control, shown, seat, ahead)
 
     rower = newest.rowers.find(shown.rowers[seat]) else panic("no such rower")

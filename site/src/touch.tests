@@ -3,11 +3,9 @@ import math { tau }
 import random
 import test_tabs { BrowserTab, css, open_blank_tab, wait }
 
-import ./helpers { beside_seat, names }
+import ./helpers { beside_seat, daydreamer_seats, names }
 
 with test_tabs
-
-const starting_seats = "Ines Otto Jun Kofi Lena Milo Noor Pia"
 
 fn open_phone() -> BrowserTab {
   tab = open_blank_tab()
@@ -35,7 +33,7 @@ fn swipe(tab: BrowserTab, from: (F64, F64), offsets: [(F64, F64)]) {
 test "a swipe up from the water, or from Lena, scrolls the page and swaps nobody" {
   tab = open_phone()
   swipe(tab, beside_seat(tab, 4, across: each(2.75, 0.0)), [(20.0, -120.0)])
-  expect names(tab) == starting_seats and scrolled(tab) > 50.0
+  expect names(tab) == daydreamer_seats and scrolled(tab) > 50.0
 }
 
 test "a brisk pinch on Jun and Milo swaps nobody" {
@@ -46,7 +44,7 @@ test "a brisk pinch on Jun and Milo swaps nobody" {
   tab.finger_move(css("#river"), jun.0 - 60.0, jun.1)
   tab.finger_move(css("#river"), milo.0 + 60.0, milo.1, finger: 2)
   for finger in [1, 2] { tab.finger_up(finger: finger) }
-  expect names(tab) == starting_seats
+  expect names(tab) == daydreamer_seats
 }
 
 test "a finger drags Otto onto Jun, and two taps have Lena watch Jun" {
@@ -129,7 +127,7 @@ test "two fingers change no lineup, wherever they land and however late the seco
 
       for finger in [1, 2] { tab.finger_up(finger: finger) }
       wait(500ms)
-      expect names(tab) == starting_seats and tab.stored(:local, "logbook") == saved
+      expect names(tab) == daydreamer_seats and tab.stored(:local, "logbook") == saved
     }
   }
 

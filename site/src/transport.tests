@@ -1,6 +1,6 @@
 import test_tabs { BrowserTab, css, open_tab, role, wait }
 
-import ./helpers { finished, race_to_finish }
+import ./helpers { clock, finished, race_to_finish }
 
 with test_tabs
 
@@ -10,8 +10,6 @@ fn racing() -> BrowserTab {
   tab.click("Start the race")
   tab
 }
-
-fn clock(tab: BrowserTab) -> Int { tab.value("Race time").to_int() else panic("it's a number") }
 
 test "the race runs at the chosen speed, and a pause holds it" {
   tab = racing()
