@@ -40,7 +40,7 @@ test "a tab that hasn't heard that the answers are gone isn't given a fourth" {
 }
 
 // A tab that still runs the game from before there were answers saves the logbook without them.
-test "nothing is refunded by Undo, a reset, or a logbook that's written over" {
+test "no answer is refunded by Undo, a reset, or a logbook that's written over" {
   set_time_limit(120s)
   tab = open_tab("/")
   ask_about(tab, "German")
@@ -72,7 +72,7 @@ test "a double click on Ask spends nothing" {
   expect offered(tab) == ["Tell me (3 left)"]
 }
 
-test "three answers use up a heat, but not one that he has given, nor another heat" {
+test "three answers use up a heat, but a repeated one is free, and another heat has its own" {
   set_time_limit(180s)
   tab = open_tab("/")
   replies = [
@@ -143,7 +143,7 @@ test "an old logbook has three answers, and they're free once gold has been rowe
   expect offered(tab) == ["Tell me (3 left)"]
 }
 
-test "his change is made to the lineup that raced, whatever another tab has done since" {
+test "the coach's change is made to the lineup that raced, whatever another tab has done since" {
   set_time_limit(120s)
   (first, second) = (open_heat("The Daydreamer"), open_tab("/"))
   race_and_ask(first)

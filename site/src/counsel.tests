@@ -20,7 +20,7 @@ test "only a finished race offers the coach" {
   }
 }
 
-test "he nudges toward a rig, a seat or an order, and then gives the change" {
+test "the coach nudges toward a rig, a seat or an order, and then gives the change" {
   (heat, words, change) = each(
     ("The Caterpillar", rig_nudge, "Use the Battleship rig, for 57.06 s."),
     (
@@ -38,7 +38,7 @@ test "he nudges toward a rig, a seat or an order, and then gives the change" {
 }
 
 // The race takes 49,075 ms, and swapping Noor and Jun takes 49,073.
-test "he has nothing to offer when the best change would show the same time" {
+test "the coach has nothing to offer when the best change would show the same time" {
   tab = open_lineup(:daydreamer, :standard, [0, 6, 4, 1, 7, 3, 2, 5], watched: [
     0, 0, 1, 2, 1, 4, 5,
   ])
@@ -49,7 +49,7 @@ test "he has nothing to offer when the best change would show the same time" {
   expect tab.stored(:local, "answers") is none
 }
 
-test "asking leaves the replay, the picked clash and the logbook alone" {
+test "asking the coach leaves the replay, the picked clash and the logbook alone" {
   tab = finished()
   for _ in 0..2 { tab.click("Next clash") }
   logbook = tab.stored(:local, "logbook")
@@ -61,7 +61,7 @@ test "asking leaves the replay, the picked clash and the logbook alone" {
   expect offered(tab) == ["Make the change"] and tab.is_visible("Pause")
 }
 
-test "his words outlast the race, and go for good with a new lineup, heat or race" {
+test "the coach's words outlast the race, and go for good with a new lineup, heat or race" {
   set_time_limit(120s)
   tab = open_heat("The Daydreamer")
   race_and_ask(tab)
@@ -78,7 +78,7 @@ test "his words outlast the race, and go for good with a new lineup, heat or rac
   expect tab.count(css(".counsel")) == 0
 }
 
-test "another tab's change only takes his words away once it's on show" {
+test "another tab's change only takes the coach's words away once it's on show" {
   set_time_limit(120s)
   (one, other) = (open_tab("/"), open_tab("/"))
   race_and_ask(one)
@@ -98,7 +98,7 @@ test "another tab's change only takes his words away once it's on show" {
   expect one.value("Rig") == "standard" and said(one) == []
 }
 
-test "making the change closes the race, earns nothing, and is one step of Undo" {
+test "making the coach's change closes the race, earns nothing, and is one step of Undo" {
   tab = finished()
   for button in ["Ask the coach", "Tell me (3 left)"] { tab.click(button) }
   expect tab.texts(css(".count")) == ["1/24"]
@@ -109,7 +109,7 @@ test "making the change closes the race, earns nothing, and is one step of Undo"
   expect tab.value("Rig") == "standard" and tab.is_disabled("Undo") and said(tab) == []
 }
 
-test "his swap leaves the lines of sight with the seats, and rows the time that he gave" {
+test "the coach's swap leaves the lines of sight with the seats, and rows the time that he gave" {
   tab = open_heat("Hares and Tortoises")
   race_and_ask(tab)
   for button in ["Tell me (3 left)", "Make the change"] { tab.click(button) }
@@ -119,7 +119,7 @@ test "his swap leaves the lines of sight with the seats, and rows the time that 
   expect tab.is_visible("No medal, in 58.51 s")
 }
 
-test "with the box ticked he finds the swap that wins silver, by his button or by hand" {
+test "with orders following, the coach's swap wins silver, by his button or by hand" {
   set_time_limit(120s)
   tab = open_lineup(:daydreamer, :battleship, [2, 4, 5, 6, 3, 0, 1, 7], watched: [
     0, 1, 1, 3, 4, 5, 4,
@@ -140,7 +140,7 @@ test "with the box ticked he finds the swap that wins silver, by his button or b
   expect not tab.has_text(css("body"), "new orders") and raced(tab) == "Silver, in 49.49 s"
 }
 
-test "his words go when the box changes in any tab, and he can be asked again" {
+test "the coach's words go when the box changes in any tab, and he can be asked again" {
   set_time_limit(120s)
   tab = open_lineup(:daydreamer, :standard, [0, 1, 2, 3, 4, 5, 6, 7], watched: [
     0, 0, 0, 2, 3, 4, 5,
@@ -160,7 +160,7 @@ test "his words go when the box changes in any tab, and he can be asked again" {
   expect tab.count(css(".counsel")) == 0
 }
 
-test "an answered lineup is free with the box either way, and his swap names who has new orders" {
+test "an answer is free again with the box changed, and the coach's swap names who has new orders" {
   set_time_limit(120s)
   tab = open_heat("The Daydreamer")
   race_and_ask(tab)
@@ -193,7 +193,7 @@ fn make_by_hand(tab: BrowserTab, deed: Str) -> Bool {
   deed.starts_with("Swap")
 }
 
-test "whatever he advises rows exactly his time when it's made by hand, with the box either way" {
+test "the coach's change rows exactly his time when it's made by hand, with the box either way" {
   set_time_limit(240s)
   tab = open_tab("/")
   if each(false, true) { tab.click(follow_box) }
@@ -214,7 +214,7 @@ test "whatever he advises rows exactly his time when it's made by hand, with the
   expect swaps > 0
 }
 
-test "he can be told to answer after the race is closed, until the lineup changes" {
+test "the coach can be told to answer after the race is closed, until the lineup changes" {
   tab = open_heat("The Daydreamer")
   race_and_ask(tab)
   for button in ["Change the lineup", "Tell me (3 left)"] { tab.click(button) }
@@ -224,7 +224,7 @@ test "he can be told to answer after the race is closed, until the lineup change
   expect said(tab) == [] and offered(tab) == []
 }
 
-test "it all works by keyboard, and a second Enter spends nothing" {
+test "asking the coach works by keyboard, and a second Enter spends nothing" {
   tab = finished()
   tab.focus("Next clash")
   expect tab.count(css(".counsel [role=status]")) == 1
@@ -247,7 +247,7 @@ fn longest_finding() -> BrowserTab {
   tab
 }
 
-test "his words and buttons fit each layout's narrowest window, even with the longest finding" {
+test "the coach's advice fits each layout's narrowest window, even with the longest finding" {
   set_time_limit(120s)
   tab = longest_finding()
   for button in ["Ask the coach", "Tell me (3 left)", "Change the lineup"] {
@@ -263,7 +263,7 @@ test "his words and buttons fit each layout's narrowest window, even with the lo
   }
 }
 
-test "on a laptop, neither his words nor the longest finding move the chart" {
+test "on a laptop, neither the coach's words nor the longest finding move the chart" {
   set_time_limit(120s)
   tab = longest_finding()
   (width, height) = each((1280, 720), (1440, 900))

@@ -104,7 +104,7 @@ test "a rower who's dropped on the bank goes back to their seat" {
   expect names(tab) == "Ada Ben Cleo Dev Esme Finn Gus Hana" and is_idle(tab)
 }
 
-test "a finger swaps rowers too, unless it's interrupted" {
+test "a finger's drag swaps rowers, unless it's interrupted" {
   tab = open_tab("/")
   (from, to) = (beside_seat(tab, 0), beside_seat(tab, 2))
   for is_interrupted in [false, true] {

@@ -18,7 +18,7 @@ test "a later clash lists everyone who passed the error on" {
     == ["Ben +66 ms", "Cleo +130 ms", "Dev +146 ms", "Esme +202 ms", "Finn +270 ms"]
 }
 
-test "stepping wraps around, and a new race begins again at its first clash" {
+test "stepping through clashes wraps around, and a new race begins again at its first clash" {
   tab = finished()
   tab.click("Previous clash")
   expect tab.texts(css(".count")) == ["24/24"]
@@ -110,7 +110,7 @@ test "a daydream partway through a run isn't blamed" {
   expect tab.texts(css(".chain li"))[0] == "Jonas +147 ms"
 }
 
-test "the first early catch is the first of its run too" {
+test "an early trace ends at the first early catch of a run" {
   tab = open_heat("Hares and Tortoises")
   (zara, tomas) = (beside_seat(tab, 0), beside_seat(tab, 1))
   tab.finger_down(css("#river"), zara.0, zara.1)
@@ -226,7 +226,7 @@ test "a crewmate who was over 50 ms late is named, though the trace doesn't pass
   expect tab.texts(css(".chain li")) == ["Erik +217 ms", "Moana +345 ms"]
 }
 
-test "an early catch can be copied too" {
+test "an early catch can be put down to copying" {
   set_time_limit(120s)
   tab = open_lineup(:wash, :standard, [2, 1, 0, 3, 4, 5, 6, 7])
   race_to_clash(tab, 31)
@@ -239,7 +239,7 @@ test "an early catch can be copied too" {
 }
 
 // Pace and copying each pushed 48 ms.
-test "copying loses a tie" {
+test "copying loses a tie with another cause" {
   tab = open_heat("Rough Water")
   tab.type("Rig", "Italian")
   race_to_finish(tab)

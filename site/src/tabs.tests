@@ -118,7 +118,7 @@ test "an order from a tab that's showing a race goes to the rowers who were name
   expect raced(first) == "No medal, in 65.89 s"
 }
 
-test "so does a move" {
+test "a move from a tab that's showing a race moves the rower who was named" {
   (first, second) = after_swap(1, 2)
   move_in_list(first, "Otto", 7)
   for tab in [first, second] { expect names(tab) == "Ines Jun Kofi Lena Milo Noor Pia Otto" }

@@ -75,17 +75,21 @@ test "all through each uncoached race, the watch, names and flags are in view an
   check_race(Heat.all[each(0..6)], Lineup())
 }
 
-test "so they are when the boat swings hard" {
+test "the watch, names and flags are in view and apart when the boat swings hard" {
   check_race(:final, lineup_of(:battleship, [1, 0, 2, 3, 4, 5, 6, 7], [0, 1, 2, 3, 4, 5, 6]))
 }
 
-test "so they are with any lineup" (heat: Heat, rig: Rig, orders: List<(Seat, Seat)>) {
+test "the watch, names and flags are in view and apart with any lineup" (
+  heat: Heat,
+  rig: Rig,
+  orders: List<(Seat, Seat)>,
+) {
   set_time_limit(120s)
   check_race(heat, coached(rig, orders))
 }
 
 // A boat is proved to stay within 1.5 m of its course. A long search found none that turned by 8°.
-test "so they are however the boat lies, wherever the rivals are" {
+test "the watch, names and flags are in view and apart, wherever the boat and the rivals are" {
   for decimeters in -15..=15 {
     for half_degrees in -16..=16 {
       lie = Pose { ..pose.at_rest, drift: F64(decimeters) / 10.0, heading: F64(half_degrees) / 2.0 }

@@ -48,7 +48,7 @@ fn check_against_model(heat: Heat, lineup: Lineup, is_ticked: Bool) -> Lineup? {
   advice?.improved
 }
 
-test "he picks what a plain ranking of every single change does" (
+test "the coach picks what a plain ranking of every single change does" (
   heat: Heat,
   rig: Rig,
   orders: List<(Seat, Seat)>,
@@ -60,7 +60,7 @@ test "he picks what a plain ranking of every single change does" (
 }
 
 // Savings get small and ties get likely toward the end, which generated lineups seldom reach.
-test "he agrees with that ranking all the way down, until no change helps" {
+test "the coach agrees with a plain ranking all the way down, until no change helps" {
   set_time_limit(120s)
   (heat, is_ticked) = (Heat.all[each(0..6)], each(false, true))
   var lineup = Lineup()

@@ -1,7 +1,7 @@
 import ./boat { Rig }
 import ./fixtures { coached }
 
-test "he answers just the first three different lineups in each heat, through every reload" (
+test "the coach answers just the first three different lineups in each heat, through any reload" (
   requests: List<(Bool, Rig)>,
 ) {
   var answers = Answers(), asked = List<(Heat, Rig)>()
