@@ -1,6 +1,6 @@
 import test_tabs { css, open_tab }
 
-import ./helpers { finished }
+import ./helpers { finished, open_lineup, race_to_finish }
 
 with test_tabs
 
@@ -50,6 +50,26 @@ test "the result has the race's figures, and stays up through a replay" {
   expect tab.texts(css("dd")) == ["415 ms", "8.2°", "91 cm", "24"]
   tab.click("Change the lineup")
   expect tab.is_visible("Start the race")
+}
+
+test "a dead heat with bronze wins nothing, and doesn't lead on to the next heat" {
+  tab = open_tab("/")
+  tab.type("Rig", "Battleship")
+  for (watcher, crewmate) in [("Cleo", "Ada"), ("Hana", "Ada"), ("Esme", "Cleo")] {
+    tab.type("{watcher} watches", crewmate)
+  }
+
+  race_to_finish(tab)
+  expect tab.texts(css(".coach hgroup")) == ["0.00 s behind bronze No medal, in 52.00 s"]
+  expect not tab.is_visible("Next heat")
+}
+
+test "a medal in The Final leads on to no other heat" {
+  tab = open_lineup(:final, :standard, [1, 6, 2, 3, 7, 5, 0, 4], watched: [0, 0, 2, 1, 4, 0, 3])
+  expect helpers.names(tab) == "Jonas Kira Suki Rafa Hugo Theo Amara Elke"
+  race_to_finish(tab)
+  expect tab.texts(css(".coach hgroup")) == ["0.57 s behind silver Bronze, in 49.77 s"]
+  expect not tab.is_visible("Next heat")
 }
 
 test "a double click on Start only starts the race" {

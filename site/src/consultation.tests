@@ -1,6 +1,6 @@
 import test_tabs { BrowserTab, css, open_tab }
 
-import ./helpers { names, offered, open_heat, race_and_ask, said }
+import ./helpers { follow_box, names, offered, open_heat, race_and_ask, said }
 
 with test_tabs
 
@@ -47,6 +47,24 @@ test "no answer is refunded by Undo, a reset, or a logbook that's written over" 
   for button in ["Tell me (3 left)", "Undo", "Reset the lineup"] { tab.click(button) }
   tab.store(:local, "logbook", `{}`)
   tab.reload()
+  race_and_ask(tab)
+  expect offered(tab) == ["Tell me (2 left)"]
+}
+
+test "a logbook that breaks a rule is set aside, but the box and the spent answers stay" {
+  set_time_limit(120s)
+  tab = open_tab("/")
+  tab.click(follow_box)
+  ask_about(tab, "German")
+  for button in ["Tell me (3 left)", "Change the lineup"] { tab.click(button) }
+  expect tab.is_visible("Your best")
+
+  // This seats Ada twice.
+  logbook = tab.stored(:local, "logbook") else panic("the race was saved")
+  tab.store(:local, "logbook", logbook.replace(`"rowers":[0,1,`, `"rowers":[0,0,`))
+  tab.reload()
+  expect tab.value("Rig") == "standard" and not tab.is_visible("Your best")
+  expect tab.is_checked(follow_box)
   race_and_ask(tab)
   expect offered(tab) == ["Tell me (2 left)"]
 }

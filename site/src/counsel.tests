@@ -78,6 +78,15 @@ test "the coach's words outlast the race, and go for good with a new lineup, hea
   expect tab.count(css(".counsel")) == 0
 }
 
+test "a refused order leaves the coach's words up, and isn't a step of Undo" {
+  tab = open_tab("/")
+  race_and_ask(tab)
+  tab.click("Change the lineup")
+  for seat in [3, 4] { helpers.click_seat(tab, seat) }
+  expect tab.is_visible("Esme sits behind Dev's back.")
+  expect tab.is_disabled("Undo") and said(tab) == [rig_nudge]
+}
+
 test "another tab's change only takes the coach's words away once it's on show" {
   set_time_limit(120s)
   (one, other) = (open_tab("/"), open_tab("/"))
@@ -175,6 +184,37 @@ test "an answer is free again with the box changed, and the coach's swap names w
   expect orders(tab) == "Jun>Lena Kofi>Jun Lena>Ines Milo>Lena Noor>Milo Otto>Ines Pia>Noor"
   race_and_ask(tab)
   expect result(tab) == "No medal, in 52.33 s" and offered(tab) == ["Tell me (2 left)"]
+}
+
+test "the coach's swap gives the same orders, toast and time by his button as on the boat" {
+  set_time_limit(120s)
+  tab = open_heat("Hares and Tortoises")
+  tab.click(follow_box)
+  race_and_ask(tab)
+  tab.click("Tell me (3 left)")
+  expect said(tab) == ["Swap Zara and Tomas, for 53.27 s."]
+  if each(true, false) {
+    tab.click("Make the change")
+  } else {
+    tab.click("Change the lineup")
+    swap_on_boat(tab, 0, 1)
+  }
+
+  expect tab.is_visible(
+    "Rowers can only watch someone in front, so Tomas and Zara have new orders."
+  )
+  expect orders(tab) == "Quinn>Rosa Rosa>Yuki Uma>Tomas Vik>Uma Wim>Vik Yuki>Wim Zara>Tomas"
+  expect raced(tab) == "No medal, in 53.27 s"
+}
+
+test "the coach's change of rig gives no toast, even with orders following" {
+  tab = open_tab("/")
+  tab.click(follow_box)
+  race_and_ask(tab)
+  tab.click("Tell me (3 left)")
+  expect said(tab) == ["Use the Battleship rig, for 57.06 s."]
+  tab.click("Make the change")
+  expect tab.value("Rig") == "battleship" and not tab.has_text(css("body"), "new orders")
 }
 
 // Does what his answer says with the page's own controls, and returns whether that was a swap.

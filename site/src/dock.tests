@@ -94,6 +94,23 @@ test "a drag swaps two rowers, and isn't also a click" {
   expect names(tab) == "Ada Gus Cleo Dev Esme Finn Ben Hana" and is_idle(tab)
 }
 
+test "a mouse lifts a rower straight up, which ends a pick wherever they're dropped" {
+  (seat, expected) =
+    each((1, "Ada Ben Cleo Dev Esme Finn Gus Hana"), (2, "Ada Cleo Ben Dev Esme Finn Gus Hana"))
+  tab = open_tab("/")
+  tab.resize(1280, 800)
+  click_seat(tab, 5)
+  point_at(tab, 1)
+  tab.pointer_down()
+  (x, y) = beside_seat(tab, 1)
+  tab.point_at(css("#river"), x, y - 60.0)
+  expect tab.is_visible("Drop Ben on another seat to swap.")
+  point_at(tab, seat)
+  tab.pointer_up()
+  expect names(tab) == expected and is_idle(tab) and tab.value("Finn watches") == "4"
+  expect tab.is_disabled("Undo") == (seat == 1)
+}
+
 test "a rower who's dropped on the bank goes back to their seat" {
   tab = open_tab("/")
   point_at(tab, 1)

@@ -65,6 +65,15 @@ fn report(tab: BrowserTab) -> List<Text> {
   tab.texts(css("[aria-label=Clash] h3, .count, .finding"))
 }
 
+// Hana would have hit Finn's oar in stroke 39, 9 ms before the line.
+test "a clash before the line doesn't count if its stroke isn't rowed" {
+  tab = open_tab("/")
+  tab.type("Gus watches", "Ben")
+  expect helpers.raced(tab) == "No medal, in 66.22 s"
+  tab.click("Previous clash")
+  expect report(tab)[..2] == ["Gus and Esme clash in stroke 38", "43/43"]
+}
+
 test "a race's last clash is traced to a rower who was late all along, and replayed from there" {
   tab = open_heat("Hares and Tortoises")
   race_to_finish(tab)

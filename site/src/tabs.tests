@@ -4,8 +4,8 @@ import random
 import test_tabs { BrowserTab, css, open_tab, wait }
 
 import ./helpers {
-  click_seat, follow_box, move_in_list, names, open_heat, orders, race_to_finish, raced,
-  store_lineup, swap_on_boat,
+  click_seat, finished, follow_box, move_in_list, names, open_heat, orders, race_to_finish, raced,
+  result, store_lineup, swap_on_boat,
 }
 import ./rules/boat { Rig, Seat, seats }
 import ./rules/fixtures { coached }
@@ -138,6 +138,32 @@ test "an order to watch someone who's now behind is refused with a toast, and cl
   }
 
   expect first.is_disabled("Undo") and raced(first) == "No medal, in 69.33 s"
+}
+
+// The first tab shows the starting race, and the second has since chosen the German rig.
+fn after_rigging() -> (BrowserTab, BrowserTab) {
+  (first, second) = (finished(), open_tab("/"))
+  first.click("Reset the lineup")
+  expect result(first) == "No medal, in 65.96 s" and first.is_disabled("Undo")
+  second.type("Rig", "German")
+  expect result(first) == "No medal, in 65.96 s" and first.value("Rig") == "standard"
+  (first, second)
+}
+
+test "choosing the rig that another tab chose closes the race, and touches neither tab's Undo" {
+  (first, second) = after_rigging()
+  first.type("Rig", "German")
+  expect first.is_visible("Start the race") and first.value("Rig") == "german"
+  expect first.is_disabled("Undo") and second.is_enabled("Undo")
+}
+
+test "a reset to the lineup on show closes its race once another tab has changed the lineup" {
+  (first, second) = after_rigging()
+  first.click("Reset the lineup")
+  expect first.is_visible("Start the race")
+  for tab in [first, second] { expect tab.value("Rig") == "standard" }
+  first.click("Undo")
+  for tab in [first, second] { expect tab.value("Rig") == "german" }
 }
 
 type Control = menu | list | clicks | drag

@@ -1,19 +1,19 @@
 // Fingers that scroll, zoom, drag and tap.
 import math { tau }
 import random
-import test_tabs { BrowserTab, css, open_blank_tab, wait }
+import test_tabs { BrowserTab, css, open_blank_tab, role, wait }
 
 import ./helpers { beside_seat, daydreamer_seats, names }
 
 with test_tabs
 
-fn open_phone() -> BrowserTab {
+fn open_phone(heat: Str = "The Daydreamer") -> BrowserTab {
   tab = open_blank_tab()
   tab.add_touch_screen()
   tab.resize(390, 800)
   tab.visit("/")
   tab.set_frame_rate(4)
-  tab.click("The Daydreamer")
+  tab.click(role(:button, heat))
   tab
 }
 
@@ -53,6 +53,12 @@ test "a finger drags Otto onto Jun, and two taps have Lena watch Jun" {
   expect names(tab) == "Ines Jun Otto Kofi Lena Milo Noor Pia"
   for seat in [4, 1] { swipe(tab, beside_seat(tab, seat), []) }
   expect tab.value("Lena watches") == "1"
+}
+
+test "two taps that each slide a little give an order, and swap nobody" {
+  tab = open_phone(heat: "The Caterpillar")
+  for seat in [5, 1] { swipe(tab, beside_seat(tab, seat), [(6.0, 0.0)]) }
+  expect tab.value("Finn watches") == "1" and names(tab) == "Ada Ben Cleo Dev Esme Finn Gus Hana"
 }
 
 fn scroll_to(tab: BrowserTab, top: F64) {
