@@ -7,7 +7,7 @@ import ./playback
 import ./rules/advice { Advice }
 import ./rules/boat { Rig, Seat }
 import ./rules/heats { Heat, Medal }
-import ./rules/lineup { Lineup, RowerId }
+import ./rules/lineup { Lineup, Revision, RowerId, SeatChange }
 import ./rules/logbook { Logbook }
 import ./rules/rower { seat_crew }
 import ./words
@@ -78,23 +78,17 @@ pub fn watch(watcher: RowerId, crewmate: RowerId) {
 }
 
 pub fn swap(one: RowerId, other: RowerId) {
-  reseat(it => it.swap(it.seat_of(one), it.seat_of(other)))
+  reseat(it => :swap(it.seat_of(one), it.seat_of(other)))
 }
 
-pub fn move(rower: RowerId, to: Seat) { reseat(it => it.move(it.seat_of(rower), to)) }
+pub fn move(rower: RowerId, to: Seat) { reseat(it => :move(it.seat_of(rower), to)) }
 
 pub fn set_rig(rig: Rig) { revise(it => it.set_rig(rig)) }
 fn set_lineup(chosen: Lineup) { revise(it => it = chosen) }
 pub fn reset() { set_lineup(Lineup()) }
 
-// His advice is always about the lineup on show.
-pub fn take_advice(advice: Advice) {
-  if @orders_follow and advice.change is :swap(_, _) {
-    announce_new_orders(@lineup, advice.improved)
-  }
-
-  set_lineup(advice.improved)
-}
+// The coach's advice is about the lineup on show, and replaces whatever is newer.
+pub fn take_advice(advice: Advice) { revise(it => adopt(edit it, advice.improved)) }
 
 pub fn restore_fastest() {
   fastest = @saved.value.fastest.get(@heat) else return
@@ -105,22 +99,15 @@ pub fn take_back() {
   if @history.undo(edit @latest) { after_change() }
 }
 
-fn reseat(change: fn(edit Lineup)) {
-  revise(it => {
-    before = copy it
-    change(edit it)
-    if @orders_follow {
-      it.carry_orders(before)
-      announce_new_orders(before, it)
-    }
-  })
+fn reseat(change: fn(Lineup) -> SeatChange) {
+  revise(it => adopt(edit it, it.reseated(change(it), @orders_follow)))
 }
 
 // The player expects every order to follow, so they're told of any that couldn't.
-fn announce_new_orders(before: Lineup, after: Lineup) {
-  changed = after.rowers.filter(rower => after.crewmate_of(rower) != before.crewmate_of(rower))
-  if changed.is_empty() { return }
-  toasts.show(words.new_orders(changed.map(rower => name_of(rower))))
+fn adopt(edit lineup: Lineup, revision: Revision) {
+  lineup = revision.lineup
+  if revision.given_new_orders.is_empty() { return }
+  toasts.show(words.new_orders(revision.given_new_orders.map(rower => name_of(rower))))
 }
 
 fn revise(change: fn(edit Lineup)) {

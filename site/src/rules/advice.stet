@@ -1,16 +1,16 @@
 // The coach's search for the one change that would help a lineup most.
 import ./boat { Rig, Seat, seat_count }
 import ./heats { Heat }
-import ./lineup { Lineup, watches }
+import ./lineup { Lineup, Revision, watches }
 
 // A swap's first seat is the one nearer Stroke.
 pub type Change = order(watcher: Seat, target: Seat) | swap(first: Seat, second: Seat) | rig(Rig)
 
-// `improved` is the lineup after the change, and `time` is how long its race takes. No other file
-// can build or change one, so the advice that the page shows came from `advise`.
+// `improved` is what the change makes of the lineup, and `time` is how long that takes to row. No
+// other file can build or change one, so the advice that the page shows came from `advise`.
 pub type Advice {
   pub readonly change: Change,
-  pub readonly improved: Lineup,
+  pub readonly improved: Revision,
   pub readonly time: Int,
   pub readonly saving: Int,
 }
@@ -23,7 +23,7 @@ pub fn advise(heat: Heat, lineup: Lineup, orders_follow: Bool) -> Advice? {
   claim if result is some(advice) {
     is_allowed(advice.change)
       and advice.improved == after(lineup, advice.change, orders_follow)
-      and advice.time == heat.row(advice.improved).time
+      and advice.time == heat.row(advice.improved.lineup).time
       and advice.saving == (before / 10 - advice.time / 10) * 10
   }
 
@@ -33,7 +33,7 @@ pub fn advise(heat: Heat, lineup: Lineup, orders_follow: Bool) -> Advice? {
   // No other single change beats his, or should have won a tie. If he has none, none saves 0.01 s.
   claim every other: Change {
     if is_allowed(other) {
-      is_no_better(other, heat.row(after(lineup, other, orders_follow)).time, result, before)
+      is_no_better(other, heat.row(after(lineup, other, orders_follow).lineup).time, result, before)
     }
   }
 
@@ -46,11 +46,11 @@ pub fn advise(heat: Heat, lineup: Lineup, orders_follow: Bool) -> Advice? {
     }
 
     invariant every other in all[..at] {
-      is_no_better(other, heat.row(after(lineup, other, orders_follow)).time, best, before)
+      is_no_better(other, heat.row(after(lineup, other, orders_follow).lineup).time, best, before)
     }
 
     improved = after(lineup, change, orders_follow)
-    time = heat.row(improved).time
+    time = heat.row(improved.lineup).time
     saving = as_shown(raced) - as_shown(time)
     if saving > 0 and time < (best?.time else raced) {
       best = Advice { change, improved, time, saving }
@@ -106,32 +106,34 @@ fn changes() -> List<Change> {
   all
 }
 
-fn after(take lineup: Lineup, change: Change, orders_follow: Bool) -> Lineup {
+fn after(take lineup: Lineup, change: Change, orders_follow: Bool) -> Revision {
+  spec changed = result.lineup
+
   // A swap that's made while orders follow rowers keeps each one whose crewmate is still in front.
   spec carries = orders_follow and change is :swap(_, _)
   claim every seat in 1..seat_count {
     every ahead in 0..seat {
-      if carries and watches(old lineup, result.rowers[seat], result.rowers[ahead]) {
-        result.watched[seat] == ahead
+      if carries and watches(old lineup, changed.rowers[seat], changed.rowers[ahead]) {
+        changed.watched[seat] == ahead
       }
     }
   }
 
   // Apart from that, it makes the change and no other, so lines of sight stay with the seats.
-  claim result.rig == if change is :rig(rig) { rig } else { old lineup.rig }
+  claim changed.rig == if change is :rig(rig) { rig } else { old lineup.rig }
   claim every seat in 0..seat_count {
     is_carried = carries
-      and result.watched[seat] is some(seen)
-      and watches(old lineup, result.rowers[seat], result.rowers[seen])
+      and changed.watched[seat] is some(seen)
+      and watches(old lineup, changed.rowers[seat], changed.rowers[seen])
     is_carried
-      or result.watched[seat] == match change {
+      or changed.watched[seat] == match change {
         :order(watcher, target) if seat == watcher and target < watcher => target
         else => old lineup.watched[seat]
       }
   }
 
   claim every seat in 0..seat_count {
-    result.rowers[seat] == match change {
+    changed.rowers[seat] == match change {
       :swap(first, second) if seat == first => old lineup.rowers[second]
       :swap(first, second) if seat == second => old lineup.rowers[first]
       else => old lineup.rowers[seat]
@@ -140,13 +142,9 @@ fn after(take lineup: Lineup, change: Change, orders_follow: Bool) -> Lineup {
 
   match change {
     :order(watcher, target) => _ = lineup.watch(watcher, target)
-    :swap(first, second) => {
-      before = copy lineup
-      lineup.swap(first, second)
-      if orders_follow { lineup.carry_orders(before) }
-    }
+    :swap(first, second) => return lineup.reseated(:swap(first, second), orders_follow)
     :rig(rig) => lineup.set_rig(rig)
   }
 
-  lineup
+  Revision { lineup }
 }

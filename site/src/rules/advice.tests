@@ -32,6 +32,11 @@ fn ranked(
   trials.sorted_by(it => it.0)
 }
 
+fn order_of(lineup: Lineup, rower: Int) -> Int? {
+  seat = try lineup.rowers.find_where(it => it == rower)
+  lineup.rowers[try lineup.watched[seat]]
+}
+
 // Returns the lineup that he advises.
 fn check_against_model(heat: Heat, lineup: Lineup, is_ticked: Bool) -> Lineup? {
   trials = ranked(heat, lineup, is_ticked)
@@ -42,10 +47,14 @@ fn check_against_model(heat: Heat, lineup: Lineup, is_ticked: Bool) -> Lineup? {
   if hundredths < 1 {
     expect advice is none
   } else {
-    expect advice == Advice { change, improved, time: rank.0, saving: 10 * hundredths }
+    is_carried = is_ticked and change is :swap(_, _)
+    given_new_orders =
+      improved.rowers.filter(it => is_carried and order_of(improved, it) != order_of(lineup, it))
+    revision = Revision { lineup: improved, given_new_orders }
+    expect advice == Advice { change, improved: revision, time: rank.0, saving: 10 * hundredths }
   }
 
-  advice?.improved
+  advice?.improved.lineup
 }
 
 test "the coach picks what a plain ranking of every single change does" (
@@ -79,7 +88,7 @@ test "the best change can be a rig, a swap or an order" {
 
 test "an order wins a tie with a swap" {
   lineup = lineup_of(:italian, [4, 6, 1, 0, 7, 2, 5, 3], [0, 0, 2, 2, 3, 1, 6])
-  expect Heat.hares.row(after(lineup, :swap(0, 1), false)).time == 49_443
+  expect Heat.hares.row(after(lineup, :swap(0, 1), false).lineup).time == 49_443
   advice = advise(:hares, lineup, false) else panic("there's 0.23 s in it")
   expect (advice.change, advice.time, advice.saving) == (:order(5, 0), 49_443, 230)
 }
@@ -87,6 +96,6 @@ test "an order wins a tie with a swap" {
 test "a saving that the page wouldn't show isn't offered" {
   lineup = lineup_of(:standard, [0, 6, 4, 1, 7, 3, 2, 5], [0, 0, 1, 2, 1, 4, 5])
   expect Heat.daydreamer.row(lineup).time == 49_075
-  expect Heat.daydreamer.row(after(lineup, :swap(1, 6), false)).time == 49_073
+  expect Heat.daydreamer.row(after(lineup, :swap(1, 6), false).lineup).time == 49_073
   expect advise(:daydreamer, lineup, false) is none
 }

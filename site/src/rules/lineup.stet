@@ -68,6 +68,26 @@ pub fn Lineup.move(edit self, from: Seat, to: Seat) {
   }
 }
 
+pub type SeatChange = swap(first: Seat, second: Seat) | move(from: Seat, to: Seat)
+
+// A lineup after a change. `given_new_orders` has the rowers whose orders were meant to follow them
+// and couldn't, from the stern to the bow.
+pub data Revision { lineup: Lineup, given_new_orders: List<RowerId> = [] }
+
+// The player's changes of seats and the coach's trials both come here, so his times hold for both.
+pub fn Lineup.reseated(self, change: SeatChange, orders_follow: Bool) -> Revision {
+  var lineup = copy self
+  match change {
+    :swap(first, second) => lineup.swap(first, second)
+    :move(from, to) => lineup.move(from, to)
+  }
+
+  if not orders_follow { return Revision { lineup } }
+  lineup.carry_orders(self)
+  given_new_orders = lineup.rowers.filter(rower => lineup.crewmate_of(rower) != @crewmate_of(rower))
+  Revision { lineup, given_new_orders }
+}
+
 // After a change of seats, gives each rower the crewmate whom they watched `before` it. Whoever
 // can't see that crewmate now, or had none, is left with their seat's line of sight.
 pub fn Lineup.carry_orders(edit self, before: Lineup) {
@@ -101,7 +121,7 @@ pub spec fn watches(lineup: Lineup, watcher: RowerId, crewmate: RowerId) -> Bool
 }
 
 // The crewmate whom a rower watches, which is none for Stroke.
-pub fn Lineup.crewmate_of(self, rower: RowerId) -> RowerId? {
+fn Lineup.crewmate_of(self, rower: RowerId) -> RowerId? {
   claim every crewmate: RowerId { (result == crewmate) == watches(self, rower, crewmate) }
 
   @rowers[try @watched[@seat_of(rower)]]

@@ -44,6 +44,15 @@ test "any swap or move carries each order whose crewmate is still in front, and 
     in_front = moved.rowers[..moved.rowers.find(by_seat.0) else panic("no such rower")]
     pairs(before).first_where(it => it.0 == by_seat.0 and in_front.has(it.1)) else by_seat
   })
+
+  // A change of seats takes just those steps, and names whoever has another crewmate, or none.
+  change: SeatChange = if is_swap { :swap(from, to) } else { :move(from, to) }
+  given_new_orders = carried.rowers.filter(rower => {
+    pairs(carried).filter(it => it.0 == rower) != pairs(before).filter(it => it.0 == rower)
+  })
+
+  expect before.reseated(change, true) == Revision { lineup: carried, given_new_orders }
+  expect before.reseated(change, false) == Revision { lineup: moved }
 }
 
 test "a rower who passes their crewmate, or leaves Stroke, takes their seat's line of sight" {
