@@ -18,19 +18,19 @@ pub var stage = Stage.unasked
 live answers = storage.slot(answers_key, Answers())
 
 live has_gold = regatta.medal_in(regatta.heat) == :gold
-pub live is_free = @has_gold or @answers.value.has(regatta.heat, regatta.lineup)
+pub live is_free = @has_gold or @answers.value.has(regatta.heat, regatta.on_show)
 pub live answers_left = @answers.value.left(regatta.heat)
 
 live is_racing = playback.shown is not none and not playback.has_finished
 
 task forget {
-  restart on regatta.heat, regatta.lineup, regatta.orders_follow, @is_racing
+  restart on regatta.heat, regatta.on_show, regatta.orders_follow, @is_racing
 
   @stage = :unasked
 }
 
 pub fn ask() {
-  @stage = match advise(regatta.heat, regatta.lineup, regatta.orders_follow) {
+  @stage = match advise(regatta.heat, regatta.on_show, regatta.orders_follow) {
     some(found) => :nudged(found)
     none => :stumped
   }
@@ -46,7 +46,7 @@ pub fn tell() {
 fn pay() -> Bool {
   @answers.read_again()
   var newest = copy @answers.value
-  if not newest.spend(regatta.heat, regatta.lineup) { return false }
+  if not newest.spend(regatta.heat, regatta.on_show) { return false }
   if Storage.set(:local, answers_key, json.encode(newest)) { return true }
 
   toasts.show("The coach can't answer, since this browser can't save the count.", kind: :warning)

@@ -54,7 +54,7 @@ pub view CrewList() {
 view RigChoice() {
   <label class="rig">
     "Rig"
-    <select value={regatta.lineup.rig} on.change={regatta.set_rig(value)}>
+    <select value={regatta.on_show.rig} on.change={regatta.set_rig(value)}>
       for rig in Rig.all { <option value={rig.name}>{rig.label}</option> }
     </select>
   </label>

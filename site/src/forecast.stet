@@ -13,7 +13,7 @@ import ./words
 const glide = 0.2
 
 live settled = warm_up.settle(regatta.crew)
-live clashes = @settled.clashes(regatta.lineup.rig)
+live clashes = @settled.clashes(regatta.on_show.rig)
 
 fn animate(canvas: HTMLCanvasElement) {
   var drawn = seats.map(seat => F64(@settled.lateness(seat)))

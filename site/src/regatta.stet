@@ -12,27 +12,30 @@ import ./rules/logbook { Logbook }
 import ./rules/rower { seat_crew }
 import ./words
 
-live saved = storage.slot("logbook", Logbook {}, on.outside_change: catch_up())
+live logbook = storage.slot("logbook", Logbook {}, on.outside_change: catch_up())
 
 // This is kept apart from the logbook, which a tab that runs an older game would save without it.
 live following = storage.slot("orders_follow", false)
 pub live orders_follow = @following.value
 
-// Each tab has its own heat, and tabs that are on the same one share its latest lineup.
-pub var heat: Heat = @saved.value.open_heat
-var latest: Lineup = @saved.value.lineup_for(@heat)
+// Each tab has its own heat.
+pub var heat: Heat = @logbook.value.open_heat
+
+// Tabs on the same heat share its newest lineup. Every change and every Undo is made to this one.
+var newest: Lineup = @logbook.value.lineup_for(@heat)
 var history = undo.History<Lineup>.new()
 
-// A race keeps the lineup that rowed it, whatever another tab does.
-var raced = Lineup()
+// The page shows the newest lineup too, unless a race is up. A race keeps the lineup that rowed it,
+// so the two differ just when another tab has made a change since it started.
+var at_race_start = Lineup()
+pub live on_show = if playback.shown is none { @newest } else { @at_race_start }
 
-pub live lineup = if playback.shown is none { @latest } else { @raced }
-pub live crew = seat_crew(@heat.crew(), @lineup)
+pub live crew = seat_crew(@heat.crew(), @on_show)
 pub live can_undo = @history.can_undo()
-pub live best_times = Map.of(Heat.all, it => (it, @saved.value.best_time(it)))
+pub live best_times = Map.of(Heat.all, it => (it, @logbook.value.best_time(it)))
 
 pub fn medal_in(heat: Heat) -> Medal? { heat.medal(try @best_times[heat]) }
-pub fn rower_in(seat: Seat) -> RowerId { @lineup.rowers[seat] }
+pub fn rower_in(seat: Seat) -> RowerId { @on_show.rowers[seat] }
 pub fn name_in(seat: Seat) -> Text { name_of(rower_in(seat)) }
 fn name_of(rower: RowerId) -> Text { @heat.crew()[rower].name }
 
@@ -41,29 +44,29 @@ pub fn open(chosen: Heat) {
   playback.stop()
   @history.clear()
   @heat = chosen
-  @latest = @saved.value.lineup_for(chosen)
-  @saved.change(it => it.open_heat = chosen)
+  @newest = @logbook.value.lineup_for(chosen)
+  @logbook.change(it => it.open_heat = chosen)
 }
 
 fn catch_up() {
-  newest = @saved.value.lineup_for(@heat)
-  if newest == @latest { return }
-  @latest = newest
+  stored = @logbook.value.lineup_for(@heat)
+  if stored == @newest { return }
+  @newest = stored
 
   // Undo would now take back the other tab's work too.
   @history.clear()
 }
 
 pub fn start_race() {
-  @raced = @latest
-  playback.start(@heat.row(@raced))
+  @at_race_start = @newest
+  playback.start(@heat.row(@at_race_start))
 }
 
 task record_finish {
   run while playback.has_finished
 
-  (rowed, seating) = (@heat, @raced)
-  @saved.change(it => it.record_finish(rowed, seating))
+  (rowed, seating) = (@heat, @at_race_start)
+  @logbook.change(it => it.record_finish(rowed, seating))
 }
 
 pub fn set_orders_follow(is_on: Bool) { @following.set(is_on) }
@@ -91,12 +94,12 @@ pub fn reset() { set_lineup(Lineup()) }
 pub fn take_advice(advice: Advice) { revise(it => adopt(edit it, advice.improved)) }
 
 pub fn restore_fastest() {
-  fastest = @saved.value.fastest.get(@heat) else return
+  fastest = @logbook.value.fastest.get(@heat) else return
   set_lineup(fastest)
 }
 
 pub fn take_back() {
-  if @history.undo(edit @latest) { after_change() }
+  if @history.undo(edit @newest) { close_race_and_save() }
 }
 
 fn reseat(change: fn(Lineup) -> SeatChange) {
@@ -112,19 +115,24 @@ fn adopt(edit lineup: Lineup, revision: Revision) {
 
 fn revise(change: fn(edit Lineup)) {
   // Word of another tab's save may still be on its way.
-  @saved.read_again()
+  @logbook.read_again()
   catch_up()
 
-  var revised = copy @latest
+  var revised = copy @newest
   change(edit revised)
-  if revised == @latest and revised == @lineup { return }
-  @history.change(edit @latest, it => it = copy revised)
-  after_change()
+
+  // A request that changes nothing, such as a refused order, leaves a race up. But a race that's
+  // out of date is closed even so, to show the lineup that the request was tried on. Undo gets no
+  // step.
+  is_race_out_of_date = @on_show != @newest
+  if revised == @newest and not is_race_out_of_date { return }
+  @history.change(edit @newest, it => it = copy revised)
+  close_race_and_save()
 }
 
-fn after_change() {
-  // A race is never shown beside a lineup that didn't row it.
+// A race is never shown beside a lineup that didn't row it.
+fn close_race_and_save() {
   playback.stop()
-  (current, seating) = (@heat, @latest)
-  @saved.change(it => it.latest[current] = seating)
+  (current, seating) = (@heat, @newest)
+  @logbook.change(it => it.latest[current] = seating)
 }
