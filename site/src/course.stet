@@ -2,7 +2,7 @@
 import browser
 
 import ./draw/colors
-import ./draw/pen
+import ./draw/pen { Pen, animate }
 import ./draw/pose { pose_at }
 import ./draw/river
 import ./playback
@@ -10,14 +10,9 @@ import ./regatta
 import ./rules/race { Race }
 import ./words
 
-fn animate(canvas: HTMLCanvasElement) {
-  loop {
-    if playback.shown is some(race) and pen.fresh(canvas) is some(fresh) {
-      river.draw_race(fresh, race, regatta.heat, playback.clock, playback.traced)
-    }
-
-    _ = await Window.next_frame()
-  }
+fn paint(pen: Pen) {
+  race = playback.shown else return
+  river.draw_race(pen, race, regatta.heat, playback.clock, playback.traced)
 }
 
 pub view Course(race: Race) {
@@ -28,7 +23,7 @@ pub view Course(race: Race) {
       id="river"
       role="img"
       aria-label="The boat racing"
-      on.mount={await animate(element)}
+      on.mount={await animate(element, paint)}
     ></canvas>
     <p class="readout">
       // The watch stops on the line, though a replay may run a little past it.

@@ -5,7 +5,7 @@ import widgets/toasts
 
 import ./draw/camera { Camera }
 import ./draw/geometry { Point, point }
-import ./draw/pen
+import ./draw/pen { Pen, animate }
 import ./draw/river { Carried }
 import ./fingers
 import ./regatta { name_in, rower_in }
@@ -113,15 +113,9 @@ pub view Dock() {
     }
   }
 
-  fn animate(canvas: HTMLCanvasElement) {
-    loop {
-      if pen.fresh(canvas) is some(fresh) {
-        river.draw_start(fresh, regatta.crew)
-        river.draw_gesture(fresh, regatta.crew, @picked, @hovered, @carried)
-      }
-
-      _ = await Window.next_frame()
-    }
+  fn paint(pen: Pen) {
+    river.draw_start(pen, regatta.crew)
+    river.draw_gesture(pen, regatta.crew, @picked, @hovered, @carried)
   }
 
   <div id="dock" class="panel stage">
@@ -133,7 +127,7 @@ pub view Dock() {
         id="river"
         class.pointing={@hovered is not none}
         role="presentation"
-        on.mount={await animate(element)}
+        on.mount={await animate(element, paint)}
         on.click={choose(seat_under(event))}
         on.pointerdown={press(event)}
         on.mousemove={@hovered = seat_under(event)}

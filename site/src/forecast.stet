@@ -3,7 +3,7 @@ import browser
 
 import ./draw/chains
 import ./draw/geometry { blend }
-import ./draw/pen
+import ./draw/pen { animate }
 import ./regatta
 import ./rules/boat { seats }
 import ./rules/warm_up
@@ -15,16 +15,15 @@ const glide = 0.2
 live settled = warm_up.settle(regatta.crew)
 live clashes = @settled.clashes(regatta.on_show.rig)
 
-fn animate(canvas: HTMLCanvasElement) {
+fn show_chart(canvas: HTMLCanvasElement) {
   var drawn = seats.map(seat => F64(@settled.lateness(seat)))
-  loop {
+  await animate(canvas, pen => {
     for seat in seats {
       drawn[seat] = blend(drawn[seat], F64(@settled.lateness(seat)), glide)
     }
 
-    if pen.fresh(canvas) is some(fresh) { chains.draw(fresh, regatta.crew, drawn, @clashes) }
-    _ = await Window.next_frame()
-  }
+    chains.draw(pen, regatta.crew, drawn, @clashes)
+  })
 }
 
 fn description() -> Text {
@@ -45,7 +44,7 @@ pub view Forecast() {
       id="chart"
       role="img"
       aria-label="Milliseconds after the beat: {description()}"
-      on.mount={await animate(element)}
+      on.mount={await show_chart(element)}
     ></canvas>
   </section>
 }

@@ -3,7 +3,7 @@ import browser
 
 import ./draw/colors
 import ./draw/geometry { point }
-import ./draw/pen
+import ./draw/pen { Pen, animate }
 import ./draw/rhythms
 import ./draw/timeline { Scope, Timeline }
 import ./playback
@@ -12,21 +12,13 @@ import ./transport { Transport }
 
 var scope = Scope.whole
 
-fn draw(canvas: HTMLCanvasElement) {
+fn paint(pen: Pen) {
   race = playback.shown else return
-  fresh = pen.fresh(canvas) else return
-  line = Timeline(@scope, race, playback.clock, fresh.width)
+  line = Timeline(@scope, race, playback.clock, pen.width)
 
   // The last stroke's stragglers may catch after the bow has crossed the line.
   known_until = if playback.has_finished { F64(race.time) + 1500.0 } else { playback.clock }
-  rhythms.draw(fresh, race, line, playback.clock, known_until, playback.traced)
-}
-
-fn animate(canvas: HTMLCanvasElement) {
-  loop {
-    draw(canvas)
-    _ = await Window.next_frame()
-  }
+  rhythms.draw(pen, race, line, playback.clock, known_until, playback.traced)
 }
 
 fn click(race: Race, event: PointerEvent) {
@@ -58,7 +50,7 @@ pub view Replay(race: Race) {
       <canvas
         id="chart"
         role="presentation"
-        on.mount={await animate(element)}
+        on.mount={await animate(element, paint)}
         on.click={click(race, event)}
       ></canvas>
     </div>

@@ -7,8 +7,16 @@ import ./geometry { Point }
 // Sizes are in CSS pixels, whatever the screen's own are.
 pub data Pen { context: CanvasRenderingContext2D, width: F64, height: F64 }
 
+// Paints a canvas afresh in every frame, for as long as it's on the page.
+pub fn animate(canvas: HTMLCanvasElement, paint: fn(Pen)) {
+  loop {
+    if fresh(canvas) is some(pen) { paint(pen) }
+    _ = await Window.next_frame()
+  }
+}
+
 // Wipes a canvas, and gives it as many pixels as the screen has there.
-pub fn fresh(canvas: HTMLCanvasElement) -> Pen? {
+fn fresh(canvas: HTMLCanvasElement) -> Pen? {
   context = try canvas.get_context("2d")
   (width, height) = (F64(canvas.client_width), F64(canvas.client_height))
   if width == 0.0 or height == 0.0 { return none }
