@@ -1,3 +1,5 @@
+/* This is the watch. draw/framing.stet keeps the names and the flags off it by `watch_corner`, so
+   change that whenever its place or size changes here, in either layout. */
 .readout {
   position: absolute;
   top: 8px;

@@ -125,15 +125,15 @@ test "the boat rings the rower who rushed, at a clash that comes before its beat
 }
 
 // How far to starboard the camera has followed the boat.
-fn followed(tab: BrowserTab, lie: pose.Pose) -> F64 {
+fn camera_across(tab: BrowserTab, lie: pose.Pose) -> F64 {
   river = tab.bounding_box(css("#river"))
-  framing.follow(river.width, river.height, lie).across
+  framing.race_camera(river.width, river.height, lie).across
 }
 
 // The color beside a seat, in a boat that has drifted and turned.
 fn on_boat(tab: BrowserTab, lie: pose.Pose, seat: Int, along: F64, across: F64) -> Text {
   turn = lie.heading.to_radians().sin()
-  swung = lie.drift + (camera.seat_x(seat) + along) * turn - followed(tab, lie)
+  swung = lie.drift + (camera.seat_x(seat) + along) * turn - camera_across(tab, lie)
   color_at(
     tab,
     "#river",
@@ -150,8 +150,12 @@ test "a buoy gives way to a rower's name, and the others stay" {
   wait(50ms)
   lie = pose_at(Heat.caterpillar.row(Lineup()), 7799.0)
   for (meters, across, is_shown) in [(20.0, -4.3, false), (20.0, 4.3, true), (30.0, -4.3, true)] {
-    buoy =
-      beside_seat(tab, 7, along: 3.02 + meters - lie.distance, across: across - followed(tab, lie))
+    buoy = beside_seat(
+      tab,
+      7,
+      along: 3.02 + meters - lie.distance,
+      across: across - camera_across(tab, lie),
+    )
     expect (color_at(tab, "#river", buoy) == "#ffb347") == is_shown
   }
 }

@@ -1,11 +1,12 @@
 // Names and lines of sight, over the boat. The pen measures in meters from the middle of the boat.
 import browser
 
-import ../rules/boat { Seat, bow_seat, stroke_seat }
+import ../rules/boat { Seat }
 import ../rules/rower { Seated }
 import ./camera { seat_spacing, seat_x }
 import ./colors
-import ./geometry { Point, point }
+import ./framing
+import ./geometry { point }
 import ./pen { Pen }
 
 // Each line bows out on the side of the oar that's being watched.
@@ -17,41 +18,14 @@ pub fn draw_gaze(pen: Pen, watcher: Seated, target: Seated) {
   pen.arrow(from, bend, to, 0.075, colors.shirts[watcher.id])
 }
 
-const names_across = 3.5
-
-// `scale` is in pixels to a meter, so that a name stays readable on a small screen.
-fn name_size(scale: F64) -> F64 { (0.38 * scale).clamp(9.5, 15.0) }
-
-// On a small screen, a long name is narrowed so that it doesn't run into the next on its side.
 pub fn draw_name(pen: Pen, seated: Seated, crew: [Seated], scale: F64) {
-  has_neighbor = crew.any(it => it.side == seated.side and (it.seat - seated.seat).abs() == 1)
-  room = seat_spacing * scale * (if has_neighbor { 1.0 } else { 2.0 }) - 2.0
+  name = framing.place_name(seated, crew, scale)
+  color = colors.shirts[seated.id]
   pen.layer(() => {
-    pen.context.translate(seat_x(seated.seat) - 0.1, F64(seated.side.sign) * names_across)
+    pen.context.translate(name.center.x, name.center.y)
     pen.context.scale(1.0 / scale, 1.0 / scale)
-    pen.label(
-      seated.rower.name,
-      point(0.0, 0.0),
-      colors.shirts[seated.id],
-      size: name_size(scale),
-      widest: room,
-    )
+    pen.label(seated.rower.name, point(0.0, 0.0), color, size: name.size, widest: name.widest)
   })
-}
-
-// How far a place is outside the two rows of names. No name is over four times as wide as its size.
-pub fn gap_to_names(place: Point, scale: F64) -> F64 {
-  size = name_size(scale) / scale
-  along = max(seat_x(stroke_seat) - place.x, place.x - seat_x(bow_seat)) - 2.0 * size
-  across = (place.y.abs() - names_across).abs() - 0.6 * size
-  max(along, across)
-}
-
-// How far to either side of the boat's middle the names reach, once it has turned by `heading`
-// degrees.
-pub fn reach_of_names(heading: F64, scale: F64) -> F64 {
-  size = name_size(scale) / scale
-  names_across + 0.6 * size + (seat_x(bow_seat) + 2.0 * size) * heading.to_radians().sin().abs()
 }
 
 // Lights up what a rower can see, and darkens what's behind their back.

@@ -35,7 +35,7 @@ pub fn draw_start(pen: Pen, crew: [Seated]) {
 
 pub fn draw_race(pen: Pen, race: Race, heat: Heat, time: F64, trace: Trace?) {
   lie = pose.pose_at(race, time)
-  camera = framing.follow(pen.width, pen.height, lie)
+  camera = framing.race_camera(pen.width, pen.height, lie)
   scenery.draw_water(pen)
   on_river(pen, camera, () => {
     for wave in heat.waves() { upsets.draw_wash(pen, race, wave) }

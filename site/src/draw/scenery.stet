@@ -4,7 +4,7 @@ import random
 
 import ../rules/race { course_meters }
 import ./camera { Camera }
-import ./gaze
+import ./framing
 import ./geometry { Point, point }
 import ./pen { Pen }
 import ./pose { Pose }
@@ -41,7 +41,7 @@ fn draw_buoy(pen: Pen, camera: Camera, lie: Pose, place: Point) {
   (along, across, turn) = (place.x - camera.center, place.y - lie.drift, lie.heading.to_radians())
   from_boat =
     point(along * turn.cos() + across * turn.sin(), across * turn.cos() - along * turn.sin())
-  gap = gaze.gap_to_names(from_boat, camera.scale()) - buoy_radius
+  gap = framing.gap_to_names(from_boat, camera.scale()) - buoy_radius
   pen.disc(place, buoy_radius, "rgb(255 179 71 / {(gap / 0.25 - 0.2).clamp(0.0, 1.0)})")
 }
 
