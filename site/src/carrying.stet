@@ -2,7 +2,7 @@
 import browser
 import extra/sortable/dragging
 
-import ./draw/camera { Camera }
+import ./draw/camera { seat_at_start }
 import ./draw/geometry { Point, point }
 import ./draw/river { Carried }
 import ./fingers
@@ -85,7 +85,7 @@ pub helper rower_drag(on.lift) {
   fn carry(from: Seat) {
     box = document.query_selector("#river")?.get_bounding_client_rect() else return call_off()
     at = point(@tracker.pointer.x - box.left, @tracker.pointer.y - box.top)
-    @drag = :carrying(Carried { from, at, over: Camera(box.width, box.height, 0.0).seat_at(at) })
+    @drag = :carrying(Carried { from, at, over: seat_at_start(box.width, box.height, at) })
   }
 
   fn call_off() {

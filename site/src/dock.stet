@@ -2,7 +2,7 @@
 import browser
 
 import ./carrying { rower_drag }
-import ./draw/camera { Camera }
+import ./draw/camera { seat_at_start }
 import ./draw/geometry { point }
 import ./draw/pen { Pen, animate }
 import ./draw/river
@@ -11,7 +11,7 @@ import ./regatta { name_in }
 import ./rules/boat { Seat }
 
 fn seat_under(event: PointerEvent) -> Seat? {
-  Camera(event.width, event.height, 0.0).seat_at(point(event.x, event.y))
+  seat_at_start(event.width, event.height, point(event.x, event.y))
 }
 
 pub view Dock() {
@@ -22,8 +22,7 @@ pub view Dock() {
   live drag = rower_drag(on.lift: @pick.clear())
 
   fn paint(pen: Pen) {
-    river.draw_start(pen, regatta.crew)
-    river.draw_gesture(pen, regatta.crew, @pick.picked, @hovered, @drag.carried)
+    river.draw_start(pen, regatta.crew, @pick.picked, @hovered, @drag.carried)
   }
 
   <div id="dock" class="panel stage">

@@ -15,6 +15,9 @@ pub fn Camera.new(width: F64, height: F64, distance: F64) -> Camera {
   Camera { width, height, center: distance - half_boat }
 }
 
+// The boat at the start is level and straight, in the middle of the picture.
+pub fn at_start(width: F64, height: F64) -> Camera { Camera(width, height, 0.0) }
+
 pub fn Camera.scale(self) -> F64 { min(@width / 18.5, @height / 10.4) }
 
 pub fn Camera.to_screen(self, place: Point) -> Point {
@@ -35,10 +38,10 @@ pub fn Camera.in_view(self, spacing: F64) -> List<Int> {
 // How far a seat is from the middle of the boat, toward the bow.
 pub fn seat_x(seat: Seat) -> F64 { (F64(seat) - 3.4) * seat_spacing }
 
-// The seat of the boat at the start whose rower, oar or name is at this pixel.
-pub fn Camera.seat_at(self, pixel: Point) -> Seat? {
-  along = (pixel.x - @width / 2.0) / @scale()
-  across = (pixel.y - @height / 2.0) / @scale()
+// The seat whose rower, oar or name is at this pixel, in a picture of the start that has this size.
+pub fn seat_at_start(width: F64, height: F64, pixel: Point) -> Seat? {
+  scale = at_start(width, height).scale()
+  (along, across) = ((pixel.x - width / 2.0) / scale, (pixel.y - height / 2.0) / scale)
   if across.abs() > 4.0 { return none }
   seats.first_where(seat => (seat_x(seat) - along).abs() <= seat_spacing / 2.0)
 }

@@ -7,7 +7,7 @@ import ../rules/moments
 import ../rules/race { Race }
 import ../rules/rower { Seated }
 import ../rules/trace { Trace }
-import ./camera { Camera }
+import ./camera { Camera, at_start }
 import ./colors
 import ./framing
 import ./gaze
@@ -20,8 +20,11 @@ import ./shell
 import ./splashes
 import ./upsets
 
-pub fn draw_start(pen: Pen, crew: [Seated]) {
-  camera = Camera(pen.width, pen.height, 0.0)
+// A rower who's being dragged. `at` is a pixel of the canvas.
+pub data Carried { from: Seat, at: Point, over: Seat? }
+
+pub fn draw_start(pen: Pen, crew: [Seated], picked: Seat?, hovered: Seat?, carried: Carried?) {
+  camera = at_start(pen.width, pen.height)
   scenery.draw_water(pen)
   on_river(pen, camera, () => scenery.draw_course(pen, camera, pose.at_rest))
   on_boat(pen, camera, pose.at_rest, () => {
@@ -30,7 +33,24 @@ pub fn draw_start(pen: Pen, crew: [Seated]) {
       gaze.draw_name(pen, seated, crew, camera.scale())
       if seated.sight is some(sight) { gaze.draw_gaze(pen, seated, crew[sight.target]) }
     }
+
+    if picked is some(seat) {
+      gaze.draw_field_of_view(pen, seat)
+      gaze.draw_halo(pen, seat)
+    }
+
+    aimed_at = if carried is some(held) { held.over } else { hovered }
+    if aimed_at is some(seat) { gaze.draw_halo(pen, seat) }
   })
+
+  if carried is some(held) { draw_carried(pen, crew[held.from], held.at) }
+}
+
+// The name rides above the pointer, where a finger doesn't hide it.
+fn draw_carried(pen: Pen, seated: Seated, pointer: Point) {
+  center = pointer.moved(0.0, -26.0)
+  pen.oval(center, 36.0, 15.0, colors.shirts[seated.id])
+  pen.label(seated.rower.name, center, colors.night)
 }
 
 pub fn draw_race(pen: Pen, race: Race, heat: Heat, time: F64, trace: Trace?) {
@@ -60,27 +80,6 @@ fn draw_culprit(pen: Pen, race: Race, trace: Trace, time: F64) {
   gaze.draw_halo(pen, seat)
   if trace.path.get(step + 1) is some(source) and source.seat != seat {
     gaze.draw_gaze(pen, race.crew[seat], race.crew[source.seat])
-  }
-}
-
-// A rower who's being dragged. `at` is a pixel of the canvas.
-pub data Carried { from: Seat, at: Point, over: Seat? }
-
-pub fn draw_gesture(pen: Pen, crew: [Seated], picked: Seat?, hovered: Seat?, carried: Carried?) {
-  on_boat(pen, Camera(pen.width, pen.height, 0.0), pose.at_rest, () => {
-    if picked is some(seat) {
-      gaze.draw_field_of_view(pen, seat)
-      gaze.draw_halo(pen, seat)
-    }
-
-    aimed_at = if carried is some(held) { held.over } else { hovered }
-    if aimed_at is some(seat) { gaze.draw_halo(pen, seat) }
-  })
-
-  if carried is some(held) {
-    seated = crew[held.from]
-    pen.oval(held.at.moved(0.0, -26.0), 36.0, 15.0, colors.shirts[seated.id])
-    pen.label(seated.rower.name, held.at.moved(0.0, -26.0), colors.night)
   }
 }
 
