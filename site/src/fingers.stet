@@ -3,13 +3,13 @@ import browser
 
 import ./draw/geometry { Point }
 
-// A finger rolls a little as it lands, so it hasn't set off until it has gone this many pixels.
-const roll = 15.0
+// A finger slides a little as it lands, so it hasn't set off until it has gone this many pixels.
+const set_off_distance = 15.0
 
 pub type Direction = undecided | upright | sideways
 
 pub fn direction(from: Point, to: Point) -> Direction {
-  if from.distance_to(to) < roll { return :undecided }
+  if from.distance_to(to) < set_off_distance { return :undecided }
   if (to.y - from.y).abs() > (to.x - from.x).abs() { :upright } else { :sideways }
 }
 

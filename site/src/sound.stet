@@ -15,7 +15,7 @@ fn toggle() {
 }
 
 // Each frame's notes are played during the next, which keeps the gaps between them exact.
-task follow_race {
+task play_notes {
   run while @is_on and playback.is_playing
 
   loop {

@@ -81,12 +81,12 @@ test "the way that a finger sets off decides between a scroll and a drag, wherev
     var expected = tab.texts(css(".who b"))
     if not is_scroll and across.abs() < 4.0 { expected.swap(from, to) }
 
-    // A finger rolls a little as it lands, and that isn't yet setting off.
-    roll = if is_scroll { (5.0, 0.0) } else { (0.0, 5.0) }
+    // A finger slides a little as it lands, and that isn't yet setting off.
+    slide = if is_scroll { (5.0, 0.0) } else { (0.0, 5.0) }
     tab.finger_down(css("#river"), start.0, start.1)
     if turn % 8 == 1 or turn % 8 == 7 { wait(1s) }
     if turn % 8 == 0 {
-      tab.finger_move(css("#river"), start.0 + roll.0, start.1 + roll.1)
+      tab.finger_move(css("#river"), start.0 + slide.0, start.1 + slide.1)
     }
 
     tab.finger_move(css("#river"), start.0 + right, start.1 + down)

@@ -7,7 +7,7 @@ import ./geometry { Point, point }
 import ./pose { Pose }
 
 // The watch is `.readout` in course.css. It lies over the top left corner, and ends here when it's
-// one line high. In a wide window it's a narrow column, which is astern of every name.
+// one line high. In a wide window it's a narrow column, which the tests allow for too.
 const watch_corner = point(232.0, 28.0)
 
 // The two rows of names are this many meters from the middle of the boat.

@@ -9,7 +9,7 @@ pub fn twins(reaction: rower.Delay = 0) -> Crew {
   List.filled(8, Rower { name: "Twin", pace: 40, strength: 5, reaction })
 }
 
-pub fn stroke_with(slips: [timing.Upset]) -> Stroke {
+pub fn stroke_with(slips: [timing.Miss]) -> Stroke {
   Stroke { catches: slips.map(slip => Catch { due: 1000, slip }) }
 }
 

@@ -6,7 +6,7 @@ import ./hull { Hull }
 import ./lineup { Lineup }
 import ./rower { Crew, Seated, seat_crew }
 import ./stroke { Clash, Stroke }
-import ./timing { Catch, Motion, Upset, next_catch }
+import ./timing { Catch, Motion, Miss, next_catch }
 
 pub const course_meters = 250
 pub const first_catch = 600
@@ -61,7 +61,7 @@ pub fn row(rowers: Crew, lineup: Lineup, waves: [Wave]) -> Race {
     before = stroke.hull
     strokes.push(stroke)
 
-    next = follow(stroke, crew, strokes.size)
+    next = next_stroke(stroke, crew, strokes.size)
     if next.distance >= course {
       time = stroke.surge() + (course - stroke.distance) * 1000 / stroke.hull.speed
       return Race { crew, rig: lineup.rig, strokes, time }
@@ -71,7 +71,7 @@ pub fn row(rowers: Crew, lineup: Lineup, waves: [Wave]) -> Race {
   }
 }
 
-fn follow(last: Stroke, crew: [Seated], number: Int) -> Stroke {
+fn next_stroke(last: Stroke, crew: [Seated], number: Int) -> Stroke {
   proved require fills_the_seats(crew) and last.catches.size == seat_count
   proved require last.hull.speed >= 1000
   claim is_timed_from(last, result.catches, crew, number)
@@ -89,7 +89,7 @@ fn follow(last: Stroke, crew: [Seated], number: Int) -> Stroke {
 }
 
 // A rower makes the same slips in every race and every seat, so only the lineup changes a result.
-fn slip(seated: Seated, number: Int) -> Upset {
+fn slip(seated: Seated, number: Int) -> Miss {
   claim if seated.rower.daydreams.has(number) { result == 160 } else { -12 <= result <= 12 }
 
   if seated.rower.daydreams.has(number) { return daydream }

@@ -55,7 +55,7 @@ test "a race's figures take in every stroke, and both sides" {
 }
 
 // Worked out apart from the race, and from nothing but the rower and the stroke.
-fn own_slip(who: Rower, id: RowerId, number: Int) -> Upset {
+fn own_slip(who: Rower, id: RowerId, number: Int) -> Miss {
   var rng = random.new(number * 8 + id)
   if who.daydreams.has(number) { 160 } else { rng.below(25) - 12 }
 }

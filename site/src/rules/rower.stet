@@ -5,7 +5,7 @@ import ./lineup { Lineup, RowerId }
 pub type Pace = Int where 30 <= it <= 40
 pub type Strength = Int where 1 <= it <= 10
 pub type Delay = Int where 0 <= it <= 200
-pub type Grip = Int where 0 <= it <= 200
+pub type Hold = Int where 0 <= it <= 200
 
 pub data Rower {
   name: Text,
@@ -22,13 +22,13 @@ pub type Crew = List<Rower> where it.size == seat_count
 // How long a stroke would take them if they rowed alone.
 pub fn Rower.period(self) -> Int { 60_000 / @pace }
 
-// A line of sight. `grip` is the percentage of a gap that the watcher makes up in one stroke, and
+// A line of sight. `hold` is the percentage of a gap that the watcher makes up in one stroke, and
 // `delay` is how much longer than their own reaction it takes to read the oar.
-pub data Sight { target: Seat, grip: Grip, delay: Delay }
+pub data Sight { target: Seat, hold: Hold, delay: Delay }
 
 // An oar that's right under a rower's nose makes them overreact, so an error grows as it passes
 // down a close chain. A distant one is glimpsed late, past the backs in between, and has less hold.
-table grip_and_delay(distance: Int) -> (Grip, Delay) {
+table hold_and_delay(distance: Int) -> (Hold, Delay) {
   1    => (120, 0)
   2    => (100, 0)
   3    => (85, 15)
@@ -39,16 +39,16 @@ table grip_and_delay(distance: Int) -> (Grip, Delay) {
 }
 
 const delay_across_the_boat = 15
-const grip_lost_across_the_boat = 15
+const hold_lost_across_the_boat = 15
 
 pub fn sight(rig: Rig, watcher: Seat, target: Seat) -> Sight {
   // Every order counts for something, however poor the view.
-  claim result.target == target and result.grip > 0
+  claim result.target == target and result.hold > 0
 
-  (grip, delay) = grip_and_delay(watcher - target)
-  var seen = Sight { target, grip, delay }
+  (hold, delay) = hold_and_delay(watcher - target)
+  var seen = Sight { target, hold, delay }
   if rig.side(watcher) != rig.side(target) {
-    seen.grip -= grip_lost_across_the_boat
+    seen.hold -= hold_lost_across_the_boat
     seen.delay += delay_across_the_boat
   }
 

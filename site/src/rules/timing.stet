@@ -9,12 +9,14 @@ pub const feel = 12
 // However far off they are, a rower can only stretch or hurry a stroke by so much.
 const largest_correction = 300
 
-pub const largest_upset = 280
-pub type Upset = Int where -largest_upset <= it <= largest_upset
+pub const largest_miss = 280
+
+// How far a catch can land from when it was meant, for one reason.
+pub type Miss = Int where -largest_miss <= it <= largest_miss
 
 // `due` is when the rower meant to catch. They miss that by a `slip` of their own, and by the
 // `lurch` of a boat that isn't level.
-pub data Catch { due: Int, slip: Upset = 0, lurch: Upset = 0 }
+pub data Catch { due: Int, slip: Miss = 0, lurch: Miss = 0 }
 
 pub fn Catch.time(self) -> Int { @due + @slip + @lurch }
 
@@ -23,7 +25,7 @@ pub fn Catch.time(self) -> Int { @due + @slip + @lurch }
 pub data Motion { surge: Int, roll: Int }
 
 // `previous` has the last catch of every seat.
-pub fn next_catch(seated: Seated, previous: [Catch], motion: Motion, slip: Upset) -> Catch {
+pub fn next_catch(seated: Seated, previous: [Catch], motion: Motion, slip: Miss) -> Catch {
   // However wild the crew gets, nobody stalls or takes their strokes out of order.
   claim result.time() > previous[seated.seat].time()
 
@@ -40,14 +42,14 @@ pub fn next_catch(seated: Seated, previous: [Catch], motion: Motion, slip: Upset
   var correction = (motion.surge - due) * feel / 100
   if seated.sight is some(sight) {
     seen_at = previous[sight.target].time() + seated.rower.reaction + sight.delay
-    correction += (seen_at - due) * sight.grip / 100
+    correction += (seen_at - due) * sight.hold / 100
   }
 
   Catch {
     due: due + seated.rower.period() + correction.clamp(-largest_correction, largest_correction),
     slip,
     // A blade on the low side finds the water early, and one on the high side has to reach for it.
-    lurch: (-seated.side.sign * motion.roll).clamp(-largest_upset, largest_upset),
+    lurch: (-seated.side.sign * motion.roll).clamp(-largest_miss, largest_miss),
   }
 }
 
@@ -57,7 +59,7 @@ spec fn pull_of_oar(seated: Seated, previous: [Catch]) -> Int {
   own = previous.get(seated.seat) else return 0
   watched = previous.get(sight.target) else return 0
   seen_at = watched.due + watched.slip + watched.lurch + seated.rower.reaction + sight.delay
-  (seen_at - own.due) * sight.grip / 100
+  (seen_at - own.due) * sight.hold / 100
 }
 
 // A rower adjusts only to the chosen crewmate and the boat. If those two and the rower did the
@@ -67,7 +69,7 @@ pub proof fn ignores_everyone_else(
   one: [Catch],
   other: [Catch],
   motion: Motion,
-  slip: Upset,
+  slip: Miss,
 ) {
   require one.size == seat_count and other.size == seat_count
   require next_catch(seated, one, motion, slip) returns _

@@ -6,7 +6,7 @@ const ada = Seated {
   id: 0,
   rower: Rower { name: "Ada", pace: 40, strength: 5, reaction: 30 },
   side: :port,
-  sight: Sight { target: 0, grip: 50, delay: 10 },
+  sight: Sight { target: 0, hold: 50, delay: 10 },
 }
 
 const together = List.filled(8, Catch { due: 1000 })

@@ -167,7 +167,7 @@ fn watched(race: Race, fault: Fault, spot: Spot) -> (Copied, Int)? {
   sight = try race.crew[spot.seat].sight
   source = Spot { stroke: spot.stroke - 1, seat: sight.target }
   off = error(race, fault, source)
-  (Copied { spot: source, off }, off * sight.grip / 100)
+  (Copied { spot: source, off }, off * sight.hold / 100)
 }
 
 // The trace passes to the watched catch if that was off too, and accounts for a third of the error.
@@ -212,16 +212,16 @@ fn cause_of(race: Race, fault: Fault, spot: Spot) -> Cause {
 
   seated = race.crew[spot.seat]
   (before, stroke) = (race.strokes[spot.stroke - 1], race.strokes[spot.stroke])
-  grip = seated.sight?.grip else 0
+  hold = seated.sight?.hold else 0
   was_off = before.catches[spot.seat].due - before.beat()
 
   // Each share is how much later it made the catch, whichever way the trace goes.
   shares: List<(Cause, Int)> = [
-    (:reaction, seated.rower.reaction * grip / 100),
-    (:view, (seated.sight?.delay else 0) * grip / 100),
+    (:reaction, seated.rower.reaction * hold / 100),
+    (:view, (seated.sight?.delay else 0) * hold / 100),
     (:pace, seated.rower.period() - race.crew[boat.stroke_seat].rower.period()),
     (:lurch, stroke.catches[spot.seat].lurch),
-    (:overcorrection, -was_off * max(grip + timing.feel - 100, 0) / 100),
+    (:overcorrection, -was_off * max(hold + timing.feel - 100, 0) / 100),
     (:copying, watched(race, :late, spot)?.1 else 0),
   ]
   (cause, largest) =

@@ -10,7 +10,7 @@ fn first_trace(rowed: Race) -> Trace { trace_back(rowed, rowed.incidents()[0]) }
 fn steps(found: Trace) -> List<(Int, Int)> { found.path.map(spot => (spot.stroke, Int(spot.seat))) }
 
 // A race whose catches are off by just these amounts, after a clean first stroke.
-fn staged(crew: Crew, lineup: Lineup, slips: List<List<timing.Upset>>) -> Race {
+fn staged(crew: Crew, lineup: Lineup, slips: List<List<timing.Miss>>) -> Race {
   var strokes: List<stroke.Stroke> = [stroke_with([0, 0, 0, 0, 0, 0, 0, 0])]
   for row in slips { strokes.push(stroke_with(row)) }
   Race { crew: rower.seat_crew(crew, lineup), rig: lineup.rig, strokes, time: 0 }
@@ -46,7 +46,7 @@ test "a slightly late crewmate isn't blamed for a large error" {
 test "a run is followed however it swings, and takes in 50 ms but not 49" {
   fault = each(Fault.late, Fault.early)
   (dip, first) = each((50, 1), (49, 3))
-  slips: List<List<timing.Upset>> =
+  slips: List<List<timing.Miss>> =
     [60, dip, 125, 55, 280].map(ms => [0, 0, 0, 0, 0, 0, ms * fault.sign, 0])
   found = first_trace(staged(twins(), own_side, slips))
   expect found.fault == fault and found.origin() == Spot { stroke: first, seat: 6 }
@@ -242,7 +242,7 @@ fn time_without(rowed: Race, spot: Spot, cause: Cause) -> Int? {
     :view => if edit seated.sight is some(sight) { sight.delay = 0 }
     :pace => seated.rower.pace = rowed.crew[0].rower.pace
     :lurch => motion.roll = 0
-    :overcorrection if (seated.sight?.grip else 0) + timing.feel > 100 =>
+    :overcorrection if (seated.sight?.hold else 0) + timing.feel > 100 =>
       previous[spot.seat].due = before.beat()
     :copying if seated.sight is some(sight) => previous[sight.target] = timing.Catch {
       due: before.beat(),

@@ -43,7 +43,7 @@ pub spec fn next_seat(race: Race, fault: Fault, spot: Spot, has_just_arrived: Bo
   if cause == :daydream { return none }
   if race.crew.get(spot.seat)?.sight is some(sight) {
     seen = off_by(race, fault, spot.stroke - 1, sight.target)
-    if seen >= 50 and seen * sight.grip / 100 >= off / 3 { return sight.target }
+    if seen >= 50 and seen * sight.hold / 100 >= off / 3 { return sight.target }
   }
 
   if held < 50 or (cause == :lurch and held < off * 2 / 3) { none } else { spot.seat }
@@ -79,16 +79,16 @@ spec fn push(race: Race, fault: Fault, spot: Spot, cause: Cause) -> Int {
   caught = race.strokes.get(spot.stroke)?.catches.get(spot.seat) else return 0
   previous = race.strokes.get(spot.stroke - 1)?.catches else return 0
   last = previous.get(spot.seat) else return 0
-  grip = seated.sight?.grip else 0
+  hold = seated.sight?.hold else 0
   later_by = match cause {
-    :reaction => seated.rower.reaction * grip / 100
-    :view => (seated.sight?.delay else 0) * grip / 100
+    :reaction => seated.rower.reaction * hold / 100
+    :view => (seated.sight?.delay else 0) * hold / 100
     :pace => 60_000 / seated.rower.pace - 60_000 / race.crew[0].rower.pace
     :lurch => caught.lurch
-    // With the 12% that comes from the boat, a grip of over 88% makes up more than the whole gap.
-    :overcorrection if grip > 88 => (previous[0].due - last.due) * (grip - 88) / 100
+    // With the 12% that comes from the boat, a hold of over 88% makes up more than the whole gap.
+    :overcorrection if hold > 88 => (previous[0].due - last.due) * (hold - 88) / 100
     :copying if seated.sight is some(sight) =>
-      off_by(race, :late, spot.stroke - 1, sight.target) * grip / 100
+      off_by(race, :late, spot.stroke - 1, sight.target) * hold / 100
     else => 0
   }
 
