@@ -102,7 +102,7 @@ main {
 
 /* This makes room for the coach's advice under a long finding, so the replay stays where it is. */
 @media (width >= 1000px) and (height < 900px) {
-  main .coach:has(.counsel) { gap: 6px; padding-block: 10px }
+  main .coach:has(.advice) { gap: 6px; padding-block: 10px }
 }
 
 @media (width < 1000px) {

@@ -2,15 +2,15 @@ import widgets/shortcuts
 import widgets/toasts
 import widgets/tooltips
 
-import ./coach { Coach }
+import ./coach_panel { CoachPanel }
 import ./commands
 import ./course { Course }
 import ./crew_list { CrewList }
 import ./dock { Dock }
-import ./forecast { Forecast }
 import ./masthead { Masthead }
 import ./playback
 import ./replay { Replay }
+import ./warm_up_panel { WarmUpPanel }
 
 view Page() {
   var listener = shortcuts.Listener()
@@ -21,10 +21,10 @@ view Page() {
     }
   >
     <Masthead/>
-    <Coach/>
+    <CoachPanel/>
     if playback.shown is some(race) { <Course race={race}/> } else { <Dock/> }
     <CrewList/>
-    if playback.shown is some(race) { <Replay race={race}/> } else { <Forecast/> }
+    if playback.shown is some(race) { <Replay race={race}/> } else { <WarmUpPanel/> }
     <toasts.ToastList/>
     <tooltips.Tooltips/>
   </main>

@@ -130,9 +130,9 @@ pub fn open_lineup(
 }
 
 // His words are only read from where a screen reader would announce them.
-pub fn said(tab: BrowserTab) -> List<Text> { tab.texts(css(".counsel [role=status] p")) }
+pub fn said(tab: BrowserTab) -> List<Text> { tab.texts(css(".advice [role=status] p")) }
 
-pub fn offered(tab: BrowserTab) -> List<Text> { tab.texts(css(".counsel button")) }
+pub fn offered(tab: BrowserTab) -> List<Text> { tab.texts(css(".advice button")) }
 
 pub fn race_and_ask(tab: BrowserTab) {
   tab.set_frame_rate(1)

@@ -1,10 +1,10 @@
 // The panel beside the river, which has the briefing, then the commentary, and then the result.
 import icons { Icon }
 
+import ./advice_card { AdviceCard }
 import ./briefings
-import ./counsel { Counsel }
+import ./clash_card { ClashCard }
 import ./draw/colors
-import ./inquiry { Inquiry }
 import ./playback
 import ./regatta
 import ./rules/heats { Heat, Medal }
@@ -12,7 +12,7 @@ import ./rules/moments
 import ./rules/race { Race, course_meters }
 import ./words { seconds }
 
-pub view Coach() {
+pub view CoachPanel() {
   <section class="panel coach" aria-label="Coach" tabindex="-1">
     match playback.shown {
       none => <Briefing key={regatta.heat}/>
@@ -57,7 +57,7 @@ view Briefing() {
     <li>"Seat the crew, and choose whom each of them watches."</li>
     <li>"Race, and trace each clash to its first late catch."</li>
   </ol>
-  <Counsel/>
+  <AdviceCard/>
   <footer>
     <button class="primary" on.click={regatta.start_race()}>
       <Icon name={icons.flag}/>"Start the race"
@@ -125,11 +125,11 @@ view Outcome(race: Race) {
     <Figure label="Clashes" amount="{race.incidents().size}"/>
   </dl>
   if playback.traced is some(trace) {
-    <Inquiry race={race} trace={trace}/>
+    <ClashCard race={race} trace={trace}/>
   } else {
     <p>"That was a clean row, and no two oars touched."</p>
   }
-  <Counsel/>
+  <AdviceCard/>
   <footer>
     <button class="primary" on.click={playback.stop()}>"Change the lineup"</button>
     if playback.traced is not none {

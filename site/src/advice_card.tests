@@ -73,9 +73,9 @@ test "the coach's words outlast the race, and go for good with a new lineup, hea
   (away, back) =
     each(("German", "Undo"), ("Lopsided", "The Daydreamer"), ("Start the race", "Stop"))
   if away == "German" { tab.type("Rig", away) } else { tab.click(away) }
-  expect tab.count(css(".counsel")) == 0
+  expect tab.count(css(".advice")) == 0
   tab.click(back)
-  expect tab.count(css(".counsel")) == 0
+  expect tab.count(css(".advice")) == 0
 }
 
 test "a refused order leaves the coach's words up, and isn't a step of Undo" {
@@ -166,7 +166,7 @@ test "the coach's words go when the box changes in any tab, and he can be asked 
   for button in ["Tell me (3 left)", "Change the lineup"] { tab.click(button) }
   expect offered(tab) == ["Make the change"]
   ticker.click(follow_box)
-  expect tab.count(css(".counsel")) == 0
+  expect tab.count(css(".advice")) == 0
 }
 
 test "an answer is free again with the box changed, and the coach's swap names who has new orders" {
@@ -242,7 +242,7 @@ test "the coach's change rows exactly his time when it's made by hand, with the 
     tab.click(heat)
     race_and_ask(tab)
     for _ in 0..2 {
-      for button in [css(".counsel button"), "Change the lineup"] { tab.click(button) }
+      for button in [css(".advice button"), "Change the lineup"] { tab.click(button) }
       answer = copy said(tab)[0]
       (deed, time) = answer.cut_text(", for ")
       if make_by_hand(tab, deed) { swaps += 1 }
@@ -267,7 +267,7 @@ test "the coach can be told to answer after the race is closed, until the lineup
 test "asking the coach works by keyboard, and a second Enter spends nothing" {
   tab = finished()
   tab.focus("Next clash")
-  expect tab.count(css(".counsel [role=status]")) == 1
+  expect tab.count(css(".advice [role=status]")) == 1
   for button in ["Ask the coach", "Tell me (3 left)", "Make the change"] {
     tab.press("tab")
     expect tab.is_focused(button)
@@ -294,10 +294,10 @@ test "the coach's advice fits each layout's narrowest window, even with the long
     tab.click(button)
     for (width, height) in [(320, 740), (360, 740), (600, 740), (1000, 600), (1000, 900)] {
       tab.resize(width, height)
-      expect not tab.overflows_horizontally(css("html, .coach, .counsel"))
+      expect not tab.overflows_horizontally(css("html, .coach, .advice"))
 
       // The panel would cut off whatever ran past its foot.
-      parts = ".chain, .steps, .counsel p, .counsel button, .coach footer"
+      parts = ".chain, .steps, .advice p, .advice button, .coach footer"
       _ = expect_to_fit(tab, ".coach", parts, 4)
     }
   }

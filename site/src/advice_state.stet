@@ -1,4 +1,4 @@
-// What the coach has said about the lineup on show, with the box as it stands.
+// What the coach has said about the lineup on show, and the answers that he has left.
 import json
 import storage
 import widgets/toasts

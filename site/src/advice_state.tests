@@ -29,7 +29,7 @@ test "a tab that hasn't heard that the answers are gone isn't given a fourth" {
   spender = open_tab("/", browser: "other")
   for rig in ["German", "Italian", "Battleship"] {
     ask_about(spender, rig)
-    spender.click(css(".counsel button"))
+    spender.click(css(".advice button"))
   }
 
   tab = open_tab("/")

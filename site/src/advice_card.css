@@ -1,4 +1,4 @@
-.counsel {
+.advice {
   display: flex;
   flex-wrap: wrap;
   align-items: center;

@@ -1,7 +1,7 @@
-// After a race, the player can ask the coach what to change.
+// The card in the coach's panel where the player asks him what to change, and reads his advice.
 import icons { Icon }
 
-import ./consultation
+import ./advice_state
 import ./playback
 import ./regatta { name_in }
 import ./rules/advice { Advice }
@@ -27,23 +27,23 @@ fn answer(advice: Advice) -> Text {
   "{deed}, for {seconds(advice.time)}."
 }
 
-pub view Counsel() {
-  if consultation.stage == :unasked and not playback.has_finished { return }
+pub view AdviceCard() {
+  if advice_state.stage == :unasked and not playback.has_finished { return }
 
   // A pressed button leaves the focus here, and not on the next one, which may cost an answer.
-  <section class="counsel" aria-label="Advice" tabindex="-1">
+  <section class="advice" aria-label="Advice" tabindex="-1">
     // This is drawn before he speaks, or a screen reader might not announce him.
     <div role="status">
-      match consultation.stage {
+      match advice_state.stage {
         :unasked => {}
         :stumped => <p>"No single change is faster. Try two at once."</p>
         :nudged(advice) => <p>{nudge(advice)}</p>
         :answered(advice) => <p>{answer(advice)}</p>
       }
     </div>
-    match consultation.stage {
+    match advice_state.stage {
       :unasked => {
-        <button class="small" on.click={consultation.ask()}>
+        <button class="small" on.click={advice_state.ask()}>
           <Icon name={icons.megaphone}/>"Ask the coach"
         </button>
       }
@@ -57,9 +57,9 @@ pub view Counsel() {
 }
 
 view TellMe() {
-  (is_free, left) = (consultation.is_free, consultation.answers_left)
+  (is_free, left) = (advice_state.is_free, advice_state.answers_left)
 
-  <button class="small" disabled={not is_free and left == 0} on.click={consultation.tell()}>
+  <button class="small" disabled={not is_free and left == 0} on.click={advice_state.tell()}>
     if is_free { "Tell me" } else { "Tell me ({left} left)" }
   </button>
 }

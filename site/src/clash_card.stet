@@ -1,4 +1,4 @@
-// After a race, the player steps through its clashes and reads where each one began.
+// The card in the coach's panel that steps through a race's clashes, and says where each one began.
 import icons { Icon }
 
 import ./draw/colors
@@ -32,7 +32,7 @@ fn finding(race: Race, trace: Trace) -> Text {
   "{first} {sentence(race, trace.fault, second)}"
 }
 
-pub view Inquiry(race: Race, trace: Trace) {
+pub view ClashCard(race: Race, trace: Trace) {
   <section aria-label="Clash">
     <header>
       <h3>

@@ -30,7 +30,7 @@ fn description() -> Text {
   regatta.crew.map(it => "{it.rower.name} {words.signed(@settled.lateness(it.seat))}").join(", ")
 }
 
-pub view Forecast() {
+pub view WarmUpPanel() {
   <section class="panel" aria-label="Warm-up">
     <header class="toolbar">
       <hgroup>
