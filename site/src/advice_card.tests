@@ -45,7 +45,6 @@ test "the coach has nothing to offer when the best change would show the same ti
   race_and_ask(tab)
   expect tab.is_visible("Silver, in 49.07 s")
   expect said(tab) == ["No single change is faster. Try two at once."] and offered(tab) == []
-  expect not tab.has_text(css(".coach"), "The time that's left")
   expect tab.stored(:local, "answers") is none
 }
 

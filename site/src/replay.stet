@@ -7,6 +7,7 @@ import ./draw/pen { Pen, animate }
 import ./draw/rhythms
 import ./draw/timeline { Scope, Timeline }
 import ./playback
+import ./rules/moments
 import ./rules/race { Race }
 import ./transport { Transport }
 
@@ -15,9 +16,7 @@ var scope = Scope.whole
 fn paint(pen: Pen) {
   race = playback.shown else return
   line = Timeline(@scope, race, playback.clock, pen.width)
-
-  // The last stroke's stragglers may catch after the bow has crossed the line.
-  known_until = if playback.has_finished { F64(race.time) + 1500.0 } else { playback.clock }
+  known_until = if playback.has_finished { F64(moments.chart_end(race)) } else { playback.clock }
   rhythms.draw(pen, race, line, playback.clock, known_until, playback.traced)
 }
 

@@ -110,7 +110,7 @@ test "a crowded chart marks each clash, and shows the rhythm under and between t
   }
 }
 
-// The trace begins with Ben's second catch. The tag used to lie across Ada's lane, just after it.
+// The trace begins with Ben's second catch.
 test "the first late catch is tagged above the lanes, in either zoom, and hides no rhythm" {
   tab = finished()
   tab.click("Next clash")

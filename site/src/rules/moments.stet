@@ -24,6 +24,11 @@ pub fn replay_end(race: Race) -> Int {
   max(race.time, race.incidents().map(it => clash_pause(race, it)).max() else 0)
 }
 
+// A finished race's chart goes on past `replay_end`, which is only as far as the clock goes. It has
+// the last stroke's stragglers, whether or not they clash, and the close-up shows about a second
+// ahead of the clock. 1.5 s allows for either: a long search found no catch 0.6 s after the line.
+pub fn chart_end(race: Race) -> Int { race.time + 1500 }
+
 // How many catches a rower has made so far.
 pub fn catches_by(race: Race, seat: Seat, time: Int) -> Int {
   race.strokes.count(it => it.catches[seat].time() <= time)

@@ -27,6 +27,16 @@ test "each catch and each clash is known from its own moment, and not before" (
   }
 }
 
+test "a finished race's chart has every catch, and goes as far as the replay does" (
+  heat: Heat,
+  orders: List<(Seat, Seat)>,
+  rig: Rig,
+) {
+  rowed = heat.row(coached(rig, orders))
+  expect boat.seats.all(seat => catches_by(rowed, seat, chart_end(rowed)) == rowed.strokes.size)
+  expect replay_end(rowed) <= chart_end(rowed)
+}
+
 test "a traced error is with each rower as they catch, and at the clash when that's shown" (
   heat: Heat,
   orders: List<(Seat, Seat)>,

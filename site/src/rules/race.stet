@@ -11,10 +11,10 @@ import ./timing { Catch, Motion, Miss, next_catch }
 pub const course_meters = 250
 pub const first_catch = 600
 
-// A rower whose mind has wandered catches this many milliseconds late.
-pub const daydream = 160
-
 const course = course_meters * 1000
+
+// A rower whose mind has wandered catches this many milliseconds late.
+const daydream = 160
 const largest_wobble = 12
 
 // Wash that rolls the boat on one stroke, by tenths of a degree.

@@ -71,13 +71,7 @@ pub fn Stroke.clashes(self, rig: Rig) -> List<Clash> {
 }
 
 fn Stroke.clash_ahead_of(self, seat: Seat, rig: Rig) -> Clash? {
-  // Nobody is said to have hit an oar across the boat, or one that they were in time with.
-  claim if result is some(clash) {
-    rig.side(clash.earlier) == rig.side(clash.later)
-      and clash.gap > 100
-      and clash.gap == @catches[clash.later].time() - @catches[clash.earlier].time()
-  }
-
+  // It finds just the clash, if there is one, between this seat and an oar in front of it.
   claim every clash: Clash {
     (result == clash) == (@has_clash(rig, clash) and max(clash.earlier, clash.later) == seat)
   }

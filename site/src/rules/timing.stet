@@ -9,7 +9,7 @@ pub const feel = 12
 // However far off they are, a rower can only stretch or hurry a stroke by so much.
 const largest_correction = 300
 
-pub const largest_miss = 280
+const largest_miss = 280
 
 // How far a catch can land from when it was meant, for one reason.
 pub type Miss = Int where -largest_miss <= it <= largest_miss

@@ -162,18 +162,21 @@ fn source_of(race: Race, fault: Fault, spot: Spot, is_lingering: Bool) -> Spot? 
   if is_thrown(race, fault, spot) { none } else { own }
 }
 
-// The watched crewmate's last catch, and how far copying it pushed this one. Stroke has none.
-fn watched(race: Race, fault: Fault, spot: Spot) -> (Copied, Int)? {
+// The watched crewmate's last catch, and how far copying it pushed the watcher's next.
+data Copying { seen: Copied, push: Int }
+
+// This is none for Stroke, who copies nobody.
+fn copying_at(race: Race, fault: Fault, spot: Spot) -> Copying? {
   sight = try race.crew[spot.seat].sight
   source = Spot { stroke: spot.stroke - 1, seat: sight.target }
   off = error(race, fault, source)
-  (Copied { spot: source, off }, off * sight.hold / 100)
+  Copying { seen: Copied { spot: source, off }, push: off * sight.hold / 100 }
 }
 
 // The trace passes to the watched catch if that was off too, and accounts for a third of the error.
 fn passed_on(race: Race, fault: Fault, spot: Spot) -> Spot? {
-  (seen, share) = try watched(race, fault, spot)
-  if seen.off < tolerance or share < error(race, fault, spot) / 3 { none } else { seen.spot }
+  Copying { seen, push } = try copying_at(race, fault, spot)
+  if seen.off < tolerance or push < error(race, fault, spot) / 3 { none } else { seen.spot }
 }
 
 // The rower's own last catch, if it's in the same run: an unbroken series of catches that are off.
@@ -199,7 +202,7 @@ fn reason_for(race: Race, fault: Fault, spot: Spot) -> Reason {
   }
 
   cause = cause_of(race, fault, spot)
-  copied = if cause == :copying { watched(race, fault, spot)?.0 } else { none }
+  copied = if cause == :copying { copying_at(race, fault, spot)?.seen } else { none }
   Reason { spot, cause, copied }
 }
 
@@ -222,7 +225,7 @@ fn cause_of(race: Race, fault: Fault, spot: Spot) -> Cause {
     (:pace, seated.rower.period() - race.crew[boat.stroke_seat].rower.period()),
     (:lurch, stroke.catches[spot.seat].lurch),
     (:overcorrection, -was_off * max(hold + timing.feel - 100, 0) / 100),
-    (:copying, watched(race, :late, spot)?.1 else 0),
+    (:copying, copying_at(race, :late, spot)?.push else 0),
   ]
   (cause, largest) =
     shares.max_by(((_, share)) => share * fault.sign) else panic("there are six shares")
