@@ -76,6 +76,31 @@ pub data Revision { lineup: Lineup, given_new_orders: List<RowerId> = [] }
 
 // The player's changes of seats and the coach's trials both come here, so his times hold for both.
 pub fn Lineup.reseated(self, change: SeatChange, orders_follow: Bool) -> Revision {
+  spec changed = result.lineup
+  claim changed.rig == @rig
+  claim match change {
+    :swap(first, second) =>
+      changed.rowers[first] == @rowers[second] and changed.rowers[second] == @rowers[first]
+    :move(from, to) => changed.rowers[to] == @rowers[from]
+  }
+
+  // While orders follow rowers, each one whose crewmate is still in front is kept.
+  claim every seat in 1..seat_count {
+    every ahead in 0..seat {
+      if orders_follow and watches(self, changed.rowers[seat], changed.rowers[ahead]) {
+        changed.watched[seat] == ahead
+      }
+    }
+  }
+
+  // Every other line of sight stays with its seat.
+  claim every seat in 0..seat_count {
+    changed.watched[seat] == @watched[seat]
+      or (orders_follow
+        and changed.watched[seat] is some(seen)
+        and watches(self, changed.rowers[seat], changed.rowers[seen]))
+  }
+
   var lineup = copy self
   match change {
     :swap(first, second) => lineup.swap(first, second)
