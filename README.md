@@ -1,144 +1,171 @@
 # Who Watches Whom
 
-A rowing puzzle on a 2D canvas. Seat eight rowers, tell each one whose oar to follow, and see whether their rhythms lock together or ripple into chaos. There are six heats, each with a different crew and three times to beat.
+This is a rowing puzzle for the browser. Each of eight rowers has a natural pace, a strength and a reaction delay. You seat them and tell each one whose oar to follow, and then see whether their rhythms lock together or ripple into chaos. There are six heats, each with a different crew and three rival times to beat.
 
-    stet run --watch       # serves it at http://127.0.0.1:8080
-    stet test --scripts    # needs Node 22.15 or later, and Chromium
-    stet prove
+## Running it
 
-It's written in Stet, whose pages are experimental. It has only been tried in Chromium.
+    stet run --watch       # serves the game at http://127.0.0.1:8080
+    stet test --scripts    # runs the tests
+    stet prove             # proves the claims
 
-## How to play
+You need Stet and Node 22.15 or later, and Chromium for the tests. Stet's pages are experimental, and the game has only been tried in Chromium.
 
-1. **Set the lineup.** On the boat, pick a rower and then whom they watch, or drag one onto another to swap seats. The crew list does both jobs too, and works with the keyboard. Tick "Orders follow rowers" to keep the orders by name when seats change. The warm-up chart shows where each catch would settle if nothing went wrong.
-2. **Race** over 250 m. Turn the sound on, and a crew that's together plays a chord.
-3. **Read the replay.** It stacks the eight rhythms, and draws each clash's path back to its first late catch. Mend that, and race again. On the "Race time" slider, each arrow key pauses the race and winds it by 0.1 s.
-4. **Ask the coach** if you're stuck. After any finished race he gives a nudge for free, and in each heat he'll give three answers.
+## Words
 
-The browser keeps your latest and your fastest lineup for each heat. Tabs on the same heat share its lineup, so a change in one shows in the other, and empties that tab's Undo. A tab that's showing a race keeps the lineup that rowed it until the race is closed.
+- A **catch** is the moment that a blade enters the water. A boat is fast when all eight come as one.
+- **Stroke** is the rower at the stern, who sets the **beat** that catches are measured against. Rowers face the stern, so Stroke is in front of everyone. With a small s, a stroke is one pull by the whole crew.
+- The **rig** says which seats have their oar on which side. There are four to choose from.
+- An **order** tells a rower which crewmate to watch. It gives them a **line of sight** to that seat, whose **hold** is the share of a gap that they make up in one stroke.
+- A **lineup** is the seats, the orders and the rig together.
+- A **clash** is two oars meeting, and its **trace** follows the error back to where it began.
+- The **coach** speaks from the panel beside the river. He explains each trace, and can be asked what to change.
 
-**An order or a move applies to the rowers whom you named,** in the heat's newest lineup, so it keeps another tab's work. A move puts its rower in the seat that you chose. If the crewmate is now behind the watcher's back, the lineup is left alone, the race closes, and a toast says why.
+## A first race
 
-## On a touch screen
+1. Run `stet run --watch`, and open http://127.0.0.1:8080. A first visit shows The Caterpillar, where each rower watches the back in front, and bronze takes under 52.00 s.
+2. Press "Start the race", and then "Skip to the finish". The page says "No medal, in 65.96 s".
+3. The first of 24 clashes is already traced: "Cleo and Ada clash in stroke 3", and "The first late catch was in stroke 2: Ben was slow to react." The error grew from "Ben +66 ms" to "Cleo +145 ms", since Cleo watches Ben.
+4. Press "Change the lineup". In the crew list's "Watches" menus, choose Ada for everyone from Cleo to Hana.
+5. Race again. The page says "Bronze, in 51.00 s", and "That was a clean row, and no two oars touched."
 
-- **A finger that sets off more up or down than sideways scrolls the page,** wherever on the picture it starts. It has set off once it's 15 pixels from where it landed, and turning after that changes nothing.
-- **One that sets off sideways from a rower drags them.** As with a mouse, that includes their oar, their name and the water beside them. Taps give orders.
-- **Two fingers zoom.** A second finger, anywhere on the page, calls off a drag on the boat or in the crew list.
-- **Scrolling and zooming change no lineup,** and a rower who has been tapped on the boat stays picked through them.
+## Controls
 
-## Orders follow rowers
+On the boat, click or tap a rower and then whom they watch, or drag one onto another to swap seats. In the crew list, use the menus, or move a row by its handle, and the rowers in between shuffle along. The "Warm-up" chart shows where each catch would settle if nothing went wrong. The replay stacks the eight rhythms, and a click on a clash's mark traces it. With the sound on, a crew that's together plays a chord.
 
-Lines of sight stay with the seats when rowers move, unless "Orders follow rowers" is ticked. It's beside the Rig menu, and starts clear.
+| Key | What it does |
+|-|-|
+| R | Starts the race, skips to the finish, or goes back to the lineup. |
+| P | Plays or pauses. |
+| N | Traces the next clash. |
+| Ctrl+Z, or ⌘Z on a Mac | Undoes a change to the lineup. |
+| Space, on a row's handle | Lifts the rower, whom Up and Down then move. Space again drops them. |
+| An arrow, on the "Race time" slider | Pauses the race, and winds it by 0.1 s. Home and End go to either end. |
 
-- **While it's ticked, changing seats keeps the orders by name.** A rower who moves goes on watching the same crewmate, and those who watched that rower go on watching them. That goes for a swap on the boat and a move in the crew list, including the rowers who shuffle along. The seats and their orders are one step of Undo.
-- **Nobody watches someone behind their back, even so.** The move is still made, and every order that can be kept is. A rower whose crewmate is now behind them takes the line of sight that goes with their seat, as they would with the box clear. So does a rower who leaves Stroke, and whoever takes Stroke watches nobody. A toast names those who have new orders.
-- **It's one setting for all six heats.** The browser remembers it, tabs share it, and older games load with it clear. Ticking or clearing it changes no lineup, closes no race, and isn't a step of Undo.
-- **Undo, "Reset the lineup" and "Your best" each set a whole lineup,** which is the same with the box ticked or clear. They leave the box alone, and so does "Make the change".
+## The rules
 
-## Asking the coach
+**A rule that's marked ✓ is proved,** and the others are only tested. [What's proved and what's tested](#whats-proved-and-whats-tested) gives the limits of both.
 
-He tries each *single change* to the lineup that raced: one rower watching another crewmate in front, any two rowers swapping seats, or another rig. He picks the fastest, to the millisecond. His trials never earn a best time or a medal.
+### What must always hold
 
-- **He tries each swap as the boat would make it,** with orders following just while "Orders follow rowers" is ticked. So making his change by hand rows his time.
-- **Ties** go to an order, then a swap, then a rig. Among orders, the watcher nearest Stroke wins, then the target. Among swaps, the seat nearest Stroke decides, then the other seat. Rigs go in the menu's order.
-- **The nudge** says where to look and what it saves, which is the difference between the two times as the page shows them. For a swap he names the rower nearer Stroke. If nothing saves 0.01 s, he says so, and offers no answer.
-- **The answer,** from "Tell me", is the change and its time, and takes the nudge's place. "Make the change" closes the race and sets that whole lineup, as one step of Undo, even if another tab has changed the lineup since. The usual toast names anyone whose order couldn't follow.
-- **Each heat has three answers.** A lineup that he has already answered in that heat is free, with the box either way, and so is every lineup once its gold is won. The browser remembers what's spent, and tabs share it. Undo and "Reset the lineup" refund nothing.
-- **If the browser can't save that an answer was spent, he doesn't give it,** since a reload would refund it. Nudges and free answers still work. A browser has no lock on its storage, so two tabs that spend within a few milliseconds of each other could be counted once.
-- **His words and buttons stay up** after "Change the lineup". They go when the heat or the lineup on show changes, when the box changes in any tab, or when a race starts, and Undo doesn't bring them back. He can be asked again while a result is up.
+- ✓ Each seat holds exactly one rower, and each rower has exactly one seat.
+- ✓ Every rig has four oars on each side.
+- ✓ Nobody watches someone behind their back. Stroke watches nobody, and everyone else watches one crewmate in front. An order is accepted exactly when its crewmate is in front, however far.
+- ✓ A rower adjusts only to the chosen crewmate and the boat's motion, and does respond to both. The rest of the crew can only reach them through the boat's roll and its surge, which comes at the mean of all eight catches.
+- ✓ Every race ends. Each catch comes after the rower's last one, and no stroke stops the boat, rolls it past 9° or takes it over 1.5 m off course.
+- ✓ Every clash is found, just once and in the order of the strokes, and nothing else is.
+- ✓ Every catch in a clash's trace was at least 50 ms off, in the same direction. The rower whom it blames wasn't already that far off, that way, a stroke earlier, unless it names a daydream or a roll at the very catch where it reached them.
+- ✓ A cause that the coach names is true of that rower, and did push the catch that way. So a reaction or a view is only blamed for a late catch, and only if it has some delay.
+- ✓ A change that the coach advises rows exactly the time that he gives, which is faster than the lineup that he was asked about.
 
-## Where a trace ends
+### Changing the lineup
 
-A *run* is one rower's unbroken series of catches that are each at least 50 ms late. Exactly 50 is in the run, and 49 breaks it. A trace starts at the later of the clash's two oars, and goes back a stroke at a time:
+- ✓ A swap exchanges just those two rowers, and a move puts its rower in the chosen seat. A new rig keeps the seats and the orders.
+- ✓ Lines of sight stay with the seats when rowers move, unless the box "Orders follow rowers" is ticked. Then every order whose crewmate is still in front is kept, and anyone else has their seat's line of sight.
+- A change of seats is made even if some orders can't follow, and a toast names the rowers who have new ones. That goes for a swap on the boat, a move in the list and the coach's swap. The seats and their orders are one step of Undo.
+- The box is beside the Rig menu, starts clear, and is one setting for all six heats. Changing it alters no lineup, closes no race and isn't a step of Undo.
+- Undo, "Reset the lineup", "Your best" and the coach's "Make the change" each set a whole lineup. The box doesn't alter that lineup, and they don't alter the box.
+- A change to the lineup closes the race that's showing, and a request that changes nothing leaves it up. A refused order gets a toast, and isn't a step of Undo.
 
-1. **At the catch where it first reaches a rower,** which includes the clash itself, the first of these that applies decides:
+### Racing
+
+- ✓ A race is rowed with its lineup's seats, sides and orders. Its time is when the last stroke's speed carries the boat to 250 m.
+- ✓ Everyone catches the first stroke together. After that, a rower wobbles by up to 12 ms either way, or is 160 ms late in a daydream. These slips are the same in every race and every seat.
+- A few rowers daydream, and two heats have wash. Nothing is left to chance, so a lineup always rows the same race.
+- ✓ Every line of sight has some hold.
+- A distant oar is read late. Errors travel one link of a chain in each stroke, and uneven pulls rock, turn and slow the boat.
+- ✓ Two oars on one side clash when they're over 100 ms out in adjacent seats, or over 130 ms two seats apart. They never meet through a third oar, or from three seats apart.
+- A stroke isn't rowed if its mean catch would come after the finish, so none of its clashes count, even before the line. The last stroke that's rowed counts in full, even after the line, though the watch stays at the finish time.
+- ✓ A replay is long enough to reach the line and every clash.
+- A medal takes a time under the rival's, so a dead heat goes to the rival. It offers "Next heat", if there is one. Every heat can be won without a clash, and its starting lineup wins no medal.
+- ✓ A finish becomes its heat's "Your best" just when it's the first or the fastest there.
+
+### Where a trace ends
+
+✓ A trace starts at the later of the clash's two oars, if that was at least 50 ms late. It goes back a stroke at a time, by the steps below. A *run* is one rower's unbroken series of catches that are each at least 50 ms late, and shares of an error are rounded down.
+
+1. At the catch where it first reaches a rower, which includes the clash itself, the first of these that applies decides.
    - If the catch is a daydream, the trace ends there.
    - If the watched crewmate's last catch was at least 50 ms late, and accounts for a third of the error, the trace passes to them.
-   - If the boat's roll pushed the catch furthest of the six causes below, and the rower's last catch had less than two thirds of the error, the trace ends there.
-2. **Otherwise it follows that rower to the first catch of their run,** however much their lateness swings, and past any daydream, roll or late crewmate on the way.
-3. **At the run's first catch** it ends in a daydream or passes to the watched crewmate, as above. Failing those, it ends there.
+   - If the roll pushed the catch furthest of the six causes below, and the rower's last catch had less than two thirds of the error, the trace ends there.
+2. Otherwise it follows that rower to the first catch of their run, past any daydream, roll or late crewmate on the way.
+3. There it ends in a daydream or passes to the watched crewmate, as above. Failing those, it ends there.
 
-Shares of an error are rounded down. Early traces follow the same rules with early catches, though a daydream never explains one. The stroke that the coach names, the list of who passed the error on, the chart's marker and "Replay this clash" all use the catch where the trace ends.
+✓ If neither oar was 50 ms late, the trace starts at the earlier one, and follows early catches by the same steps. A daydream never explains one.
 
-## The reason that the coach gives
+✓ The list of who passed the error on has the trace's earliest catch for each rower in turn, from where the error began.
 
-A daydream explains a late catch. Otherwise he names whichever of six causes pushed it furthest: reaction, view, pace, roll, overcorrection or copying. A tie goes to the one named first.
+The stroke that the coach names, the chart's marker and "Replay this clash" all use the catch where the trace ends.
 
-- **Copying** pushes by how far off the beat the watched crewmate's last catch was, in the trace's direction, times the hold of that line of sight. It counts even if they were under 50 ms off. Stroke copies nobody.
-- **When copying wins,** he says who was copied and how far off they were. A second sentence gives the reason for that catch, by the same rules, and he stops there even if it's copying too. Naming a crewmate doesn't pass the trace to them.
-- **A wobble and the boat's surge are never named,** even where one pushed further than the cause that is. If none of the six pushed a catch that way, which is very rare, he says that there's no single reason.
+### The reason for that catch
 
-## Where the brief was silent
+- ✓ A daydream explains a late catch. Otherwise the coach names whichever of six causes pushed it furthest: reaction, view, pace, roll, overcorrection or copying. A tie goes to the one named first.
+- ✓ Copying pushes by how far off the beat the watched crewmate's last catch was, even under 50 ms, times the hold. Stroke copies nobody.
+- ✓ When copying wins, he says who was copied and just how far off they were, though the trace doesn't pass to them. He gives the reason for that catch too, by the same rules, and stops there.
+- ✓ A wobble and the boat's surge are never named, however far they pushed. If none of the six pushed the catch that way, he says that there's no single reason.
 
-- **Stroke watches nobody,** since every other oar is behind their back. They still feel the boat. Anyone in front counts as visible, though a distant oar is read late.
-- **A clash can come from rushing.** If neither oar was 50 ms late, it's traced from the earlier oar to its first *early* catch.
-- **Only neighboring oars on one side clash:** over 100 ms out in adjacent seats, or over 130 ms two seats apart. Two oars never meet through a third, or from three seats apart.
-- **Errors need a start.** Everyone wobbles by up to 12 ms, a few rowers daydream, and two heats have wash. None of it is left to chance, so a lineup always rows the same race.
-- **A stroke isn't rowed if its mean catch would come after the finish,** so its clashes don't count, even one that would have come before the line.
-- **The last stroke that's rowed counts in full.** A clash in it after the bow has crossed the line is counted and traced like any other. The replay runs on to show it, while the watch stays at the finish time.
-- **A race with over two clashes to a stroke** gets small marks on the whole-race chart, and only the picked one is tied to its other oar.
-- **The rivals' flags** stand in one row at the foot of the river. While the boat is so far to starboard that a name would reach them, they're at the top.
-- **The watch, the names and the flags never cover each other.** The picture follows a boat that's off course just far enough to keep every name in view, and below the watch. On a small screen, a long name is narrowed to keep it off its neighbor.
-- **With forced colors,** light or dark, both charts keep their own colors on their own dark ground, and the crew list's handles take the theme's color for text.
-- There are four rigs to choose from.
-- Changing the lineup calls off the race that's showing. A dead heat goes to the rival.
+### Asking the coach
 
-## The rules, and how they're kept
+- ✓ He picks the fastest *single change*, to the millisecond: one order, one swap or another rig. He tries a swap as the boat would make it, with the box as it stands. A move of several seats isn't a single change, and may be faster than his.
+- ✓ Ties go to an order, then a swap, then a rig. Among orders, the watcher nearest Stroke wins, and then the crewmate. Among swaps, the seat nearest Stroke decides, and then the other. Rigs go in the menu's order.
+- ✓ His saving is the difference between the two times as they're shown, so "0.01 s" can be as little as 1 ms. He offers nothing just when no single change would show a faster time.
+- He can be asked whenever a result is up, about the lineup that raced. His trials earn no best time or medal.
+- His *nudge* is free, and says where to look and what it saves, or that he has nothing. For a swap it names the rower nearer Stroke.
+- His *answer*, from "Tell me", replaces the nudge with the change and its time. "Make the change" closes the race, and is one step of Undo.
+- ✓ Each heat has three answers. A new lineup takes one, and is refused only when three are gone. A lineup that he has already answered in that heat is free.
+- That lineup is free with the box either way, and so is every lineup once the heat's gold is won. Undo and "Reset the lineup" refund nothing.
+- He doesn't give an answer unless the browser can save that it was spent, since a reload would refund it. Nudges and free answers need no saving.
+- His words and buttons stay up after "Change the lineup". They go when the heat, the lineup on show or the box changes, or when a race starts, and Undo doesn't bring them back.
 
-**The proofs cover the game's rules, and not the page.** That the page acts on the rower you picked, shows what the rules work out, and saves it, is only tested. Nor do the proofs rule out an internal error, which Stet calls a panic.
+### Saving, and several tabs
 
-These are proved, for any crew, lineup and water:
+- The browser keeps each heat's latest and fastest lineup in a logbook. It keeps the box and the spent answers apart from that, and tabs share all three. Games that older versions saved still open.
+- If a saved lineup breaks a rule, the whole logbook is set aside and the game starts afresh. The box and the spent answers stay.
+- A change to a heat's lineup shows in any other tab on that heat, and empties its Undo. A tab that's showing a race keeps the lineup that rowed it until the race is closed.
+- An order or a move applies to the rowers whom you named, in the heat's newest lineup, so it keeps another tab's work. "Make the change" replaces that work with the coach's lineup.
+- A race whose lineup another tab has changed is closed even by a request that changes nothing, such as a refused order.
+- A browser has no lock on its storage, so two tabs that spend an answer within a few milliseconds of each other could be counted once.
 
-- **Each seat holds exactly one rower,** and each rower has exactly one seat.
-- **Every rig has four oars on each side.** Changing it keeps the seats and the orders.
-- **Nobody watches someone behind their back.** Everyone but Stroke watches one crewmate in front, and an order is accepted exactly when its target is in front. A race is rowed with its lineup's seats, sides and orders.
-- **When orders follow rowers, every order whose crewmate is still in front is kept,** however the seats change. Everyone else has their seat's line of sight. When orders don't follow, every line of sight stays with its seat.
-- A swap exchanges just those two rowers, and a move puts its rower in the chosen seat. That the others shuffle along in order is only tested.
-- **A rower adjusts only to the chosen crewmate and the boat's motion,** all through a race. The rest of the crew can only reach them through the boat's roll and its surge, which comes at the mean of all eight catches.
-  - They do respond to both, by the amounts in rules/timing.stet, and every line of sight has some hold.
-  - Their slips are the same in every race and every seat. After the first stroke, which everyone catches together, a slip is 160 ms in a daydream, and otherwise at most 12 ms either way.
-- **Every race ends.** Each catch comes after the rower's last one, and no stroke stops the boat, rolls it past 9° or takes it over 1.5 m off course. The time is when the last stroke's speed carries the boat to 250 m. How the pulls and the wash give that speed, and the roll and the distance, is only tested.
-- **Every clash is found, just once, and nothing else is.** A race lists them in the order of its strokes.
-- A replay is long enough to reach the line and every clash.
-- **Every trace starts, passes on, ends and picks its reasons as "Where a trace ends" and "The reason that the coach gives" say.** These hold too:
-  - Each step goes back one stroke, to the same rower or the one they watched. Every catch in a clash's trace was at least 50 ms off, in the same direction.
-  - It only passes to a crewmate at the catch where it reached a rower, or at the first catch of their run.
-  - **The rower whom it blames wasn't already 50 ms off,** in the same direction, one stroke earlier. The only exception is when it names a daydream or a roll at the very catch where it reached them.
-  - **Unless it names a daydream, it names the largest of the six causes,** for a copied crewmate's catch too. Their sizes are the game's own estimates, and that those match what happened is only tested.
-  - **Whoever it says was copied is the crewmate whom that rower watched,** and one stroke earlier they were off in that direction by just the figure that it gives.
-  - **A cause that it names is true of that rower,** in either sentence. A daydreamer did slip by 160 ms in that stroke, and a slower or quicker pace is slower or quicker than Stroke's. A roll threw the catch that way, and whoever overcorrected had aimed for the other side of the beat. A reaction or a view is only blamed for a late catch, and only if it has some delay, however small.
-  - The list of who passed the error on has the trace's earliest catch for each rower in turn, from its origin on.
-- A finish becomes "Your best" just when it's that heat's first or fastest, and the other heats are left alone.
-- **The coach picks the fastest single change,** in any of the six heats: one order, one swap or another rig, with the box either way. His swaps carry the orders, by the rule above, just when he's told that it's ticked. A move of several seats in the list isn't a single change, and may be faster than his.
-  - His change rows exactly the time that he gives, which is faster than the lineup that he was asked about. Ties go as "Asking the coach" says.
-  - His saving is the difference between the two times as they're shown, so "0.01 s" can be as little as 1 ms. He offers nothing only when none of his changes would show a faster time.
-- **The record of spent answers never has over three lineups for a heat.** A new lineup takes one, and is refused only when three are gone. One that's already there takes none, and the other heats are left alone.
+### On a touch screen
 
-These are only tested:
+- A finger has set off once it's 15 pixels from where it landed, and turning after that changes nothing. If it sets off more up or down than sideways, it scrolls the page, wherever on the picture it starts.
+- If it sets off sideways from a rower, it drags them. As with a mouse, that includes their oar, their name and the water beside them.
+- Two fingers zoom. A second finger, anywhere on the page, calls off a drag on the boat or in the crew list.
+- Scrolling and zooming change no lineup, and a rower who has been tapped stays picked through them.
 
-- Races and traces don't panic, on generated lineups, and each clash can be picked by its mark on the chart. Indexes and sums that the compiler can't prove safe are checked at run time.
-- The formulas for a catch's timing give the right figures. The proofs only restate them.
-- Of the six causes, taking the named one away would have helped its catch the most, to within 2 ms, in either sentence. That leaves out a rower who was correcting as hard as they could.
-- The figures for how well an oar is seen from each seat, and the warm-up.
-- Errors travel one link in each stroke, and uneven pulls rock, turn and slow the boat.
-- Every heat can be won without a clash, and its starting lineup wins no medal. A medal takes a time under the rival's.
-- A saved lineup that breaks a rule is refused. The whole logbook is then set aside, and the game starts afresh. Spent answers are saved apart from it, and stay spent.
-- The coach's words and buttons: that they're about the lineup on show and the box as it stands, that his change rows his time when it's made by hand, when they go, and that they work by keyboard and fit. They're in a status region, but no screen reader has been tried.
-- An answer is paid for before it's given, through reloads, other tabs and full storage, until gold makes it free. Asking earns no best time or medal, and logbooks from before there were answers still load.
-- "Orders follow rowers": that orders follow just while it's ticked, that it's remembered and shared, that it disturbs no lineup, race or Undo, that a change of seats is one step of Undo with its orders, and whom the toast names.
-- The watch, the names and the flags stay in view and off each other, at fourteen sizes of the river. That's tried on generated lineups, and on a boat that drifts by up to 1.5 m and turns by up to 8°, which is more than any race was found to.
-- Two tabs don't overwrite each other's lineups, or disturb each other's races. Each control acts on the chosen rowers, even in a tab whose seats are out of date.
+### The picture
+
 - Each catch and clash shows from the moment that it happens, and the boat rings each rower in a trace as they catch.
-- The page races the lineup that it shows, and traces the clash that's picked. Each of the coach's reasons is read back, as are the trace's marks on the chart and on the boat.
-- With forced colors, the charts, the handles and the icons keep their contrast.
-- Swipes in every direction, and pinches on the boat and the crew list. The touches are Chromium's emulated ones, and no real phone has been tried.
-- The page's gestures, controls, saving and layout from 320 pixels up, the figures that it shows, and sample pixels of the boat and both charts. The notes to be played are tested, but not how they sound.
+- The watch, the names and the rivals' flags never cover each other. The picture follows a boat that's off course just far enough to keep every name in view and below the watch. On a small screen, a long name is narrowed.
+- The flags stand in one row at the foot of the river, or at the top while the boat is so far to starboard that a name would reach them.
+- A race with over two clashes to a stroke gets small marks on the whole-race chart, and only the picked one is tied to its other oar.
+- With forced colors, light or dark, both charts keep their own colors on their own dark ground, and the crew list's handles take the theme's color for text.
+
+## What's proved and what's tested
+
+The rules marked ✓ are proved for any crew, lineup and water, or for the coach's advice, in any of the six heats. **The proofs cover what the game works out, and not the page.** It's only tested that the page acts on the rower you picked, passes on the box as it stands, spends an answer before giving it, shows what was worked out, and saves it.
+
+- The proofs don't rule out an internal error, which Stet calls a panic. Races and traces are tested for those on generated lineups, and any index or sum that isn't proved safe is checked at run time.
+- The proofs only restate the formulas for a catch's timing. Those figures are tested, as are the warm-up, how well an oar is seen, and how the pulls and the wash move the boat.
+- The sizes of the six causes are the game's own estimates. Tests find that taking the named one away would have helped its catch the most, to within 2 ms. They leave out a rower who was correcting as hard as they could.
+- The watch, names and flags are tested at fourteen sizes of the river, on generated lineups. They're also tested on a boat that drifts by up to 1.5 m and turns by up to 8°, which is more than any race was found to.
+- The controls, the page's words and figures, its layout from 320 pixels up and sample pixels of each picture are tested in Chromium, as is "A first race". Touches are emulated, and no real phone or screen reader has been tried. The notes to be played are tested, but not how they sound.
 
 ## The code
 
-In site/src, rules/ has the lineup, the race, the trace and the coach's advice, with no vars or views. The claims about carried orders, traces and advice are on `carry_orders`, `trace_back` and `advise`, and no other file can build or change a trace or advice. rules/trace_rules.stet states the trace's rules for its claims, apart from the code. draw/ has the canvas pictures. regatta.stet, playback.stet and consultation.stet hold the state, and the other files are the views and their words. rules/heats.tests gives away the solutions. The scripts in test/ drive the built site in Chromium, for what a page test can't set or see: a zoom, forced colors and the size of drawn words.
+These paths are in site/src, where x.tests has the tests of x.stet, and helpers.tests has the steps that page tests share.
 
-The page uses Stet's look, icons, dialog, toasts, tooltips and shortcuts, extra/undo, and extra/sortable with its dragging. It leaves two parts that might seem to fit:
+| Where | What's there |
+|-|-|
+| rules/ | The lineup, the race, the trace and the advice, with every claim and no page. `Lineup.reseated` makes each change of seats, for the player and the coach. No other file can build or change what `trace_back` and `advise` return. |
+| regatta, playback, advice_state | The state: the heat and its lineup, the race on show, and what the coach has said. |
+| dock, course | The boat before a race and during one. The dock's clicks are in picking, and its drags in carrying and fingers. |
+| coach_panel | The briefing, the commentary and the result, with clash_card for a trace and advice_card for asking the coach. |
+| crew_list, warm_up_panel, replay | The crew list and the two charts. The remaining files are smaller views, keys, sounds and words. |
+| draw/ | The canvas pictures. draw/framing keeps the watch, the names and the flags apart. |
 
-- **extra/data_table,** for the crew. The rows' order is the seating, so they have to be dragged and must never be sorted.
-- **tabs,** for the heats and the chart's zoom. A heat changes the whole page and the zoom rescales one chart, so neither has a panel of its own. They use the look's segmented buttons.
+The spec functions, such as those in rules/trace_rules.stet, and the tests' slow models repeat the code on purpose, so that one slip can't change both. rules/heats.tests gives away the solutions. The scripts in the project's test/ folder drive the built site in Chromium, for what a page test can't set or see: a zoom, forced colors and the size of drawn words.
+
+The page uses Stet's look, icons, dialog, toasts, tooltips and shortcuts, extra/undo, and extra/sortable with its dragging. It leaves two parts that might seem to fit.
+
+- The crew isn't an extra/data_table, since the rows' order is the seating. They have to be dragged, and must never be sorted.
+- The heats and the chart's zoom aren't tabs, since neither has a panel of its own. They use the look's segmented buttons.

@@ -1,8 +1,24 @@
 import test_tabs { css, open_tab, role }
 
+import ./helpers { race_to_finish, raced, result }
 import ./rules/heats { Heat }
 
 with test_tabs
+
+test "README.md's first race runs as it's shown" {
+  tab = open_tab("/")
+  expect tab.texts(css(".coach h2")) == ["The Caterpillar"] and tab.texts(css("dd"))[2] == "52.00 s"
+  race_to_finish(tab)
+  expect result(tab) == "No medal, in 65.96 s" and tab.texts(css(".count")) == ["1/24"]
+  expect tab.is_visible("Cleo and Ada clash in stroke 3")
+  expect tab.is_visible("The first late catch was in stroke 2: Ben was slow to react.")
+  expect tab.texts(css(".chain li")) == ["Ben +66 ms", "Cleo +145 ms"]
+
+  tab.click("Change the lineup")
+  for name in ["Cleo", "Dev", "Esme", "Finn", "Gus", "Hana"] { tab.type("{name} watches", "Ada") }
+  expect raced(tab) == "Bronze, in 51.00 s"
+  expect tab.is_visible("That was a clean row, and no two oars touched.")
+}
 
 test "the help opens and closes, and keys don't reach the game behind it" {
   tab = open_tab("/")
